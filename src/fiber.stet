@@ -1,0 +1,50 @@
+// The arithmetic of certified fiber: blends, production losses, and what a balance can support.
+// Weights are whole grams, and every rounding is away from creating fiber.
+
+// Up to 100,000 tonnes in one certificate or declaration.
+pub type Grams = Int where 0 <= it <= 100_000_000_000
+
+// How much of a blend is certified fiber.
+pub type Percent = Decimal(2) where 0 <= it <= 100
+
+// How much of the fiber that went into production never reached the goods.
+pub type LossPercent = Decimal(2) where 0 <= it < 100
+
+// 100%, in the hundredths of a percent that `units` counts.
+const whole = 10_000
+
+pub fn certified_grams(weight: Grams, percent: Percent) -> Grams {
+  claim result * 10_000 <= weight * percent.units < (result + 1) * 10_000
+  claim result <= weight
+
+  weight * percent.units / whole
+}
+
+// What a shipment takes from its sender's balance, and how much of that is left in the goods.
+pub data Draw { drawn: Int, supported: Grams }
+
+// Whether `input` grams are enough to make `output` grams, given the loss.
+pub spec fn can_make(input: Int, output: Int, loss: LossPercent) -> Bool {
+  output * 10_000 <= input * (10_000 - loss.units)
+}
+
+// A shipment takes what it needs. If the balance is short, it takes all that there is.
+pub fn draw(balance: Int, claimed: Grams, loss: LossPercent) -> Draw {
+  require balance >= 0
+
+  // Processing never increases the fiber, and nobody ships fiber that they don't have.
+  claim 0 <= result.supported <= result.drawn <= balance and result.supported <= claimed
+  claim can_make(result.drawn, result.supported, loss)
+
+  // A site that has enough is never short, and isn't charged a gram more than it needed.
+  claim (result.supported == claimed) == can_make(balance, claimed, loss)
+  claim not can_make(result.drawn - 1, claimed, loss)
+  claim if result.supported < claimed {
+    result.drawn == balance and not can_make(balance, result.supported + 1, loss)
+  }
+
+  kept = whole - loss.units
+  needed = (claimed * whole).ceil_div(kept)
+  if balance >= needed { return Draw { drawn: needed, supported: claimed } }
+  Draw { drawn: balance, supported: balance * kept / whole }
+}
