@@ -28,20 +28,33 @@ pub spec fn can_make(input: Int, output: Int, loss: LossPercent) -> Bool {
   output * 10_000 <= input * (10_000 - loss.units)
 }
 
-// A shipment takes what it needs. If the balance is short, it takes all that there is.
+// A site that has enough is never short, and isn't charged a gram more than it needed. One that
+// hasn't gives all that it has, and is supported as far as that goes.
+pub spec fn is_fair_draw(
+  drawn: Int,
+  supported: Int,
+  balance: Int,
+  claimed: Int,
+  loss: LossPercent,
+) -> Bool {
+  if can_make(balance, claimed, loss) {
+    supported == claimed
+      and can_make(drawn, claimed, loss)
+      and not can_make(drawn - 1, claimed, loss)
+  } else {
+    drawn == balance
+      and can_make(drawn, supported, loss)
+      and not can_make(drawn, supported + 1, loss)
+  }
+}
+
 pub fn draw(balance: Int, claimed: Grams, loss: LossPercent) -> Draw {
   require balance >= 0
+  claim is_fair_draw(result.drawn, result.supported, balance, claimed, loss)
+  claim (result.supported == claimed) == can_make(balance, claimed, loss)
 
   // Processing never increases the fiber, and nobody ships fiber that they don't have.
   claim 0 <= result.supported <= result.drawn <= balance and result.supported <= claimed
-  claim can_make(result.drawn, result.supported, loss)
-
-  // A site that has enough is never short, and isn't charged a gram more than it needed.
-  claim (result.supported == claimed) == can_make(balance, claimed, loss)
-  claim not can_make(result.drawn - 1, claimed, loss)
-  claim if result.supported < claimed {
-    result.drawn == balance and not can_make(balance, result.supported + 1, loss)
-  }
 
   kept = whole - loss.units
   needed = (claimed * whole).ceil_div(kept)

@@ -1,0 +1,147 @@
+// The running balance of certified fiber at every site, worked out by replaying events in order.
+import ./fiber { Grams, LossPercent }
+
+pub type Action =
+  | certify(Grams)            // A certificate puts fiber at the site.
+  | ship(Grams, LossPercent)  // The site claims this much in the goods that it ships.
+  | receive(Grams)            // The site receives goods, of which this much counts at most.
+
+pub data Event {
+  at: Moment,
+  turn: u8,  // Orders the events of one instant. Those with the same turn go by their ids.
+  id: Int,   // The certificate's, or the transfer's, which ties a receipt to its shipment.
+  site: Int,
+  action: Action,
+}
+
+pub data Entry {
+  event: Event,
+  added: Grams = 0,      // to the site's balance
+  drawn: Int = 0,        // from the site's balance, including the production loss
+  supported: Grams = 0,  // of a shipment's claim
+  balance: Int,          // the site's, afterward
+}
+
+// ## What a ledger means
+
+pub spec fn held(entries: [Entry], site: Int) -> Int {
+  entries.sum(entry => if entry.event.site == site { entry.added - entry.drawn } else { 0 })
+}
+
+// The same, counting only what had happened by `time`, wherever it is in the list.
+pub spec fn held_by(entries: [Entry], site: Int, time: Moment) -> Int {
+  entries.sum(entry => {
+    if entry.event.site == site and entry.event.at <= time { entry.added - entry.drawn } else { 0 }
+  })
+}
+
+pub spec fn received(entry: Entry) -> Int {
+  if entry.event.action is :receive(_) { entry.added } else { 0 }
+}
+
+pub spec fn certified(entry: Entry) -> Int {
+  if entry.event.action is :certify(grams) { grams } else { 0 }
+}
+
+// The supported fiber that a transfer's sender has shipped, and its receiver hasn't been credited.
+pub spec fn in_transit(entries: [Entry], transfer: Int) -> Int {
+  entries.sum(entry => if entry.event.id == transfer {
+    entry.supported - received(entry)
+  } else {
+    0
+  })
+}
+
+// Whether an entry is right, given its site's balance and its transfer's fiber in transit.
+pub spec fn is_right(entry: Entry, balance: Int, on_its_way: Int) -> Bool {
+  entry.balance == balance + entry.added - entry.drawn and match entry.event.action {
+    :certify(grams) => entry.added == grams and entry.drawn == 0 and entry.supported == 0
+    :ship(claimed, loss) =>
+      entry.added == 0 and fiber.is_fair_draw(entry.drawn, entry.supported, balance, claimed, loss)
+    :receive(counted) =>
+      entry.added == min(counted, on_its_way) and entry.drawn == 0 and entry.supported == 0
+  }
+}
+
+// Whether each entry follows from those before it.
+pub spec fn adds_up(entries: [Entry]) -> Bool {
+  last = entries.last() else return true
+  before = entries[..entries.size - 1]
+  adds_up(before)
+    and is_right(last, held(before, last.event.site), in_transit(before, last.event.id))
+}
+
+// ## Replaying
+
+pub type Ledger {
+  pub readonly entries: List<Entry> = [],
+  balances: Map<Int, Int> = Map(),
+  on_the_way: Map<Int, Int> = Map(),
+}
+  claim adds_up(@entries)
+  claim every site: Int { (@balances.get(site) else 0) == held(@entries, site) }
+  claim every transfer: Int {
+    (@on_the_way.get(transfer) else 0) == in_transit(@entries, transfer)
+  }
+
+  // At no time has a site used more fiber than had reached it by then.
+  claim every site: Int {
+    every time: Moment { held_by(@entries, site, time) >= 0 }
+  }
+  claim every _, grams in @balances { grams >= 0 }
+
+  // A receiver is never credited with more than its sender could support.
+  claim every _, grams in @on_the_way { grams >= 0 }
+
+  // The whole chain never holds more fiber than its certificates put in.
+  claim @balances.values().sum() + @on_the_way.values().sum() <= @entries.sum(certified)
+
+pub fn Ledger.balance(self, site: Int) -> Int {
+  claim result == held(@entries, site) and result >= 0
+
+  @balances.get(site) else 0
+}
+
+fn Ledger.post(edit self, event: Event) {
+  proved require every entry in @entries { entry.event.at <= event.at }
+  claim @entries.size == (old @entries).size + 1
+  claim @entries[..@entries.size - 1] == old @entries and @entries[@entries.size - 1].event == event
+
+  balance = @balance(event.site)
+  on_its_way = @on_the_way.get(event.id) else 0
+  entry = match event.action {
+    :certify(grams) => Entry { event, added: grams, balance: balance + grams }
+    :ship(claimed, loss) => {
+      draw = fiber.draw(balance, claimed, loss)
+      @on_the_way[event.id] = on_its_way + draw.supported
+      Entry { event, drawn: draw.drawn, supported: draw.supported, balance: balance - draw.drawn }
+    }
+    :receive(counted) => {
+      added = min(counted, on_its_way)
+      @on_the_way[event.id] = on_its_way - added
+      Entry { event, added, balance: balance + added }
+    }
+  }
+
+  @balances[event.site] = entry.balance
+  @entries.push(entry)
+}
+
+// The events may be in any order.
+pub fn replay(events: [Event]) -> Ledger {
+  claim is_permutation(result.entries.map(entry => entry.event), events)
+  claim every i in 1..result.entries.size {
+    result.entries[i - 1].event.at <= result.entries[i].event.at
+  }
+
+  ordered = events.sorted_by(event => (event.at, event.turn, event.id))
+  var ledger = Ledger {}
+  for done, event in ordered {
+    invariant ledger.entries.size == done
+    invariant every i in 0..done { ledger.entries[i].event == ordered[i] }
+
+    ledger.post(event)
+  }
+
+  ledger
+}
