@@ -1,0 +1,100 @@
+// What counts, and from when, given what a sender and a receiver have each declared.
+import json { Json }
+import ./fiber { Grams, LossPercent }
+import ./ledger { Event }
+
+pub type Garments = Int where 0 <= it <= 10_000_000
+
+pub data Quantity { certified_grams: Grams, garments: Garments }
+pub Quantity is Json
+
+pub data Receipt { at: Moment, quantity: Quantity }
+
+// A shipment, with the receiver's declaration and an auditor's ruling if it has them.
+pub data Shipment {
+  id: Int,  // its transfer's
+  sender: Int,
+  receiver: Int,
+  left_at: Moment,
+  sent: Quantity,
+  loss: LossPercent,
+  receipt: Receipt? = none,
+  ruling: Quantity? = none,
+}
+
+// What the sender has to support. A receiver's smaller figure doesn't lower it, or the sender
+// could sell the difference again.
+pub fn Shipment.claimed(self) -> Quantity { @ruling else @sent }
+
+// The most that the receiver can be credited with, which is none until it has confirmed.
+pub fn Shipment.counted(self) -> Quantity? {
+  claim (result is none) == (@receipt is none)
+  claim if result is some(counted) and @receipt is some(receipt) {
+    match @ruling {
+      some(decided) => counted == decided
+      none => is_smaller(
+        counted.certified_grams, @sent.certified_grams, receipt.quantity.certified_grams,
+      ) and is_smaller(counted.garments, @sent.garments, receipt.quantity.garments)
+    }
+  }
+
+  received = (try @receipt).quantity
+  @ruling else Quantity {
+    certified_grams: min(@sent.certified_grams, received.certified_grams),
+    garments: min(@sent.garments, received.garments),
+  }
+}
+
+spec fn is_smaller(chosen: Int, a: Int, b: Int) -> Bool {
+  chosen <= a and chosen <= b and (chosen == a or chosen == b)
+}
+
+// Within an instant, fiber arrives before shipments leave, so it can support them. But goods that
+// leave and arrive in one instant come last, so that a chain of them doesn't depend on their ids.
+const arrival_turn: u8 = 0
+const departure_turn: u8 = 1
+const instant_arrival_turn: u8 = 2
+
+pub fn Shipment.departure(self) -> Event {
+  claim result.at == @left_at and result.site == @sender and result.id == @id
+  claim result.action == :ship((@ruling else @sent).certified_grams, @loss)
+
+  Event {
+    at: @left_at,
+    turn: departure_turn,
+    id: @id,
+    site: @sender,
+    action: :ship(@claimed().certified_grams, @loss),
+  }
+}
+
+pub fn Shipment.arrival(self) -> Event? {
+  claim (result is none) == (@receipt is none)
+  claim if result is some(event) and @receipt is some(receipt) and @counted() is some(counted) {
+    event.site == @receiver
+      and event.id == @id
+      and event.action == :receive(counted.certified_grams)
+      // Backdating a receipt can't make goods arrive before they left.
+      and event.at == max(receipt.at, @left_at)
+      and (event.at > @left_at or event.turn > @departure().turn)
+  }
+
+  received_at = (try @receipt).at
+  (at, turn) = if received_at > @left_at {
+    (received_at, arrival_turn)
+  } else {
+    (@left_at, instant_arrival_turn)
+  }
+
+  Event { at, turn, id: @id, site: @receiver, action: :receive((try @counted()).certified_grams) }
+}
+
+pub data Certificate { id: Int, site: Int, available_at: Moment, grams: Grams, is_withdrawn: Bool }
+
+pub fn Certificate.event(self) -> Event {
+  claim result.at == @available_at and result.site == @site
+  claim result.action == :certify(if @is_withdrawn { 0 } else { @grams })
+
+  grams: Grams = if @is_withdrawn { 0 } else { @grams }
+  Event { at: @available_at, turn: arrival_turn, id: @id, site: @site, action: :certify(grams) }
+}
