@@ -17,5 +17,18 @@ pub Migrations is db.Schema {
           kind text not null check (kind in ('gin', 'spinner', 'mill', 'sewing', 'buyer')))
         """,
     ),
+    db.step(
+      "create_account",
+      """
+        create table account (
+          id bigserial primary key,
+          name text not null unique,
+          role text not null check (role in ('site', 'auditor')),
+          site_id bigint references site,
+          token_hash bytea unique,
+          check ((role = 'site') = (site_id is not null)));
+        insert into account (name, role) values ('admin', 'auditor')
+        """,
+    ),
   ]
 }

@@ -1,4 +1,5 @@
 // Fields that several kinds of request share.
+import error
 import server/owned
 
 // People compare these by eye, so one can't differ from another by a space at its end.
@@ -8,3 +9,8 @@ pub type Name = Text
 
 // A list's `after` and `limit`.
 pub type Paging = owned.Wanted<200>
+
+// A 400 about a field whose value has the right type, but can't be accepted.
+pub fn invalid(field: Str, reason: Literal) -> error.Error {
+  error.with_field(error.bad_request("{reason}"), field)
+}

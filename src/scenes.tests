@@ -26,3 +26,20 @@ pub fn auditor() -> TestClient { with_token("admin", admin_token) }
 pub fn add_site(name: Str, kind: Str) -> Int {
   auditor().post("/sites", json.object().put("name", name).put("kind", kind).finish()).int_at("id")
 }
+
+pub fn add_account(name: Str, site_id: Int) -> Int {
+  body = json.object().put("name", name).put("role", "site").put("site_id", site_id).finish()
+  auditor().post("/accounts", body).int_at("id")
+}
+
+pub fn sign_in(name: Str, account_id: Int) -> TestClient {
+  with_token(name, auditor().post("/accounts/{account_id}/token", "").text_at("token"))
+}
+
+// A site, and someone who works there.
+pub data Party { id: Int, client: TestClient }
+
+pub fn add_party(name: Str, kind: Str) -> Party {
+  id = add_site(name, kind)
+  Party { id, client: sign_in(name, add_account(name, id)) }
+}

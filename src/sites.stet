@@ -34,3 +34,8 @@ fn add_site(auditor: Auditor, edit tx: Tx, new: NewSite) -> Created<Site> {
 fn list_sites(_: SignedIn<Text>, paging: Paging) -> Page<Site> {
   db.page<Site>(access.sites(), "id", paging.page())
 }
+
+// Returns the site that a request's `field` names.
+pub fn named_by(edit tx: Tx, field: Str, id: Int) -> Site {
+  tx.find<Site>(access.sites(), id) else fail fields.invalid(field, "isn't a site's id")
+}

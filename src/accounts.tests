@@ -1,0 +1,52 @@
+import keys
+import server/scenarios
+import ./scenes { auditor, with_server }
+
+with scenarios
+with Keys, keys.KeyChecks = scenes.test_keys()
+
+test "a new token ends the last one, and so does revoking it" {
+  with_server(() => {
+    id = scenes.add_account("ann", scenes.add_site("Mill", "mill"))
+    first = scenes.sign_in("ann", id)
+    expect first.get("/sites").status() == 200
+
+    second = scenes.sign_in("ann", id)
+    expect first.get("/sites").status() == 401 and second.get("/sites").status() == 200
+    expect auditor().delete("/accounts/{id}/token").status() == 204
+    expect second.get("/sites").status() == 401
+
+    expect auditor().post("/accounts/99/token", "").status() == 404
+    expect auditor().post("/accounts/1/token", "").status() == 409
+    expect auditor().delete("/accounts/1/token").status() == 409
+  })
+}
+
+test "only auditors add sites and manage accounts" {
+  with_server(() => {
+    mill = scenes.add_party("Mill", "mill").client
+    expect mill.post("/sites", `{"name":"Gin","kind":"gin"}`).status() == 403
+    expect mill.post("/accounts", `{"name":"eve","role":"auditor"}`).status() == 403
+    expect mill.post("/accounts/2/token", "").status() == 403
+    expect mill.get("/accounts").status() == 403
+
+    id = auditor().post("/accounts", `{"name":"bo","role":"auditor"}`).int_at("id")
+    expect scenes.sign_in("bo", id).get("/accounts").int_at("items.size") == 3
+  })
+}
+
+test "a site's account names a site, and an auditor's doesn't" {
+  with_server(() => {
+    _ = scenes.add_site("Mill", "mill")
+    for body in [
+      `{"name":"ann","role":"site"}`,
+      `{"name":"ann","role":"site","site_id":99}`,
+      `{"name":"ann","role":"auditor","site_id":1}`,
+    ] {
+      reply = auditor().post("/accounts", body)
+      expect reply.status() == 400 and reply.text_at("field") == "site_id"
+    }
+
+    expect auditor().post("/accounts", `{"name":"admin","role":"auditor"}`).status() == 409
+  })
+}
