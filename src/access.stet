@@ -3,9 +3,12 @@ import json { Json }
 import keys
 import sql { Row }
 import server/auth
-import server/http { Staff }
+import server/db { Tx }
+import server/http { SignedIn, Staff }
+import server/row
 import server/row_ids
 import server/tables
+import server/verbs
 
 // ## Callers
 
@@ -35,6 +38,31 @@ pub fn sign_in(request: http.SignInRequest, admin_token: keys.Key) -> auth.SignI
     owner = Accounts.whole().find_by_token<TokenOwner>("token_hash", hash) else return :unknown
     :found("{owner.id}", Int(owner.role))
   })
+}
+
+pub fn account_of(auditor: Auditor) -> Int {
+  auditor.id.to_int() else panic("sign_in names a caller by their account's id")
+}
+
+data OwnAccount is Row { id: Int, site_id: Int? }
+
+fn own_account(edit tx: Tx, caller: SignedIn<Text>) -> OwnAccount {
+  row.required(tx.one<OwnAccount>("select id, site_id from {Accounts.readable(caller.owner())}"))
+}
+
+pub type Scope = every_site | one_site(Int)
+
+// Anyone who's signed in. An auditor sees every site's business, and others their own site's.
+pub check Viewer { pub readonly scope: Scope }
+
+pub Viewer is verbs.Caller<Text> {
+  checks = ["account"]
+
+  fn admit(take by: SignedIn<Text>, _: (), edit tx: Tx) -> Viewer {
+    // The table's check lets only an auditor's account have no site.
+    site = own_account(edit tx, by).site_id else return Viewer { scope: :every_site }
+    Viewer { scope: :one_site(site) }
+  }
 }
 
 // ## Accounts
@@ -69,3 +97,24 @@ pub Sites is row_ids.Table {
 pub fn sites() -> sql.Rows<Sites> { Sites.rows().read_only() }
 
 pub fn all_sites(_: Auditor) -> sql.Writable<Sites, sql.Everyone> { Sites.rows() }
+
+// ## Certificates
+
+pub type Certificates {}
+Certificates is tables.Shared { name = "certificate" }
+
+pub Certificates is row_ids.Table {
+  Key = Int
+  fn column() -> row_ids.Column { Certificates.whole().ids_in("id") }
+}
+
+pub fn all_certificates(_: Auditor) -> sql.Writable<Certificates, sql.Everyone> {
+  Certificates.rows()
+}
+
+pub fn visible_certificates(viewer: Viewer) -> sql.Rows<Certificates> {
+  match viewer.scope {
+    :every_site => Certificates.rows().read_only()
+    :one_site(site) => Certificates.rows().where("site_id = {site}").read_only()
+  }
+}

@@ -1,5 +1,6 @@
 // The tables. To change one, add a step at the end, and never edit a step that has run.
 import server/db
+import server/db_rules
 import server/idempotency_sql
 
 pub type Migrations {}
@@ -30,5 +31,35 @@ pub Migrations is db.Schema {
         insert into account (name, role) values ('admin', 'auditor')
         """,
     ),
+    db.step(
+      "create_certificate",
+      """
+        create table certificate (
+          id bigserial primary key,
+          number text not null,
+          site_id bigint not null references site,
+          grams bigint not null check (grams > 0),
+          available_at timestamptz not null,
+          recorded_by bigint not null references account,
+          recorded_at timestamptz not null default now(),
+          withdrawn_by bigint references account,
+          withdrawn_at timestamptz,
+          withdrawal_reason text,
+          check (num_nulls(withdrawn_by, withdrawn_at, withdrawal_reason) in (0, 3)));
+        create unique index certificate_counts_once on certificate (lower(number))
+          where withdrawn_at is null;
+        create index certificate_by_site on certificate (site_id, id)
+        """,
+    ),
+    db_rules.on_update(
+      "certificate_is_only_withdrawn",
+      "certificate",
+      """
+        old.withdrawn_at is null
+        and (new.id, new.number, new.site_id, new.grams, new.available_at, new.recorded_by, new.recorded_at)
+          = (old.id, old.number, old.site_id, old.grams, old.available_at, old.recorded_by, old.recorded_at)
+        """,
+    ),
+    db_rules.on_delete("certificate_is_kept", "certificate", "false"),
   ]
 }

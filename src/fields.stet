@@ -1,11 +1,17 @@
 // Fields that several kinds of request share.
 import error
 import server/owned
+import ./fiber { Grams }
 
 // People compare these by eye, so one can't differ from another by a space at its end.
 pub type Name = Text
   where 1 <= it.char_count() <= 100 and it == it.trim(),
     "must have 1 to 100 characters, and no space at either end"
+
+pub type Reason = Text
+  where not it.is_blank() and it.char_count() <= 1000, "must have 1 to 1,000 characters"
+
+pub type Weight = Grams where it >= 1
 
 // A list's `after` and `limit`.
 pub type Paging = owned.Wanted<200>
@@ -13,4 +19,12 @@ pub type Paging = owned.Wanted<200>
 // A 400 about a field whose value has the right type, but can't be accepted.
 pub fn invalid(field: Str, reason: Literal) -> error.Error {
   error.with_field(error.bad_request("{reason}"), field)
+}
+
+// How far a client's clock may be ahead of ours.
+const clock_skew = 5m
+
+// The books record what has happened, and not what's planned.
+pub fn require_past(field: Str, time: Moment) {
+  if time > Clock.now() + clock_skew { fail invalid(field, "can't be in the future") }
 }

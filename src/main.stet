@@ -11,12 +11,14 @@ import server/db { Db }
 import server/http
 import ./access { Role }
 import ./accounts
+import ./certificates
 import ./database
 import ./sites
 
 fn add_routes(edit router: http.Router<Text>) {
   sites.add_routes(edit router)
   accounts.add_routes(edit router)
+  certificates.add_routes(edit router)
   router.health("/healthz", () => true)
 }
 

@@ -2,8 +2,9 @@
 // clock. The clock starts on 2027-03-01.
 import json
 import keys { FakeKeys }
+import sql
 import server/db { Schema }
-import server/scenarios { TestClient, as_user }
+import server/scenarios { Reply, TestClient, as_user }
 import server/test_db
 import ./database
 import ./main
@@ -42,4 +43,25 @@ pub data Party { id: Int, client: TestClient }
 pub fn add_party(name: Str, kind: Str) -> Party {
   id = add_site(name, kind)
   Party { id, client: sign_in(name, add_account(name, id)) }
+}
+
+// Midnight on that day of February 2027, the month before the clock starts.
+pub fn february(day: Int) -> Text { "2027-02-{day.zero_pad(2)}T00:00:00Z" }
+
+pub fn certify(number: Str, site_id: Int, grams: Int, day: Int) -> Reply {
+  body = json.object().put("number", number).put("site_id", site_id).put("grams", grams)
+  auditor().post("/certificates", body.put("available_at", february(day)).finish())
+}
+
+pub fn withdraw(certificate_id: Int) -> Reply {
+  auditor().post("/certificates/{certificate_id}/withdrawal", `{"reason":"Forged"}`)
+}
+
+// Whether the database refuses a statement that no route sends.
+pub fn is_refused(statement: Sql) -> Bool {
+  with db.Pool = db.new_pool(), db.Db = test_db.of_scene() {
+    _ = db.execute(db.unchecked(statement)) catch _ { return true }
+  }
+
+  false
 }

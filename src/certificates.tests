@@ -1,0 +1,65 @@
+import keys
+import server/scenarios
+import ./scenes { auditor, certify, with_server, withdraw }
+
+with scenarios
+with Keys, keys.KeyChecks = scenes.test_keys()
+
+test "a certificate counts once, and can be recorded again only after it's withdrawn" {
+  with_server(() => {
+    (gin, spinner) = (scenes.add_site("Gin", "gin"), scenes.add_site("Spinner", "spinner"))
+    id = certify("TC-1", gin, 1000, 1).int_at("id")
+    expect certify("TC-1", gin, 1000, 1).status() == 409
+    expect certify("tc-1", spinner, 500, 2).status() == 409
+
+    expect withdraw(id).text_at("withdrawal_reason") == "Forged"
+    expect withdraw(id).status() == 409 and withdraw(99).status() == 404
+    expect certify("TC-1", gin, 100, 1).status() == 201
+    expect auditor().get("/certificates").int_at("items.size") == 2
+  })
+}
+
+test "a certificate needs a weight, a past time, and a site that isn't a buyer" {
+  with_server(() => {
+    (gin, brand) = (scenes.add_site("Gin", "gin"), scenes.add_site("Brand", "buyer"))
+    expect certify("A", gin, 0, 1).text_at("field") == "grams"
+    expect certify("A", gin, 100_000_000_001, 1).text_at("field") == "grams"
+    expect certify("A", brand, 1, 1).text_at("field") == "site_id"
+    expect certify("A", 99, 1, 1).text_at("field") == "site_id"
+
+    future = `{"number":"A","site_id":1,"grams":1,"available_at":"2027-03-02T00:00:00Z"}`
+    expect auditor().post("/certificates", future).text_at("field") == "available_at"
+    ancient = future.replace("2027", "0000")
+    expect auditor()
+      .post("/certificates", ancient)
+      .text_at("available_at")
+      .starts_with("0000-03-02")
+  })
+}
+
+test "a site sees its own certificates, and can't add or withdraw any" {
+  with_server(() => {
+    (gin, mill) = (scenes.add_party("Gin", "gin"), scenes.add_party("Mill", "mill"))
+    id = certify("TC-1", gin.id, 1000, 1).int_at("id")
+    expect gin.client.get("/certificates").int_at("items.size") == 1
+    expect mill.client.get("/certificates").int_at("items.size") == 0
+
+    own = `{"number":"A","site_id":1,"grams":1,"available_at":"2027-02-01T00:00:00Z"}`
+    expect gin.client.post("/certificates", own).status() == 403
+    expect gin.client.post("/certificates/{id}/withdrawal", `{"reason":"No"}`).status() == 403
+  })
+}
+
+test "the database won't change or delete a certificate, or undo its withdrawal" {
+  with_server(() => {
+    id = certify("TC-1", scenes.add_site("Gin", "gin"), 1000, 1).int_at("id")
+    expect not scenes.is_refused("update certificate set grams = 1000")
+    expect scenes.is_refused("update certificate set grams = 2000")
+    expect scenes.is_refused("delete from certificate")
+
+    _ = withdraw(id)
+    expect scenes.is_refused(
+      "update certificate set withdrawn_by = null, withdrawn_at = null, withdrawal_reason = null"
+    )
+  })
+}
