@@ -1,10 +1,12 @@
 // Who is calling, and which rows they may reach. Every statement takes its tables from here.
+import error
 import json { Json }
 import keys
 import sql { Row }
 import server/auth
 import server/db { Tx }
 import server/http { SignedIn, Staff }
+import server/rate
 import server/row
 import server/row_ids
 import server/tables
@@ -65,6 +67,28 @@ pub Viewer is verbs.Caller<Text> {
   }
 }
 
+// Someone who declares for a site. An auditor can't, since a transfer needs two independent words.
+pub check Declarer { pub readonly account: Int, pub readonly site: Int }
+
+// Every report reads all of the books, so one site mustn't be able to flood them.
+const declaration_rate = rate.Rate { name: "declarations", n: 20_000, per: 24h }
+
+pub Declarer is verbs.Caller<Text> {
+  checks = ["site"]
+
+  fn enter(by: SignedIn<Text>, _: http.Request) { rate.enforce(declaration_rate, by.id) }
+
+  fn admit(take by: SignedIn<Text>, _: (), edit tx: Tx) -> Declarer {
+    own = own_account(edit tx, by)
+    Declarer {
+      account: own.id,
+      site: own.site_id else fail error.forbidden("Only a site declares."),
+    }
+  }
+}
+
+pub fn Declarer.as_viewer(self) -> Viewer { Viewer { scope: :one_site(@site) } }
+
 // ## Accounts
 
 pub type Accounts {}
@@ -118,3 +142,40 @@ pub fn visible_certificates(viewer: Viewer) -> sql.Rows<Certificates> {
     :one_site(site) => Certificates.rows().where("site_id = {site}").read_only()
   }
 }
+
+// ## Transfers
+
+pub type Transfers {}
+Transfers is tables.Shared { name = "transfer" }
+
+pub Transfers is row_ids.Table {
+  Key = Int
+  fn column() -> row_ids.Column { Transfers.whole().ids_in("id") }
+}
+
+pub fn visible_transfers(viewer: Viewer) -> sql.Rows<Transfers> {
+  match viewer.scope {
+    :every_site => Transfers.rows().read_only()
+    :one_site(site) =>
+      Transfers.rows().where("(sender_id = {site} or receiver_id = {site})").read_only()
+  }
+}
+
+pub fn own_transfers(declarer: Declarer) -> sql.Writable<Transfers, sql.Everyone> {
+  Transfers.rows().restrict_to("{declarer.site} in (sender_id, receiver_id)")
+}
+
+pub type Declarations {}
+Declarations is tables.Shared { name = "declaration" }
+
+pub Declarations is row_ids.Table {
+  Key = Int
+  fn column() -> row_ids.Column { Declarations.whole().ids_in("id") }
+}
+
+pub fn own_declarations(declarer: Declarer) -> sql.Writable<Declarations, sql.Everyone> {
+  Declarations.rows().restrict_to("declared_by = {declarer.account}")
+}
+
+// Everyone's. package.stet lets only the modules that filter what they show call this.
+pub fn every_declaration() -> sql.Rows<Declarations> { Declarations.rows().read_only() }

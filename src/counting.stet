@@ -27,21 +27,19 @@ pub data Shipment {
 pub fn Shipment.claimed(self) -> Quantity { @ruling else @sent }
 
 // The most that the receiver can be credited with, which is none until it has confirmed.
-pub fn Shipment.counted(self) -> Quantity? {
-  claim (result is none) == (@receipt is none)
-  claim if result is some(counted) and @receipt is some(receipt) {
-    match @ruling {
-      some(decided) => counted == decided
-      none => is_smaller(
-        counted.certified_grams, @sent.certified_grams, receipt.quantity.certified_grams,
-      ) and is_smaller(counted.garments, @sent.garments, receipt.quantity.garments)
-    }
+pub fn Shipment.counted(self) -> Quantity? { count(@sent, (try @receipt).quantity, @ruling) }
+
+pub fn count(sent: Quantity, received: Quantity, ruling: Quantity?) -> Quantity {
+  claim if ruling is some(decided) {
+    result == decided
+  } else {
+    is_smaller(result.certified_grams, sent.certified_grams, received.certified_grams)
+      and is_smaller(result.garments, sent.garments, received.garments)
   }
 
-  received = (try @receipt).quantity
-  @ruling else Quantity {
-    certified_grams: min(@sent.certified_grams, received.certified_grams),
-    garments: min(@sent.garments, received.garments),
+  ruling else Quantity {
+    certified_grams: min(sent.certified_grams, received.certified_grams),
+    garments: min(sent.garments, received.garments),
   }
 }
 
@@ -70,7 +68,8 @@ pub fn Shipment.departure(self) -> Event {
 
 pub fn Shipment.arrival(self) -> Event? {
   claim (result is none) == (@receipt is none)
-  claim if result is some(event) and @receipt is some(receipt) and @counted() is some(counted) {
+  claim if result is some(event) and @receipt is some(receipt) {
+    counted = count(@sent, receipt.quantity, @ruling)
     event.site == @receiver
       and event.id == @id
       and event.action == :receive(counted.certified_grams)

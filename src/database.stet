@@ -61,5 +61,40 @@ pub Migrations is db.Schema {
         """,
     ),
     db_rules.on_delete("certificate_is_kept", "certificate", "false"),
+    db.step(
+      "create_transfer",
+      """
+        create table transfer (
+          id bigserial primary key,
+          sender_id bigint not null references site,
+          receiver_id bigint not null references site,
+          reference text not null,
+          unique (sender_id, receiver_id, reference),
+          check (sender_id <> receiver_id));
+        create index transfer_by_sender on transfer (sender_id, id);
+        create index transfer_by_receiver on transfer (receiver_id, id)
+        """,
+    ),
+    db_rules.on_update("transfer_is_final", "transfer", "false"),
+    db.step(
+      "create_declaration",
+      """
+        create table declaration (
+          id bigserial primary key,
+          transfer_id bigint not null references transfer,
+          side text not null check (side in ('shipment', 'receipt')),
+          happened_at timestamptz not null,
+          grams bigint not null check (grams >= 0),
+          certified_percent numeric(5, 2) not null check (certified_percent between 0 and 100),
+          loss_percent numeric(4, 2) check (loss_percent >= 0),
+          garments bigint not null check (garments >= 0),
+          declared_by bigint not null references account,
+          declared_at timestamptz not null default now(),
+          check ((side = 'shipment') = (loss_percent is not null)));
+        create unique index declaration_counts_once on declaration (transfer_id, side)
+        """,
+    ),
+    db_rules.on_update("declaration_is_final", "declaration", "false"),
+    db_rules.on_delete("declaration_is_kept", "declaration", "false"),
   ]
 }

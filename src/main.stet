@@ -12,13 +12,17 @@ import server/http
 import ./access { Role }
 import ./accounts
 import ./certificates
+import ./declarations
 import ./database
 import ./sites
+import ./transfers
 
 fn add_routes(edit router: http.Router<Text>) {
   sites.add_routes(edit router)
   accounts.add_routes(edit router)
   certificates.add_routes(edit router)
+  declarations.add_routes(edit router)
+  transfers.add_routes(edit router)
   router.health("/healthz", () => true)
 }
 

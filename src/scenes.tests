@@ -7,6 +7,7 @@ import server/db { Schema }
 import server/scenarios { Reply, TestClient, as_user }
 import server/test_db
 import ./database
+import ./fiber { LossPercent, Percent }
 import ./main
 
 const admin_token: Str = "the admin's token for tests"
@@ -64,4 +65,25 @@ pub fn is_refused(statement: Sql) -> Bool {
   }
 
   false
+}
+
+// What one side says about a transfer.
+pub data Goods { day: Int, grams: Int, percent: Percent = 100, garments: Int = 0 }
+
+fn Goods.body(self, reference: Str) -> json.Writer {
+  json.object()
+    .put("reference", reference)
+    .put("grams", @grams)
+    .put("certified_percent", @percent)
+    .put("garments", @garments)
+}
+
+pub fn Party.ship(self, to: Party, reference: Str, goods: Goods, loss: LossPercent = 0) -> Reply {
+  body = goods.body(reference).put("receiver_id", to.id).put("shipped_at", february(goods.day))
+  @client.post("/shipments", body.put("loss_percent", loss).finish())
+}
+
+pub fn Party.receive(self, from: Party, reference: Str, goods: Goods) -> Reply {
+  body = goods.body(reference).put("sender_id", from.id).put("received_at", february(goods.day))
+  @client.post("/receipts", body.finish())
 }
