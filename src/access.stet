@@ -42,6 +42,8 @@ pub fn sign_in(request: http.SignInRequest, admin_token: keys.Key) -> auth.SignI
   })
 }
 
+pub fn as_viewer(_: Auditor) -> Viewer { Viewer { scope: :every_site } }
+
 pub fn account_of(auditor: Auditor) -> Int {
   auditor.id.to_int() else panic("sign_in names a caller by their account's id")
 }
@@ -179,3 +181,25 @@ pub fn own_declarations(declarer: Declarer) -> sql.Writable<Declarations, sql.Ev
 
 // Everyone's. package.stet lets only the modules that filter what they show call this.
 pub fn every_declaration() -> sql.Rows<Declarations> { Declarations.rows().read_only() }
+
+// ## Rulings
+
+pub type Rulings {}
+Rulings is tables.Shared { name = "ruling" }
+
+pub Rulings is row_ids.Table {
+  Key = Int
+  fn column() -> row_ids.Column { Rulings.whole().ids_in("id") }
+}
+
+pub fn all_rulings(_: Auditor) -> sql.Writable<Rulings, sql.Everyone> { Rulings.rows() }
+
+// The latest on each dispute, whoever its parties are. package.stet limits who may call this.
+pub fn current_rulings() -> sql.Rows<Rulings> {
+  Rulings.rows().read_only().where("""
+    not exists (
+      select 1 from {Rulings.rows()} later
+      where later.shipment_id = ruling.shipment_id and later.receipt_id = ruling.receipt_id
+        and later.id > ruling.id)
+    """)
+}

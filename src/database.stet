@@ -96,5 +96,22 @@ pub Migrations is db.Schema {
     ),
     db_rules.on_update("declaration_is_final", "declaration", "false"),
     db_rules.on_delete("declaration_is_kept", "declaration", "false"),
+    db.step(
+      "create_ruling",
+      """
+        create table ruling (
+          id bigserial primary key,
+          shipment_id bigint not null references declaration,
+          receipt_id bigint not null references declaration,
+          certified_grams bigint not null check (certified_grams >= 0),
+          garments bigint not null check (garments >= 0),
+          reason text not null,
+          decided_by bigint not null references account,
+          decided_at timestamptz not null default now());
+        create index ruling_by_dispute on ruling (shipment_id, receipt_id, id)
+        """,
+    ),
+    db_rules.on_update("ruling_is_final", "ruling", "false"),
+    db_rules.on_delete("ruling_is_kept", "ruling", "false"),
   ]
 }

@@ -13,6 +13,7 @@ import ./access { Role }
 import ./accounts
 import ./certificates
 import ./declarations
+import ./decisions
 import ./database
 import ./sites
 import ./transfers
@@ -23,6 +24,7 @@ fn add_routes(edit router: http.Router<Text>) {
   certificates.add_routes(edit router)
   declarations.add_routes(edit router)
   transfers.add_routes(edit router)
+  decisions.add_routes(edit router)
   router.health("/healthz", () => true)
 }
 

@@ -87,3 +87,8 @@ pub fn Party.receive(self, from: Party, reference: Str, goods: Goods) -> Reply {
   body = goods.body(reference).put("sender_id", from.id).put("received_at", february(goods.day))
   @client.post("/receipts", body.finish())
 }
+
+pub fn rule(transfer_id: Int, certified_grams: Int, garments: Int = 0) -> Reply {
+  body = json.object().put("certified_grams", certified_grams).put("garments", garments)
+  auditor().post("/transfers/{transfer_id}/rulings", body.put("reason", "Weighed again").finish())
+}

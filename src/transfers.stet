@@ -6,7 +6,7 @@ import server/db { Page, Tx }
 import server/http
 import server/row_ids { Id }
 import server/verbs { Verbs }
-import ./access { Declarations, Scope, Transfers, Viewer }
+import ./access { Declarations, Rulings, Scope, Transfers, Viewer }
 import ./counting { Garments, Quantity }
 import ./fiber { Grams, LossPercent, Percent }
 import ./fields { Paging }
@@ -20,7 +20,7 @@ pub type Side = shipment | receipt
 pub Side is Json
 pub Side is Row
 
-pub type Status = awaiting_receipt | awaiting_shipment | confirmed | disputed
+pub type Status = awaiting_receipt | awaiting_shipment | confirmed | disputed | decided
 pub Status is Json
 pub Status is Row
 
@@ -43,6 +43,21 @@ pub fn Declaration.quantity(self) -> Quantity {
   }
 }
 
+pub data Ruling is Json, Row {
+  id: Id<Rulings>,
+  shipment_id: Int,
+  receipt_id: Int,
+  certified_grams: Grams,
+  garments: Garments,
+  reason: Text,
+  decided_by: Int,
+  decided_at: Moment,
+}
+
+fn Ruling.quantity(self) -> Quantity {
+  Quantity { certified_grams: @certified_grams, garments: @garments }
+}
+
 pub data Transfer is Json {
   id: Id<Transfers>,
   sender_id: Int,
@@ -51,6 +66,7 @@ pub data Transfer is Json {
   status: Status,
   shipment: Declaration?,
   receipt: Declaration?,
+  ruling: Ruling?,
   counted: Quantity?,  // once both sides have declared
 }
 
@@ -87,15 +103,18 @@ data Match is Row {
   status: Status,
   shipment_id: Int?,
   receipt_id: Int?,
+  ruling_id: Int?,
 }
 
 fn matches(viewer: Viewer) -> sql.Rows<Match> {
   declarations = access.every_declaration()
   """
     select t.id, t.sender_id, t.receiver_id, t.reference, s.id as shipment_id, r.id as receipt_id,
+      g.id as ruling_id,
       case
         when r.id is null then 'awaiting_receipt'
         when s.id is null then 'awaiting_shipment'
+        when g.id is not null then 'decided'
         when (s.grams, s.certified_percent, s.garments) = (r.grams, r.certified_percent, r.garments)
           and s.happened_at <= r.happened_at then 'confirmed'
         else 'disputed'
@@ -103,6 +122,7 @@ fn matches(viewer: Viewer) -> sql.Rows<Match> {
     from {access.visible_transfers(viewer)} t
     left join {declarations} s on s.transfer_id = t.id and s.side = 'shipment'
     left join {declarations} r on r.transfer_id = t.id and r.side = 'receipt'
+    left join {access.current_rulings()} g on g.shipment_id = s.id and g.receipt_id = r.id
     """
 }
 
@@ -110,10 +130,15 @@ fn with_details(edit tx: Tx, viewer: Viewer, found: [Match]) -> List<Transfer> {
   ids = found.filter_map(each => each.shipment_id) + found.filter_map(each => each.receipt_id)
   rows = tx.all<Declaration>("select * from {access.every_declaration()} where id = any({ids})")
   declarations = Map.of(rows, each => (each.id.value, each))
+  ruling_ids = found.filter_map(each => each.ruling_id)
+  ruling_rows =
+    tx.all<Ruling>("select * from {access.current_rulings()} where id = any({ruling_ids})")
+  rulings = Map.of(ruling_rows, each => (each.id.value, each))
 
   found.map(each => {
     shipment = each.shipment_id.map(id => declarations[id])
     receipt = each.receipt_id.map(id => declarations[id])
+    ruling = each.ruling_id.map(id => rulings[id])
     transfer = Transfer {
       id: each.id,
       sender_id: each.sender_id,
@@ -122,15 +147,20 @@ fn with_details(edit tx: Tx, viewer: Viewer, found: [Match]) -> List<Transfer> {
       status: each.status,
       shipment,
       receipt,
-      counted: counted(shipment, receipt),
+      ruling,
+      counted: counted(shipment, receipt, ruling),
     }
 
     transfer.shown_in(viewer.scope)
   })
 }
 
-fn counted(shipment: Declaration?, receipt: Declaration?) -> Quantity? {
-  counting.count((try shipment).quantity(), (try receipt).quantity(), none)
+fn counted(shipment: Declaration?, receipt: Declaration?, ruling: Ruling?) -> Quantity? {
+  counting.count(
+    (try shipment).quantity(),
+    (try receipt).quantity(),
+    ruling.map(each => each.quantity()),
+  )
 }
 
 // Another site's transfer gets 404, as if it didn't exist.

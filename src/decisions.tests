@@ -1,0 +1,71 @@
+import keys
+import server/scenarios
+import ./scenes { Goods, Party, add_party, auditor, rule, with_server }
+
+with scenarios
+with Keys, keys.KeyChecks = scenes.test_keys()
+
+const sent = Goods { day: 2, grams: 1000, garments: 10 }
+const received = Goods { day: 3, grams: 800, garments: 8 }
+
+data Dispute { id: Int, sewing: Party, brand: Party }
+
+fn start_dispute() -> Dispute {
+  (sewing, brand) = (add_party("Sewing", "sewing"), add_party("Brand", "buyer"))
+  _ = sewing.ship(brand, "A", sent)
+  Dispute { id: brand.receive(sewing, "A", received).int_at("id"), sewing, brand }
+}
+
+test "a ruling sets what counts, and a later one replaces it" {
+  with_server(() => {
+    dispute = start_dispute()
+    for (grams, garments) in [(1000, 10), (0, 0), (900, 9)] {
+      expect rule(dispute.id, grams, garments).status() == 201
+      seen = dispute.brand.client.get("/transfers/{dispute.id}")
+      expect seen.text_at("status") == "decided" and seen.int_at("ruling.decided_by") == 1
+      expect seen.int_at("counted.certified_grams") == grams
+      expect seen.int_at("counted.garments") == garments
+    }
+
+    expect auditor().get("/transfers").int_at("items.size") == 1
+    expect auditor().get("/transfers?status=disputed").int_at("items.size") == 0
+  })
+}
+
+test "a ruling can't exceed both declarations, or leave out the garments" {
+  with_server(() => {
+    id = start_dispute().id
+    expect rule(id, 1001, 10).text_at("field") == "certified_grams"
+    expect rule(id, 1000, 11).text_at("field") == "garments"
+    partial =
+      auditor().post("/transfers/{id}/rulings", `{"certified_grams":900,"reason":"Weighed"}`)
+    expect partial.text_at("field") == "garments"
+  })
+}
+
+test "only an auditor rules, and only on a dispute" {
+  with_server(() => {
+    Dispute { id, sewing, brand } = start_dispute()
+    body = `{"certified_grams":1000,"garments":10,"reason":"We say so"}`
+    expect sewing.client.post("/transfers/{id}/rulings", body).status() == 403
+    expect rule(99, 0).status() == 404
+
+    other = sewing.ship(brand, "B", sent).int_at("id")
+    expect rule(other, 500, 5).text_at("code") == "not_disputed"
+    _ = brand.receive(sewing, "B", sent)
+    expect rule(other, 500, 5).text_at("code") == "not_disputed"
+  })
+}
+
+test "the database won't rewrite a transfer, a declaration or a ruling" {
+  with_server(() => {
+    id = start_dispute().id
+    expect scenes.is_refused("update transfer set reference = 'B'")
+    expect scenes.is_refused("update declaration set grams = 900")
+    expect scenes.is_refused("delete from declaration")
+
+    _ = rule(id, 900, 9)
+    expect scenes.is_refused("update ruling set certified_grams = 1000")
+    expect scenes.is_refused("delete from ruling")
+  })
+}
