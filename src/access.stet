@@ -179,8 +179,14 @@ pub fn own_declarations(declarer: Declarer) -> sql.Writable<Declarations, sql.Ev
   Declarations.rows().restrict_to("declared_by = {declarer.account}")
 }
 
-// Everyone's. package.stet lets only the modules that filter what they show call this.
-pub fn every_declaration() -> sql.Rows<Declarations> { Declarations.rows().read_only() }
+pub fn all_declarations(_: Auditor) -> sql.Writable<Declarations, sql.Everyone> {
+  Declarations.rows()
+}
+
+// Everyone's that aren't void. package.stet lets only modules that filter what they show call this.
+pub fn standing_declarations() -> sql.Rows<Declarations> {
+  Declarations.rows().read_only().where("voided_at is null")
+}
 
 // ## Rulings
 

@@ -113,5 +113,32 @@ pub Migrations is db.Schema {
     ),
     db_rules.on_update("ruling_is_final", "ruling", "false"),
     db_rules.on_delete("ruling_is_kept", "ruling", "false"),
+    db_rules.drop("declaration_is_final"),
+    db.step(
+      "void_declarations",
+      """
+        alter table declaration
+          add voided_by bigint references account,
+          add voided_at timestamptz,
+          add void_reason text,
+          add check (num_nulls(voided_by, voided_at, void_reason) in (0, 3));
+        drop index declaration_counts_once;
+        create unique index declaration_counts_once on declaration (transfer_id, side)
+          where voided_at is null;
+        create index declaration_by_transfer on declaration (transfer_id)
+        """,
+    ),
+    db_rules.on_update(
+      "declaration_is_only_voided",
+      "declaration",
+      """
+        old.voided_at is null
+        and (new.id, new.transfer_id, new.side, new.happened_at, new.grams, new.certified_percent,
+          new.loss_percent, new.garments, new.declared_by, new.declared_at)
+        is not distinct from
+          (old.id, old.transfer_id, old.side, old.happened_at, old.grams, old.certified_percent,
+          old.loss_percent, old.garments, old.declared_by, old.declared_at)
+        """,
+    ),
   ]
 }

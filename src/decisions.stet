@@ -1,4 +1,5 @@
-// An auditor decides how much of a disputed transfer counts.
+// An auditor decides how much of a disputed transfer counts, and strikes out declarations that
+// are mistaken. Nothing is erased, so each transfer has a history.
 import error
 import json { Json }
 import server/db { Tx }
@@ -8,10 +9,12 @@ import ./access { Auditor }
 import ./counting { Garments }
 import ./fiber { Grams }
 import ./fields { Reason }
-import ./transfers { Transfer }
+import ./transfers { Declaration, Ruling, Transfer }
 
 pub fn add_routes(edit router: http.Router<Text>) {
   router.change("POST /transfers/:id/rulings", add_ruling)
+  router.change("POST /declarations/:id/void", void_declaration)
+  router.query("GET /transfers/:id/history", show_history)
 }
 
 data NewRuling is Json { certified_grams: Grams, garments: Garments?, reason: Reason }
@@ -49,4 +52,39 @@ fn add_ruling(auditor: Auditor, edit tx: Tx, id: Int, new: NewRuling) -> Created
       {access.account_of(auditor)})
     """)
   Created(transfers.find(edit tx, access.as_viewer(auditor), id))
+}
+
+data Voiding is Json { reason: Reason }
+
+// The site can then declare again. A ruling on the void declaration no longer applies.
+fn void_declaration(auditor: Auditor, edit tx: Tx, id: Int, voiding: Voiding) -> Transfer {
+  declarations = access.all_declarations(auditor)
+  transfer_id = error.found(tx.one<Int>("select transfer_id from {declarations} where id = {id}"))
+  voided = tx.execute_and_count("""
+    update {declarations}
+    set voided_by = {access.account_of(auditor)}, voided_at = now(), void_reason = {voiding.reason}
+    where id = {id} and voided_at is null
+    """)
+  if voided == 0 {
+    fail error.conflict("That declaration is already void.", code: "already_void")
+  }
+
+  transfers.find(edit tx, access.as_viewer(auditor), transfer_id)
+}
+
+data History is Json { declarations: List<Declaration>, rulings: List<Ruling> }
+
+fn show_history(auditor: Auditor, edit tx: Tx, id: Int) -> History {
+  declarations = tx.all<Declaration>(
+    "select * from {access.all_declarations(auditor)} where transfer_id = {id} order by id"
+  )
+
+  // A transfer is only ever added along with its first declaration.
+  if declarations.is_empty() { fail error.not_found() }
+
+  ids = declarations.map(each => each.id.value)
+  rulings = tx.all<Ruling>(
+    "select * from {access.all_rulings(auditor)} where shipment_id = any({ids}) order by id"
+  )
+  History { declarations, rulings }
 }

@@ -69,3 +69,38 @@ test "the database won't rewrite a transfer, a declaration or a ruling" {
     expect scenes.is_refused("delete from ruling")
   })
 }
+
+test "a void declaration can be made again, and the ruling on it lapses" {
+  with_server(() => {
+    Dispute { id, sewing, brand } = start_dispute()
+    receipt_id = rule(id, 1000, 10).int_at("receipt.id")
+    expect brand.client.post("/declarations/{receipt_id}/void", `{"reason":"Oops"}`).status() == 403
+    expect scenes.void(receipt_id).text_at("status") == "awaiting_receipt"
+
+    again = brand.receive(sewing, "A", Goods { ..received, grams: 700 })
+    expect again.text_at("status") == "disputed" and again.int_at("counted.certified_grams") == 700
+
+    // A retry names the old declaration, so it can't strike out the new one.
+    expect scenes.void(receipt_id).status() == 409 and scenes.void(99).status() == 404
+    expect scenes.void(again.int_at("shipment.id")).text_at("status") == "awaiting_shipment"
+    expect scenes.void(again.int_at("receipt.id")).text_at("status") == "void"
+  })
+}
+
+test "the history keeps void declarations and replaced rulings, for auditors alone" {
+  with_server(() => {
+    Dispute { id, sewing, brand } = start_dispute()
+    _ = rule(id, 1000, 10)
+    _ = scenes.void(rule(id, 900, 9).int_at("receipt.id"))
+    _ = brand.receive(sewing, "A", sent)
+
+    history = auditor().get("/transfers/{id}/history")
+    expect history.int_at("declarations.size") == 3 and history.int_at("rulings.size") == 2
+    expect history.text_at("declarations.1.void_reason") == "Mistyped"
+    expect brand.client.get("/transfers/{id}/history").status() == 403
+    expect auditor().get("/transfers/99/history").status() == 404
+    expect scenes.is_refused(
+      "update declaration set void_reason = 'No' where voided_at is not null"
+    )
+  })
+}

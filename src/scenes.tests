@@ -92,3 +92,7 @@ pub fn rule(transfer_id: Int, certified_grams: Int, garments: Int = 0) -> Reply 
   body = json.object().put("certified_grams", certified_grams).put("garments", garments)
   auditor().post("/transfers/{transfer_id}/rulings", body.put("reason", "Weighed again").finish())
 }
+
+pub fn void(declaration_id: Int) -> Reply {
+  auditor().post("/declarations/{declaration_id}/void", `{"reason":"Mistyped"}`)
+}

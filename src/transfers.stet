@@ -20,7 +20,7 @@ pub type Side = shipment | receipt
 pub Side is Json
 pub Side is Row
 
-pub type Status = awaiting_receipt | awaiting_shipment | confirmed | disputed | decided
+pub type Status = awaiting_receipt | awaiting_shipment | confirmed | disputed | decided | void
 pub Status is Json
 pub Status is Row
 
@@ -34,6 +34,9 @@ pub data Declaration is Json, Row {
   garments: Garments,
   declared_by: Int,
   declared_at: Moment,
+  voided_by: Int?,
+  voided_at: Moment?,
+  void_reason: Text?,
 }
 
 pub fn Declaration.quantity(self) -> Quantity {
@@ -107,11 +110,12 @@ data Match is Row {
 }
 
 fn matches(viewer: Viewer) -> sql.Rows<Match> {
-  declarations = access.every_declaration()
+  declarations = access.standing_declarations()
   """
     select t.id, t.sender_id, t.receiver_id, t.reference, s.id as shipment_id, r.id as receipt_id,
       g.id as ruling_id,
       case
+        when s.id is null and r.id is null then 'void'
         when r.id is null then 'awaiting_receipt'
         when s.id is null then 'awaiting_shipment'
         when g.id is not null then 'decided'
@@ -128,7 +132,7 @@ fn matches(viewer: Viewer) -> sql.Rows<Match> {
 
 fn with_details(edit tx: Tx, viewer: Viewer, found: [Match]) -> List<Transfer> {
   ids = found.filter_map(each => each.shipment_id) + found.filter_map(each => each.receipt_id)
-  rows = tx.all<Declaration>("select * from {access.every_declaration()} where id = any({ids})")
+  rows = tx.all<Declaration>("select * from {access.standing_declarations()} where id = any({ids})")
   declarations = Map.of(rows, each => (each.id.value, each))
   ruling_ids = found.filter_map(each => each.ruling_id)
   ruling_rows =
