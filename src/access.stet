@@ -122,6 +122,14 @@ pub Sites is row_ids.Table {
 // Everyone sees the list of sites, since a declaration has to name the other party.
 pub fn sites() -> sql.Rows<Sites> { Sites.rows().read_only() }
 
+// The sites whose balances the viewer may see.
+pub fn reported_sites(viewer: Viewer) -> sql.Rows<Sites> {
+  match viewer.scope {
+    :every_site => sites()
+    :one_site(site) => sites().where("id = {site}")
+  }
+}
+
 pub fn all_sites(_: Auditor) -> sql.Writable<Sites, sql.Everyone> { Sites.rows() }
 
 // ## Certificates
@@ -137,6 +145,9 @@ pub Certificates is row_ids.Table {
 pub fn all_certificates(_: Auditor) -> sql.Writable<Certificates, sql.Everyone> {
   Certificates.rows()
 }
+
+// For working out balances. package.stet limits who may call this.
+pub fn every_certificate() -> sql.Rows<Certificates> { Certificates.rows().read_only() }
 
 pub fn visible_certificates(viewer: Viewer) -> sql.Rows<Certificates> {
   match viewer.scope {
@@ -154,6 +165,9 @@ pub Transfers is row_ids.Table {
   Key = Int
   fn column() -> row_ids.Column { Transfers.whole().ids_in("id") }
 }
+
+// For working out balances. package.stet limits who may call this.
+pub fn every_transfer() -> sql.Rows<Transfers> { Transfers.rows().read_only() }
 
 pub fn visible_transfers(viewer: Viewer) -> sql.Rows<Transfers> {
   match viewer.scope {

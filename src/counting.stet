@@ -47,6 +47,28 @@ spec fn is_smaller(chosen: Int, a: Int, b: Int) -> Bool {
   chosen <= a and chosen <= b and (chosen == a or chosen == b)
 }
 
+// A garment is supported if there's fiber for all that was claimed of it, so a shipment with half
+// of its fiber has half of its garments. Until it's received, the sender's figures are all there
+// is.
+pub fn Shipment.supported_garments(self, supported: Grams) -> Garments {
+  spec claimed = @claimed()
+  spec counted = @counted() else claimed
+  spec grams = min(supported, counted.certified_grams)
+  claim result <= counted.garments <= claimed.garments
+  claim result * claimed.certified_grams <= claimed.garments * grams
+  claim if claimed.certified_grams == 0 {
+    result == 0
+  } else {
+    result == counted.garments or (result + 1) * claimed.certified_grams > claimed.garments * grams
+  }
+
+  promised = @claimed()
+  if promised.certified_grams == 0 { return 0 }
+  limit = @counted() else promised
+  covered = promised.garments * min(supported, limit.certified_grams) / promised.certified_grams
+  min(covered, limit.garments)
+}
+
 // Within an instant, fiber arrives before shipments leave, so it can support them. But goods that
 // leave and arrive in one instant come last, so that a chain of them doesn't depend on their ids.
 const arrival_turn: u8 = 0

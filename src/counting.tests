@@ -51,3 +51,16 @@ test "two sites can't support each other by shipping in a circle" {
 test "of two shipments that leave together, the one with the lower id is served first" {
   expect support([confirmed(2, 1, 2, 2, 3), confirmed(1, 1, 3, 2, 3)]) == [100, 0]
 }
+
+test "garments are supported in whole numbers, and no more than count" {
+  shirts = Shipment { ..confirmed(1, 1, 2, 1, 2), sent: quantity(1000, 10), receipt: none }
+  expect shirts.supported_garments(1000) == 10 and shirts.supported_garments(999) == 9
+  expect shirts.supported_garments(99) == 0
+  expect Shipment { ..shirts, sent: quantity(0, 10) }.supported_garments(0) == 0
+
+  fewer = Shipment { ..shirts, receipt: Receipt { at: at(2), quantity: quantity(1000, 8) } }
+  expect fewer.supported_garments(1000) == 8 and fewer.supported_garments(500) == 5
+
+  weaker = Shipment { ..shirts, receipt: Receipt { at: at(2), quantity: quantity(600, 10) } }
+  expect weaker.supported_garments(1000) == 6
+}

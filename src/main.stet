@@ -14,6 +14,7 @@ import ./accounts
 import ./certificates
 import ./declarations
 import ./decisions
+import ./reports
 import ./database
 import ./sites
 import ./transfers
@@ -25,6 +26,7 @@ fn add_routes(edit router: http.Router<Text>) {
   declarations.add_routes(edit router)
   transfers.add_routes(edit router)
   decisions.add_routes(edit router)
+  reports.add_routes(edit router)
   router.health("/healthz", () => true)
 }
 

@@ -1,0 +1,58 @@
+// Each report reads the books as they are at one moment, and replays them.
+import error
+import json { Json }
+import server/db { Page }
+import server/http
+import server/rate
+import server/verbs { Verbs }
+import ./access { Viewer }
+import ./audit { Books, Line, Totals }
+import ./books
+import ./sites { Site }
+
+pub fn add_routes(edit router: http.Router<Text>) {
+  router.with(http.Options { time_limit: 2m, cpu: 10s, memory: 2 << 30 }, group => {
+    group.read("GET /balances", list_balances)
+    group.read("GET /sites/:id/ledger", show_ledger)
+  })
+}
+
+// A report is costly, so a site mustn't be able to keep the auditors waiting.
+const report_rate = rate.Rate { name: "reports", n: 120, per: 1h }
+
+fn limit_reports(viewer: Viewer) {
+  if viewer.scope is :one_site(site) { rate.enforce(report_rate, "{site}") }
+}
+
+data Listed<T> { items: List<T> }
+Listed<T: Json> is Json
+
+fn list_balances(viewer: Viewer, request: http.Request) -> Listed<Totals> {
+  limit_reports(viewer)
+  (site_ids, all) = db.snapshot(tx => {
+    (tx.all<Int>("select id from {access.reported_sites(viewer)} order by id"), books.load(edit tx))
+  })
+
+  Listed { items: request.compute(() => all.totals(site_ids)) }
+}
+
+type PageSize = Int where 1 <= it <= 10_000
+
+// A report's rows aren't stored, so its `after` is a count of them.
+data Window is http.Query { after: Size = 0, limit: PageSize = 1000 }
+
+fn Window.page_of<T: Copy>(self, all: [T]) -> Page<T> {
+  rest = all[min(@after, all.size)..]
+  next: Text? = if rest.size > @limit { "{@after + @limit}" } else { none }
+  Page { items: copy rest.first_items(@limit), next }
+}
+
+fn show_ledger(viewer: Viewer, request: http.Request, id: Int, window: Window) -> Page<Line> {
+  limit_reports(viewer)
+  all = db.snapshot(tx => {
+    _ = error.found(tx.find<Site>(access.reported_sites(viewer), id))
+    books.load(edit tx)
+  })
+
+  request.compute(() => window.page_of(all.lines(id)))
+}

@@ -1,0 +1,118 @@
+import keys
+import server/scenarios { kill, start }
+import ./scenes { Goods, Party, add_party, auditor, certify, with_server }
+import ./fiber
+
+with scenarios
+with Keys, keys.KeyChecks = scenes.test_keys()
+
+data Chain { spinner: Party, mill: Party, sewing: Party, brand: Party }
+
+fn deliver(from: Party, to: Party, reference: Str, goods: Goods, loss: fiber.LossPercent = 0) {
+  expect from.ship(to, reference, goods, loss).status() == 201
+  expect to.receive(from, reference, Goods { ..goods, day: goods.day + 1 }).status() == 201
+}
+
+// Two certificates, of 60 kg and 40 kg, are just enough for 324 shirts with 200 g in each.
+fn honest_chain() -> Chain {
+  chain = Chain {
+    spinner: add_party("Spinner", "spinner"),
+    mill: add_party("Mill", "mill"),
+    sewing: add_party("Sewing", "sewing"),
+    brand: add_party("Brand", "buyer"),
+  }
+
+  _ = certify("TC-1", chain.spinner.id, 60_000, 1)
+  _ = certify("TC-2", chain.spinner.id, 40_000, 2)
+  deliver(chain.spinner, chain.mill, "yarn", Goods { day: 3, grams: 90_000 }, loss: 10)
+  deliver(
+    chain.mill,
+    chain.sewing,
+    "cloth",
+    Goods { day: 5, grams: 162_000, percent: 50 },
+    loss: 10,
+  )
+  shirts = Goods { day: 7, grams: 129_600, percent: 50, garments: 324 }
+  deliver(chain.sewing, chain.brand, "shirts", shirts, loss: 20)
+  chain
+}
+
+// One column of the balances, by site.
+fn column(name: Str) -> List<Int> {
+  reply = auditor().get("/balances")
+  List.filled_by(reply.int_at("items.size"), i => reply.int_at("items.{i}.{name}"))
+}
+
+test "fiber flows down the chain, less each site's loss, and outlasts a restart" {
+  with_server(() => {
+    _ = honest_chain()
+    _ = scenes.add_site("Idle", "gin")
+    kill()
+    start([])
+    expect column("received_grams") == [100_000, 90_000, 81_000, 64_800, 0]
+    expect column("lost_grams") == [10_000, 9000, 16_200, 0, 0]
+    expect column("supported_grams") == [90_000, 81_000, 64_800, 0, 0]
+    expect column("balance_grams") == [0, 0, 0, 64_800, 0]
+    expect column("supported_garments") == [0, 0, 324, 0, 0]
+  })
+}
+
+test "a late declaration of an early shipment changes all that follows" {
+  with_server(() => {
+    chain = honest_chain()
+    sold = chain.spinner.ship(chain.brand, "on the side", Goods { day: 2, grams: 50_000 })
+    expect column("supported_grams") == [95_000, 40_500, 32_400, 0]
+    expect column("claimed_garments")[2] == 324 and column("supported_garments")[2] == 162
+
+    _ = scenes.void(sold.int_at("shipment.id"))
+    expect column("supported_garments")[2] == 324
+  })
+}
+
+test "a dispute credits the smaller quantity and holds the rest back, until it's decided" {
+  with_server(() => {
+    (spinner, mill) = (add_party("Spinner", "spinner"), add_party("Mill", "mill"))
+    _ = certify("TC-1", spinner.id, 1000, 1)
+    id = spinner.ship(mill, "A", Goods { day: 2, grams: 1000 }).int_at("id")
+    expect column("balance_grams") == [0, 0]
+    _ = mill.receive(spinner, "A", Goods { day: 3, grams: 800 })
+    expect column("balance_grams") == [0, 800]
+    _ = scenes.rule(id, 900)
+    expect column("balance_grams") == [100, 900]
+  })
+}
+
+test "a ledger has a line for each event, a page at a time" {
+  with_server(() => {
+    chain = honest_chain()
+    _ = scenes.withdraw(2)
+    expect auditor().get("/sites/{chain.mill.id}/ledger").json_at("items")
+      == `[{"type":"receipt","transfer_id":1,"at":"2027-02-04T00:00:00.000Z","counted_grams":90000,`
+        + `"added_grams":54000,"balance_grams":54000},`
+        + `{"type":"shipment","transfer_id":3,"at":"2027-02-05T00:00:00.000Z","claimed_grams":81000,`
+        + `"supported_grams":48600,"lost_grams":5400,"balance_grams":0}]`
+
+    path = "/sites/{chain.spinner.id}/ledger"
+    first = auditor().get("{path}?limit=2")
+    expect first.int_at("items.0.added_grams") == 60_000
+      and first.int_at("items.1.added_grams") == 0
+    rest = auditor().get("{path}?limit=1&after={first.text_at("next")}")
+    expect rest.text_at("items.0.type") == "shipment" and not rest.contains(`"next"`)
+    expect auditor().get("{path}?after=99").int_at("items.size") == 0
+    expect auditor().get("/sites/99/ledger").status() == 404
+  })
+}
+
+test "a site sees only its own balance and ledger, and only so often" {
+  with_server(() => {
+    Chain { spinner, mill, .. } = honest_chain()
+    own = mill.client.get("/balances")
+    expect own.int_at("items.size") == 1 and own.int_at("items.0.site_id") == mill.id
+    expect mill.client.get("/sites/{mill.id}/ledger").status() == 200
+    expect mill.client.get("/sites/{spinner.id}/ledger").status() == 404
+
+    for _ in 0..120 { _ = mill.client.get("/sites/99/ledger") }
+    expect mill.client.get("/balances").status() == 429
+    expect spinner.client.get("/balances").status() == 200
+  })
+}
