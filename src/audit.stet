@@ -1,4 +1,4 @@
-// What the books show: each site's totals, and its ledger line by line.
+// What the books show: each site's totals and ledger, and where claims first exceed supply.
 import json { Json }
 import ./counting { Certificate, Shipment }
 import ./ledger { Entry, Event }
@@ -106,4 +106,92 @@ fn line_of(entry: Entry) -> Line {
 
 pub fn Books.lines(self, site: Int) -> List<Line> {
   ledger.replay(@events()).entries.filter(entry => entry.event.site == site).map(line_of)
+}
+
+// ## Where claims first exceed supply
+
+pub data Shortfall is Json {
+  transfer_id: Int,
+  at: Moment,
+  available_grams: Int,  // the site's balance as the shipment left, before its production loss
+  claimed_grams: Int,
+  supported_grams: Int,
+}
+
+pub data ShortSite is Json {
+  site_id: Int,
+  first: Shortfall,
+
+  // The first that there would be even if every supplier had supported all that counts. Without
+  // one, the site's own books add up, and the fault is further up the chain.
+  first_own: Shortfall?,
+}
+
+fn shortfall_in(entry: Entry) -> Shortfall? {
+  claim (result is not none) == is_short(entry)
+  claim if result is some(found) {
+    found.transfer_id == entry.event.id and found.at == entry.event.at
+  }
+
+  :ship(claimed, _) = entry.event.action else return none
+  if entry.supported >= claimed { return none }
+  Shortfall {
+    transfer_id: entry.event.id,
+    at: entry.event.at,
+    available_grams: entry.balance + entry.drawn,
+    claimed_grams: claimed,
+    supported_grams: entry.supported,
+  }
+}
+
+spec fn is_short(entry: Entry) -> Bool {
+  entry.event.action is :ship(claimed, _) and entry.supported < claimed
+}
+
+// By site, and earliest first.
+fn first_shortfalls(events: [Event]) -> Map<Int, Shortfall> {
+  first_in(ledger.replay(events).entries)
+}
+
+fn first_in(entries: [Entry]) -> Map<Int, Shortfall> {
+  proved require ledger.is_in_order(entries)
+
+  // No site that was short is missed, and none was short any earlier.
+  claim every entry in entries {
+    if is_short(entry) {
+      result.get(entry.event.site) is some(first) and first.at <= entry.event.at
+    }
+  }
+
+  // No site is accused unless that shipment of its own was short.
+  claim every site, first in result {
+    any entry in entries {
+      is_short(entry)
+        and entry.event.site == site
+        and entry.event.id == first.transfer_id
+        and entry.event.at == first.at
+    }
+  }
+
+  var firsts = Map<Int, Shortfall>()
+  for entry in entries {
+    if firsts.has(entry.event.site) { continue }
+    if shortfall_in(entry) is some(found) { firsts[entry.event.site] = found }
+  }
+
+  firsts
+}
+
+// Treats a receipt as if it came with a certificate of its own.
+fn at_face_value(event: Event) -> Event {
+  :receive(counted) = event.action else return event
+  Event { ..event, action: :certify(counted) }
+}
+
+// Earliest first.
+pub fn Books.short_sites(self) -> List<ShortSite> {
+  events = @events()
+  own = first_shortfalls(events.map(at_face_value))
+  first_shortfalls(events)
+    .map((site_id, first) => ShortSite { site_id, first, first_own: own.get(site_id) })
 }

@@ -71,6 +71,12 @@ pub spec fn adds_up(entries: [Entry]) -> Bool {
     and is_right(last, held(before, last.event.site), in_transit(before, last.event.id))
 }
 
+pub spec fn is_in_order(entries: [Entry]) -> Bool {
+  every i in 0..entries.size {
+    every j in i..entries.size { entries[i].event.at <= entries[j].event.at }
+  }
+}
+
 // ## Replaying
 
 pub type Ledger {
@@ -130,9 +136,7 @@ fn Ledger.post(edit self, event: Event) {
 // The events may be in any order.
 pub fn replay(events: [Event]) -> Ledger {
   claim is_permutation(result.entries.map(entry => entry.event), events)
-  claim every i in 1..result.entries.size {
-    result.entries[i - 1].event.at <= result.entries[i].event.at
-  }
+  claim is_in_order(result.entries)
 
   ordered = events.sorted_by(event => (event.at, event.turn, event.id))
   var ledger = Ledger {}

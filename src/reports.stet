@@ -5,8 +5,8 @@ import server/db { Page }
 import server/http
 import server/rate
 import server/verbs { Verbs }
-import ./access { Viewer }
-import ./audit { Books, Line, Totals }
+import ./access { Auditor, Viewer }
+import ./audit { Books, Line, ShortSite, Totals }
 import ./books
 import ./sites { Site }
 
@@ -14,6 +14,7 @@ pub fn add_routes(edit router: http.Router<Text>) {
   router.with(http.Options { time_limit: 2m, cpu: 10s, memory: 2 << 30 }, group => {
     group.read("GET /balances", list_balances)
     group.read("GET /sites/:id/ledger", show_ledger)
+    group.read("GET /shortfalls", list_shortfalls)
   })
 }
 
@@ -55,4 +56,9 @@ fn show_ledger(viewer: Viewer, request: http.Request, id: Int, window: Window) -
   })
 
   request.compute(() => window.page_of(all.lines(id)))
+}
+
+fn list_shortfalls(_: Auditor, request: http.Request) -> Listed<ShortSite> {
+  all = db.snapshot(tx => books.load(edit tx))
+  Listed { items: request.compute(() => all.short_sites()) }
 }

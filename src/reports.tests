@@ -116,3 +116,31 @@ test "a site sees only its own balance and ledger, and only so often" {
     expect spinner.client.get("/balances").status() == 200
   })
 }
+
+test "auditors see where claims first exceed supply, and whose fault it is" {
+  with_server(() => {
+    Chain { spinner, mill, sewing, brand } = honest_chain()
+    expect auditor().get("/shortfalls").int_at("items.size") == 0
+
+    // The mill sells half of its yarn on the side, and later some that it doesn't have at all.
+    _ = mill.ship(brand, "on the side", Goods { day: 4, grams: 45_000 })
+    _ = mill.ship(brand, "more", Goods { day: 20, grams: 1 })
+
+    // Fiber that comes too late doesn't help, though the mill's total then looks sufficient.
+    _ = certify("TC-3", mill.id, 500_000, 21)
+
+    reply = auditor().get("/shortfalls")
+    expect reply.int_at("items.size") == 2
+    expect reply.int_at("items.0.site_id") == mill.id
+    expect reply.text_at("items.0.first.at").starts_with("2027-02-05")
+    expect reply.int_at("items.0.first.available_grams") == 45_000
+    expect reply.int_at("items.0.first.claimed_grams") == 81_000
+    expect reply.int_at("items.0.first.supported_grams") == 40_500
+    expect reply.json_at("items.0.first_own") == reply.json_at("items.0.first")
+
+    // The sewing factory is short too, but only because the mill was.
+    expect reply.int_at("items.1.site_id") == sewing.id
+    expect not reply.json_at("items.1").contains("first_own")
+    expect spinner.client.get("/shortfalls").status() == 403
+  })
+}
