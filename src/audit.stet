@@ -1,4 +1,5 @@
-// What the books show: each site's totals and ledger, and where claims first exceed supply.
+// What the books show: each site's totals and ledger, where claims first exceed supply, and what
+// rests on a certificate.
 import json { Json }
 import ./counting { Certificate, Shipment }
 import ./ledger { Entry, Event }
@@ -8,9 +9,11 @@ pub data Books {
   shipments: Map<Int, Shipment>,  // by their ids
 }
 
-fn Books.events(self) -> List<Event> {
-  var events = @certificates.map(certificate => certificate.event())
-  for _, shipment in @shipments {
+fn Books.events(self) -> List<Event> { events_of(@certificates, @shipments) }
+
+fn events_of(certificates: [Certificate], shipments: Map<Int, Shipment>) -> List<Event> {
+  var events = certificates.map(certificate => certificate.event())
+  for _, shipment in shipments {
     events.push(shipment.departure())
     if shipment.arrival() is some(arrival) { events.push(arrival) }
   }
@@ -194,4 +197,45 @@ pub fn Books.short_sites(self) -> List<ShortSite> {
   own = first_shortfalls(events.map(at_face_value))
   first_shortfalls(events)
     .map((site_id, first) => ShortSite { site_id, first, first_own: own.get(site_id) })
+}
+
+// ## What rests on a certificate
+
+pub data Affected is Json {
+  transfer_id: Int,
+  sender_id: Int,
+  receiver_id: Int,
+  at: Moment,
+  grams_losing_support: Int,
+  garments_losing_support: Int,
+}
+
+// The shipments that have less support without the certificate than with it, earliest first. The
+// answer is the same before and after it's withdrawn.
+pub fn Books.resting_on(self, certificate: Int) -> List<Affected> {
+  certificates = @certificates.map(each => Certificate {
+    ..each,
+    is_withdrawn: each.is_withdrawn and each.id != certificate,
+  })
+
+  standing = ledger.replay(events_of(certificates, @shipments))
+  withdrawn = standing.without(certificate)
+
+  var affected = List<Affected>()
+  for i, entry in standing.entries {
+    (before, after) = (entry.supported, withdrawn.entries[i].supported)
+    if before == after { continue }
+    shipment = @shipments[entry.event.id]
+    affected.push(Affected {
+      transfer_id: shipment.id,
+      sender_id: shipment.sender,
+      receiver_id: shipment.receiver,
+      at: shipment.left_at,
+      grams_losing_support: before - after,
+      garments_losing_support: shipment.supported_garments(before)
+        - shipment.supported_garments(after),
+    })
+  }
+
+  affected
 }

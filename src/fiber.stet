@@ -61,3 +61,20 @@ pub fn draw(balance: Int, claimed: Grams, loss: LossPercent) -> Draw {
   if balance >= needed { return Draw { drawn: needed, supported: claimed } }
   Draw { drawn: balance, supported: balance * kept / whole }
 }
+
+// A smaller balance never supports more, and never leaves more behind.
+pub proof fn less_gives_less(
+  claimed: Int,
+  loss: LossPercent,
+  small: Int,
+  small_drawn: Int,
+  small_supported: Int,
+  large: Int,
+  large_drawn: Int,
+  large_supported: Int,
+) {
+  require small <= large
+  require is_fair_draw(small_drawn, small_supported, small, claimed, loss)
+  require is_fair_draw(large_drawn, large_supported, large, claimed, loss)
+  claim small_supported <= large_supported and small - small_drawn <= large - large_drawn
+}

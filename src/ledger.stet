@@ -149,3 +149,70 @@ pub fn replay(events: [Event]) -> Ledger {
 
   ledger
 }
+
+// ## Withdrawing a certificate
+
+fn emptied(event: Event, certificate: Int) -> Event {
+  if event.action is :certify(_) and event.id == certificate {
+    Event { ..event, action: :certify(0) }
+  } else {
+    event
+  }
+}
+
+// The ledger as it would be if that certificate were withdrawn, entry for entry.
+pub fn Ledger.without(self, certificate: Int) -> Ledger {
+  proved require is_in_order(@entries)
+  claim result.entries.size == @entries.size
+  claim every i, entry in result.entries { entry.event == emptied(@entries[i].event, certificate) }
+  claim every entry in result.entries {
+    if entry.event.action is :certify(_) and entry.event.id == certificate { entry.added == 0 }
+  }
+
+  // A withdrawal never gives any shipment more support.
+  claim every i, entry in result.entries { entry.supported <= @entries[i].supported }
+
+  var after = Ledger {}
+  for done, entry in @entries {
+    invariant after.entries.size == done
+    invariant every i in 0..done {
+      after.entries[i].event == emptied(@entries[i].event, certificate)
+        and after.entries[i].supported <= @entries[i].supported
+    }
+
+    invariant every site: Int { held(after.entries, site) <= held(@entries[..done], site) }
+    invariant every id: Int {
+      in_transit(after.entries, id) <= in_transit(@entries[..done], id)
+    }
+
+    spec had = held(after.entries, entry.event.site)
+    after.post(emptied(entry.event, certificate))
+    proof each_is_right(@entries, done)
+    if entry.event.action is :ship(claimed, loss) {
+      spec posted = after.entries[done]
+      proof fiber.less_gives_less(
+        claimed,
+        loss,
+        had,
+        posted.drawn,
+        posted.supported,
+        held(@entries[..done], entry.event.site),
+        entry.drawn,
+        entry.supported,
+      )
+    }
+  }
+
+  after
+}
+
+proof fn each_is_right(entries: [Entry], at: Int) {
+  require adds_up(entries), 0 <= at < entries.size
+  claim is_right(
+    entries[at],
+    held(entries[..at], entries[at].event.site),
+    in_transit(entries[..at], entries[at].event.id),
+  )
+
+  if at < entries.size - 1 { each_is_right(entries[..entries.size - 1], at) }
+}

@@ -6,7 +6,7 @@ import server/http
 import server/rate
 import server/verbs { Verbs }
 import ./access { Auditor, Viewer }
-import ./audit { Books, Line, ShortSite, Totals }
+import ./audit { Affected, Line, ShortSite, Totals }
 import ./books
 import ./sites { Site }
 
@@ -15,6 +15,7 @@ pub fn add_routes(edit router: http.Router<Text>) {
     group.read("GET /balances", list_balances)
     group.read("GET /sites/:id/ledger", show_ledger)
     group.read("GET /shortfalls", list_shortfalls)
+    group.read("GET /certificates/:id/impact", show_impact)
   })
 }
 
@@ -61,4 +62,28 @@ fn show_ledger(viewer: Viewer, request: http.Request, id: Int, window: Window) -
 fn list_shortfalls(_: Auditor, request: http.Request) -> Listed<ShortSite> {
   all = db.snapshot(tx => books.load(edit tx))
   Listed { items: request.compute(() => all.short_sites()) }
+}
+
+data Impact is Json {
+  certificate_id: Int,
+  is_withdrawn: Bool,
+  garments_losing_support: Int,
+  shipments_losing_support: Int,
+  shipments: Page<Affected>,
+}
+
+// For a certificate that still stands, this is what would happen.
+fn show_impact(_: Auditor, request: http.Request, id: Int, window: Window) -> Impact {
+  all = db.snapshot(tx => books.load(edit tx))
+  is_withdrawn = error.found(all.certificates.first_where(each => each.id == id)).is_withdrawn
+  request.compute(() => {
+    affected = all.resting_on(id)
+    Impact {
+      certificate_id: id,
+      is_withdrawn,
+      garments_losing_support: affected.sum(each => each.garments_losing_support),
+      shipments_losing_support: affected.size,
+      shipments: window.page_of(affected),
+    }
+  })
 }
