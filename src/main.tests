@@ -1,0 +1,67 @@
+import json
+import keys
+import server/access_test { Customer }
+import server/scenarios { becomes_true }
+import ./scenes { Goods, add_party, auditor, with_server }
+
+with scenarios
+with Keys, keys.KeyChecks = scenes.test_keys()
+
+const yarn = Goods { day: 2, grams: 1000 }
+
+test "whatever fails, a shipment that was acknowledged is kept, and none counts twice" {
+  set_time_limit(120s)
+  with_server(() => {
+    (spinner, mill) = (add_party("Spinner", "spinner"), add_party("Mill", "mill"))
+    first = simulate(() => spinner.ship(mill, "A", yarn))
+    expect becomes_true(5m, () => auditor().get("/balances").end is :status(200))
+
+    again = spinner.ship(mill, "A", yarn).status()
+    expect again == 409 or (again == 201 and first.end is not :status(201))
+    expect auditor().get("/balances").int_at("items.0.claimed_grams") == 1000
+  })
+}
+
+// A short chain, with a dispute in it, and two of everything for paging.
+fn set_up_supplier(name: Str) -> Customer {
+  (mill, sewing) = (add_party("{name} mill", "mill"), add_party("{name} sewing", "sewing"))
+  brand = add_party("{name} brand", "buyer")
+  shirts = Goods { ..yarn, garments: 5 }
+  for reference in ["{name} A", "{name} B"] {
+    _ = scenes.certify(reference, mill.id, 1000, 1)
+    _ = mill.ship(sewing, reference, yarn)
+    _ = sewing.receive(mill, reference, Goods { ..yarn, grams: 900 })
+    _ = sewing.ship(brand, reference, shirts)
+    _ = brand.receive(sewing, reference, shirts)
+  }
+
+  _ = auditor()
+    .post("/accounts", json.object().put("name", "{name} auditor").put("role", "auditor").finish())
+
+  Customer {
+    people: [mill.client, sewing.client, brand.client],
+    staff: [auditor()],
+    staff_only: [
+      "/accounts/*",
+      "POST /sites",
+      "POST /certificates",
+      "/certificates/:id/*",
+      "/transfers/:id/rulings",
+      "/transfers/:id/history",
+      "/declarations/*",
+      "/shortfalls",
+    ],
+  }
+}
+
+// This finds each route by itself, including any that's added later.
+test "each route keeps unrelated sites apart" {
+  set_time_limit(5m)
+  access_test.run(with_server, set_up_supplier, [
+    :shared_reply("GET /sites"),
+
+    // A site may name any other as the second party to its own declaration.
+    :shared_input("POST /shipments", "receiver_id"),
+    :shared_input("POST /receipts", "sender_id"),
+  ])
+}
