@@ -4,6 +4,7 @@ import json { Json }
 import server/db { Page }
 import server/http
 import server/rate
+import server/slots
 import server/verbs { Verbs }
 import ./access { Auditor, Viewer }
 import ./audit { Affected, Line, ShortSite, Totals }
@@ -26,16 +27,27 @@ fn limit_reports(viewer: Viewer) {
   if viewer.scope is :one_site(site) { rate.enforce(report_rate, "{site}") }
 }
 
+// Each report holds all of the books in memory, so only a few run at once.
+fn in_turn<R>(make_report: fn() -> R fails error.Error) -> R {
+  slots.run_when_free("reports", () => 3, 1m, max_per_tenant: 2, make_report)
+    else fail error.unavailable("Too many reports are waiting.", code: "busy")
+}
+
 data Listed<T> { items: List<T> }
 Listed<T: Json> is Json
 
 fn list_balances(viewer: Viewer, request: http.Request) -> Listed<Totals> {
   limit_reports(viewer)
-  (site_ids, all) = db.snapshot(tx => {
-    (tx.all<Int>("select id from {access.reported_sites(viewer)} order by id"), books.load(edit tx))
-  })
+  in_turn(() => {
+    (site_ids, all) = db.snapshot(tx => {
+      (
+        tx.all<Int>("select id from {access.reported_sites(viewer)} order by id"),
+        books.load(edit tx),
+      )
+    })
 
-  Listed { items: request.compute(() => all.totals(site_ids)) }
+    Listed { items: request.compute(() => all.totals(site_ids)) }
+  })
 }
 
 type PageSize = Int where 1 <= it <= 10_000
@@ -51,17 +63,21 @@ fn Window.page_of<T: Copy>(self, all: [T]) -> Page<T> {
 
 fn show_ledger(viewer: Viewer, request: http.Request, id: Int, window: Window) -> Page<Line> {
   limit_reports(viewer)
-  all = db.snapshot(tx => {
-    _ = error.found(tx.find<Site>(access.reported_sites(viewer), id))
-    books.load(edit tx)
-  })
+  in_turn(() => {
+    all = db.snapshot(tx => {
+      _ = error.found(tx.find<Site>(access.reported_sites(viewer), id))
+      books.load(edit tx)
+    })
 
-  request.compute(() => window.page_of(all.lines(id)))
+    request.compute(() => window.page_of(all.lines(id)))
+  })
 }
 
 fn list_shortfalls(_: Auditor, request: http.Request) -> Listed<ShortSite> {
-  all = db.snapshot(tx => books.load(edit tx))
-  Listed { items: request.compute(() => all.short_sites()) }
+  in_turn(() => {
+    all = db.snapshot(tx => books.load(edit tx))
+    Listed { items: request.compute(() => all.short_sites()) }
+  })
 }
 
 data Impact is Json {
@@ -74,16 +90,18 @@ data Impact is Json {
 
 // For a certificate that still stands, this is what would happen.
 fn show_impact(_: Auditor, request: http.Request, id: Int, window: Window) -> Impact {
-  all = db.snapshot(tx => books.load(edit tx))
-  is_withdrawn = error.found(all.certificates.first_where(each => each.id == id)).is_withdrawn
-  request.compute(() => {
-    affected = all.resting_on(id)
-    Impact {
-      certificate_id: id,
-      is_withdrawn,
-      garments_losing_support: affected.sum(each => each.garments_losing_support),
-      shipments_losing_support: affected.size,
-      shipments: window.page_of(affected),
-    }
+  in_turn(() => {
+    all = db.snapshot(tx => books.load(edit tx))
+    is_withdrawn = error.found(all.certificates.first_where(each => each.id == id)).is_withdrawn
+    request.compute(() => {
+      affected = all.resting_on(id)
+      Impact {
+        certificate_id: id,
+        is_withdrawn,
+        garments_losing_support: affected.sum(each => each.garments_losing_support),
+        shipments_losing_support: affected.size,
+        shipments: window.page_of(affected),
+      }
+    })
   })
 }

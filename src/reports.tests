@@ -1,4 +1,5 @@
 import keys
+import tasks
 import server/scenarios { kill, start }
 import ./scenes { Goods, Party, add_party, auditor, certify, with_server }
 import ./fiber
@@ -174,5 +175,18 @@ test "no garment loses support if other fiber had arrived in time" {
     impact = auditor().get("/certificates/2/impact")
     expect impact.int_at("garments_losing_support") == 0
     expect impact.int_at("shipments_losing_support") == 1
+  })
+}
+
+test "reports that are asked for at once take turns, and see a withdrawal whole or not at all" {
+  with_server(() => {
+    _ = honest_chain()
+    seen = tasks.map_index(9, i => {
+      if i == 4 { _ = scenes.withdraw(2) }
+      column("supported_grams")
+    })
+
+    (before, after) = ([90_000, 81_000, 64_800, 0], [54_000, 48_600, 38_880, 0])
+    expect seen.all(grams => grams == before or grams == after) and seen[4] == after
   })
 }
