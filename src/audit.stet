@@ -230,7 +230,7 @@ pub fn Books.resting_on(self, certificate: Int) -> List<Affected> {
       transfer_id: shipment.id,
       sender_id: shipment.sender,
       receiver_id: shipment.receiver,
-      at: shipment.left_at,
+      at: entry.event.at,
       grams_losing_support: before - after,
       garments_losing_support: shipment.supported_garments(before)
         - shipment.supported_garments(after),

@@ -75,12 +75,17 @@ data Outcome {
   garments: Int,
 }
 
+// Goods had certainly left by the time that they were received.
+fn Move.left_on(self) -> Int {
+  if @received is some((day, _)) and day < @day { day } else { @day }
+}
+
 // In the order that the shipments left. With `trusting`, receivers get all that counts.
 fn model(supplies: [Supply], moves: [Move], trusting: Bool = false) -> List<Outcome> {
   var done = List<Outcome>()
   for day in 0..=3 {
     for id, move in moves {
-      if move.day != day { continue }
+      if move.left_on() != day { continue }
       certified = supplies.sum(s => if s.site == move.from and s.day <= day and not s.is_withdrawn {
         Int(s.grams)
       } else {
@@ -89,11 +94,8 @@ fn model(supplies: [Supply], moves: [Move], trusting: Bool = false) -> List<Outc
 
       arrived = done.sum(earlier => {
         (received_on, _) = earlier.move.received else return 0
-        if earlier.move.to == move.from and earlier.move.day < day and received_on <= day {
-          earlier.passed_on
-        } else {
-          0
-        }
+        is_there = earlier.move.left_on() < day and earlier.move.day <= day and received_on <= day
+        if earlier.move.to == move.from and is_there { earlier.passed_on } else { 0 }
       })
 
       spent = done.sum(earlier => if earlier.move.from == move.from { earlier.used } else { 0 })

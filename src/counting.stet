@@ -75,12 +75,15 @@ const arrival_turn: u8 = 0
 const departure_turn: u8 = 1
 const instant_arrival_turn: u8 = 2
 
+// If a receipt is dated before its shipment, one of them is wrong. The goods are then taken to have
+// left at the earlier time and arrived at the later, so that neither side gains by a false date.
 pub fn Shipment.departure(self) -> Event {
-  claim result.at == @left_at and result.site == @sender and result.id == @id
+  claim result.site == @sender and result.id == @id
   claim result.action == :ship((@ruling else @sent).certified_grams, @loss)
+  claim result.at == if @receipt is some(receipt) { min(@left_at, receipt.at) } else { @left_at }
 
   Event {
-    at: @left_at,
+    at: min(@left_at, @receipt?.at else @left_at),
     turn: departure_turn,
     id: @id,
     site: @sender,
@@ -95,19 +98,22 @@ pub fn Shipment.arrival(self) -> Event? {
     event.site == @receiver
       and event.id == @id
       and event.action == :receive(counted.certified_grams)
-      // Backdating a receipt can't make goods arrive before they left.
       and event.at == max(receipt.at, @left_at)
-      and (event.at > @left_at or event.turn > @departure().turn)
+  }
+
+  // Goods never arrive before they leave.
+  claim if result is some(event) {
+    (event.at, event.turn) > (@departure().at, @departure().turn)
   }
 
   received_at = (try @receipt).at
-  (at, turn) = if received_at > @left_at {
-    (received_at, arrival_turn)
-  } else {
-    (@left_at, instant_arrival_turn)
+  Event {
+    at: max(received_at, @left_at),
+    turn: if received_at == @left_at { instant_arrival_turn } else { arrival_turn },
+    id: @id,
+    site: @receiver,
+    action: :receive((try @counted()).certified_grams),
   }
-
-  Event { at, turn, id: @id, site: @receiver, action: :receive((try @counted()).certified_grams) }
 }
 
 pub data Certificate { id: Int, site: Int, available_at: Moment, grams: Grams, is_withdrawn: Bool }

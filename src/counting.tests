@@ -39,6 +39,10 @@ test "a backdated receipt supports nothing before the goods left" {
     == [100, 0, 100]
 }
 
+test "dating a shipment after its receipt doesn't let later fiber support it" {
+  expect support([confirmed(1, 1, 2, 5, 0)]) == [0]
+}
+
 test "goods that take no time can't be passed on in the same instant, whatever their ids" {
   expect support([confirmed(1, 1, 2, 1, 1), confirmed(2, 2, 3, 1, 1)]) == [100, 0]
   expect support([confirmed(2, 1, 2, 1, 1), confirmed(1, 2, 3, 1, 1)]) == [0, 100]
