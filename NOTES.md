@@ -20,3 +20,33 @@
 5. A site that had enough fiber is never reported as short, and one that didn't always is.
 6. A site declares only for itself, and sees only its own business. Only auditors decide.
 7. What was declared or decided is never rewritten, lost or counted twice.
+
+## Other rules that a user would notice
+- Certified grams are weight times percentage, rounded down. A production loss is rounded up.
+- A shipment that's short takes all that its sender has, and is supported as far as that goes.
+  Fiber that comes later goes to later shipments.
+- Fiber that arrives at the instant that a shipment leaves can support it, unless that fiber also
+  left its own sender in that instant.
+- Shipments that leave a site in the same instant draw in the order of their transfers' ids.
+- A shipment with no receipt is charged to its sender and credited to nobody. Its garments are
+  counted from the sender's figures. A receipt with no shipment counts for nothing.
+- Any difference in weight, percentage or garments is a dispute. There's no tolerance.
+- A receipt dated before its shipment is a dispute too. The goods are taken to have left at the
+  earlier time and arrived at the later. A ruling doesn't change times, so void the wrong one.
+- A ruling sets the quantity for both sides. It may be below both declarations, but not above both.
+  The latest ruling applies, and it lapses if either declaration is voided.
+- `garments` is required from a sewing factory to a buyer, and refused anywhere else. A buyer can't
+  ship or hold a certificate, so each garment is counted once.
+- A garment is supported only if there's fiber for all that was claimed of it, so a shipment with
+  half of its fiber has half of its garments, rounded down. Garments at 0% aren't claimed.
+- A withdrawal reaches back to the start: the certificate is treated as never having had any fiber.
+  An auditor may then record its number again, as to correct a mistake.
+- A certificate's impact is measured against today's books, with other withdrawals left as they are.
+  So the impacts of two certificates needn't add up to that of both.
+- Certificate numbers are compared without regard to case. References have to match exactly.
+- No time may be more than five minutes ahead of the server's clock.
+- Everyone who's signed in sees every site's name and kind.
+- A site sees the other side's figures once it has declared its own, and never a supplier's loss.
+- One certificate or declaration is at most 100,000 tonnes and 10 million garments.
+- On each copy of the server, an account may send 20,000 declarations a day, and a site may ask for
+  120 reports an hour. Past that, the reply is 429. Auditors have no such limit.
