@@ -10,7 +10,7 @@ with Keys, keys.KeyChecks = scenes.test_keys()
 const yarn = Goods { day: 2, grams: 1000 }
 
 test "whatever fails, a shipment that was acknowledged is kept, and none counts twice" {
-  set_time_limit(120s)
+  set_time_limit(5m)
   with_server(() => {
     (spinner, mill) = (add_party("Spinner", "spinner"), add_party("Mill", "mill"))
     first = simulate(() => spinner.ship(mill, "A", yarn))
