@@ -1,7 +1,7 @@
 import keys
 import tasks
 import server/scenarios { kill, start }
-import ./scenes { Goods, Party, add_party, auditor, certify, with_server }
+import ./scenes { Goods, Party, add_party, auditor, certify, column, with_server }
 import ./fiber
 
 with scenarios
@@ -36,12 +36,6 @@ fn honest_chain() -> Chain {
   shirts = Goods { day: 7, grams: 129_600, percent: 50, garments: 324 }
   deliver(chain.sewing, chain.brand, "shirts", shirts, loss: 20)
   chain
-}
-
-// One column of the balances, by site.
-fn column(name: Str) -> List<Int> {
-  reply = auditor().get("/balances")
-  List.filled_by(reply.int_at("items.size"), i => reply.int_at("items.{i}.{name}"))
 }
 
 test "fiber flows down the chain, less each site's loss, and outlasts a restart" {

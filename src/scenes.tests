@@ -3,6 +3,7 @@
 import json
 import keys { FakeKeys }
 import sql
+import time
 import server/db { Schema }
 import server/scenarios { Reply, TestClient, as_user }
 import server/test_db
@@ -46,16 +47,31 @@ pub fn add_party(name: Str, kind: Str) -> Party {
   Party { id, client: sign_in(name, add_account(name, id)) }
 }
 
-// Midnight on that day of February 2027, the month before the clock starts.
-pub fn february(day: Int) -> Text { "2027-02-{day.zero_pad(2)}T00:00:00Z" }
+// That day of February 2027, the month before the clock starts.
+pub fn february(day: Int, time_of_day: Duration = 0s) -> Moment {
+  first = time.parse("2027-02-01T00:00:00Z") else panic("that's a valid time")
+  first + 24h * (day - 1) + time_of_day
+}
 
-pub fn certify(number: Str, site_id: Int, grams: Int, day: Int) -> Reply {
+pub fn certify(
+  number: Str,
+  site_id: Int,
+  grams: Int,
+  day: Int,
+  time_of_day: Duration = 0s,
+) -> Reply {
   body = json.object().put("number", number).put("site_id", site_id).put("grams", grams)
-  auditor().post("/certificates", body.put("available_at", february(day)).finish())
+  auditor().post("/certificates", body.put("available_at", february(day, time_of_day)).finish())
 }
 
 pub fn withdraw(certificate_id: Int) -> Reply {
   auditor().post("/certificates/{certificate_id}/withdrawal", `{"reason":"Forged"}`)
+}
+
+// One column of the balances, by site.
+pub fn column(name: Str) -> List<Int> {
+  reply = auditor().get("/balances")
+  List.filled_by(reply.int_at("items.size"), i => reply.int_at("items.{i}.{name}"))
 }
 
 // Whether the database refuses a statement that no route sends.
@@ -68,7 +84,15 @@ pub fn is_refused(statement: Sql) -> Bool {
 }
 
 // What one side says about a transfer.
-pub data Goods { day: Int, grams: Int, percent: Percent = 100, garments: Int = 0 }
+pub data Goods {
+  day: Int,
+  time_of_day: Duration = 0s,
+  grams: Int,
+  percent: Percent = 100,
+  garments: Int = 0,
+}
+
+fn Goods.at(self) -> Moment { february(@day, @time_of_day) }
 
 fn Goods.body(self, reference: Str) -> json.Writer {
   json.object()
@@ -79,12 +103,12 @@ fn Goods.body(self, reference: Str) -> json.Writer {
 }
 
 pub fn Party.ship(self, to: Party, reference: Str, goods: Goods, loss: LossPercent = 0) -> Reply {
-  body = goods.body(reference).put("receiver_id", to.id).put("shipped_at", february(goods.day))
+  body = goods.body(reference).put("receiver_id", to.id).put("shipped_at", goods.at())
   @client.post("/shipments", body.put("loss_percent", loss).finish())
 }
 
 pub fn Party.receive(self, from: Party, reference: Str, goods: Goods) -> Reply {
-  body = goods.body(reference).put("sender_id", from.id).put("received_at", february(goods.day))
+  body = goods.body(reference).put("sender_id", from.id).put("received_at", goods.at())
   @client.post("/receipts", body.finish())
 }
 
