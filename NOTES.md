@@ -28,6 +28,7 @@
 - Fiber that arrives at the instant that a shipment leaves can support it, unless that fiber also
   left its own sender in that instant.
 - Shipments that leave a site in the same instant draw in the order of their transfers' ids.
+- A ledger lists what arrives in the same instant by its id, and a certificate first if those tie.
 - A shipment with no receipt is charged to its sender and credited to nobody. Its garments are
   counted from the sender's figures. A receipt with no shipment counts for nothing.
 - Any difference in weight, percentage or garments is a dispute. There's no tolerance.
