@@ -1,0 +1,221 @@
+// Plays generated histories through the real server and database. The slow model is told only what
+// was sent, so this covers all the way from a request to the JSON of each report.
+import json
+import keys
+import server/scenarios { Reply }
+import ./fiber
+import ./model { Amount, Loss, Model, Move, Site, Small, Supply, Time }
+import ./scenes { Goods, Party, add_party, auditor, with_server }
+
+with scenarios
+with Keys, keys.KeyChecks = scenes.test_keys()
+
+// The transfers that there can be. Site 1 is a mill, 2 a sewing factory, and 3 a buyer.
+table Lot      | from: Site | to: Site | reference: Str {
+  cloth        | 1          | 2        | "A"
+  returned     | 2          | 1        | "A"
+  shirts       | 2          | 3        | "A"
+  other_shirts | 2          | 3        | "B"
+}
+
+table Blend | percent: fiber.Percent | hundredths: Int {
+  pure      | 100                    | 10_000
+  most      | 87.5                   | 8750
+  third     | 33.33                  | 3333
+}
+
+type Positive = Small where it >= 1
+type Share = Int where 0 <= it <= 4  // in thirds
+
+data Figures { time: Time, weight: Positive, blend: Blend, garments: Positive }
+
+type Action =
+  | certify(is_at_mill: Bool, time: Time, grams: Positive)
+  | withdraw(which: Small)
+  | ship(Lot, Figures, Loss)
+  | receive(Lot, Figures)
+  | agree(Lot, Time)                          // The receiver declares the sender's figures.
+  | rule(Lot, grams: Share, garments: Share)  // of the larger declaration's
+  | void(Lot, is_shipment: Bool)
+
+// It takes a dozen steps to get a ruling that has lapsed.
+type History = List<Action> where 40 <= it.size <= 60
+
+// ## What the server was told
+
+data Declared { id: Int, figures: Figures, loss: Loss = :zero }
+
+data File {
+  lot: Lot,
+  id: Int? = none,
+  shipment: Declared? = none,
+  receipt: Declared? = none,
+  ruling: Amount? = none,
+}
+
+fn Lot.garments(self, figures: Figures) -> Small {
+  if @to == 3 { figures.garments } else { 0 }
+}
+
+fn Lot.goods(self, figures: Figures) -> Goods {
+  Goods {
+    day: 1,
+    time_of_day: model.time_of_day(figures.time),
+    grams: figures.weight,
+    percent: figures.blend.percent,
+    garments: @garments(figures),
+  }
+}
+
+fn Lot.amount(self, figures: Figures) -> Amount {
+  Amount { grams: figures.weight * figures.blend.hundredths / 10_000, garments: @garments(figures) }
+}
+
+fn File.move(self) -> Move? {
+  Declared { figures, loss, .. } = try @shipment
+  Move {
+    from: @lot.from,
+    to: @lot.to,
+    time: figures.time,
+    sent: @lot.amount(figures),
+    loss,
+    received: @receipt.map(receipt => (receipt.figures.time, @lot.amount(receipt.figures))),
+    ruled: @ruling,
+  }
+}
+
+fn File.status(self) -> Str {
+  sent = @shipment?.figures else return if @receipt is none { "void" } else { "awaiting_shipment" }
+  received = @receipt?.figures else return "awaiting_receipt"
+  if @ruling is not none { return "decided" }
+  is_same = @lot.goods(Figures { ..received, time: sent.time }) == @lot.goods(sent)
+  if is_same and sent.time <= received.time { "confirmed" } else { "disputed" }
+}
+
+// ## Playing a history
+
+// A side's first declaration is accepted, and stands until it's voided.
+fn File.note(edit self, side: Str, reply: Reply, figures: Figures, loss: Loss = :zero) {
+  edit standing = if side == "shipment" { @shipment } else { @receipt }
+  expect reply.status() == if standing is none { 201 } else { 409 }
+  if standing is not none { return }
+  standing = Declared { id: reply.int_at("{side}.id"), figures, loss }
+  @id = @id else reply.int_at("id")
+}
+
+fn File.ship(edit self, parties: [Party], figures: Figures, loss: Loss) {
+  (from, to) = (parties[@lot.from - 1], parties[@lot.to - 1])
+  reply = from.ship(to, @lot.reference, @lot.goods(figures), loss.percent)
+  @note("shipment", reply, figures, loss)
+}
+
+fn File.receive(edit self, parties: [Party], figures: Figures) {
+  (from, to) = (parties[@lot.from - 1], parties[@lot.to - 1])
+  reply = to.receive(from, @lot.reference, @lot.goods(figures))
+  @note("receipt", reply, figures)
+}
+
+fn File.rule(edit self, grams_share: Share, garments_share: Share) {
+  id = @id else return
+  amounts = [@shipment, @receipt].filter_map(side => @lot.amount(try side?.figures))
+  most_grams = amounts.map(each => Int(each.grams)).max() else 0
+  most_garments = amounts.map(each => Int(each.garments)).max() else 0
+  (grams, garments) = (most_grams * grams_share / 3, most_garments * garments_share / 3)
+
+  status = scenes.rule(id, grams, garments).status()
+  if @status() is not "disputed" | "decided" {
+    expect status == 409
+  } else if grams > most_grams or garments > most_garments {
+    expect status == 400
+  } else {
+    expect status == 201
+    @ruling = Amount { grams, garments }
+  }
+}
+
+fn File.void(edit self, is_shipment: Bool) {
+  declared = (if is_shipment { @shipment.take() } else { @receipt.take() }) else return
+  expect scenes.void(declared.id).status() == 200
+  @ruling = none
+}
+
+data Told { parties: List<Party>, supplies: Map<Int, Supply> = Map(), files: List<File> }
+
+fn Told.play(edit self, action: Action) {
+  match action {
+    :certify(is_at_mill, time, grams) => {
+      site: Site = if is_at_mill { 1 } else { 2 }
+      reply = scenes.certify("TC-{@supplies.size}", site, grams, 1, model.time_of_day(time))
+      @supplies[reply.int_at("id")] = Supply { site, time, grams, is_withdrawn: false }
+    }
+    :withdraw(which) => if @supplies.keys().get(which % 8) is some(id) {
+      expect scenes.withdraw(id).status() == if @supplies[id].is_withdrawn { 409 } else { 200 }
+      @supplies[id].is_withdrawn = true
+    }
+    :ship(lot, figures, loss) => @files[Int(lot)].ship(@parties, figures, loss)
+    :receive(lot, figures) => @files[Int(lot)].receive(@parties, figures)
+    :agree(lot, time) => if @files[Int(lot)].shipment?.figures is some(sent) {
+      @files[Int(lot)].receive(@parties, Figures { ..sent, time })
+    }
+    :rule(lot, grams, garments) => @files[Int(lot)].rule(grams, garments)
+    :void(lot, is_shipment) => @files[Int(lot)].void(is_shipment)
+  }
+}
+
+// ## The comparisons
+
+fn Told.model(self) -> Model {
+  Model {
+    supplies: @supplies,
+    moves: Map.of_pairs(@files.filter_map(file => (try file.id, try file.move()))),
+  }
+}
+
+fn expect_balances(expected: Model) {
+  expect auditor().get("/balances").json_at("items")
+    == json.encode([1, 2, 3].map(site => expected.totals(site)))
+}
+
+fn Told.expect_other_reports(self) {
+  expected = @model()
+  expect auditor().get("/shortfalls").json_at("items") == json.encode(expected.short_sites())
+
+  for Party { id, client } in @parties {
+    expect client.get("/balances").json_at("items") == json.encode([expected.totals(id)])
+    expect client.get("/sites/{id}/ledger").json_at("items") == json.encode(expected.lines(id))
+  }
+
+  for id, _ in @supplies {
+    (impact, affected) = (auditor().get("/certificates/{id}/impact"), expected.resting_on(id))
+    expect impact.json_at("shipments.items") == json.encode(affected)
+    expect impact.int_at("shipments_losing_support") == affected.size
+    expect impact.int_at("garments_losing_support")
+      == affected.sum(each => each.garments_losing_support)
+  }
+
+  // A transfer is read by SQL of its own, so it could disagree with the reports.
+  for file in @files {
+    shown = auditor().get("/transfers/{file.id else continue}")
+    expect shown.text_at("status") == file.status()
+    if file.move() is some(move) and file.receipt is not none {
+      expect shown.int_at("counted.certified_grams") == move.counted().grams
+      expect shown.int_at("counted.garments") == move.counted().garments
+    }
+  }
+}
+
+test "the server agrees with the model, whatever is declared and decided" (history: History) {
+  set_time_limit(5m)
+  with_server(() => {
+    var told = Told {
+      parties: ["mill", "sewing", "buyer"].map(kind => add_party(kind, kind)),
+      files: Lot.all.map(lot => File { lot }),
+    }
+
+    for step, action in history {
+      told.play(action)
+      expect_balances(told.model())
+      if (history.size - 1 - step) % 20 == 0 { told.expect_other_reports() }
+    }
+  })
+}
