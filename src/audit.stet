@@ -2,23 +2,112 @@
 // rests on a certificate.
 import json { Json }
 import ./counting { Certificate, Shipment }
-import ./ledger { Entry, Event }
+import ./ledger { Entry, Event, Ledger }
 
-pub data Books {
-  certificates: List<Certificate>,
-  shipments: Map<Int, Shipment>,  // by their ids
+// Each by its id.
+pub type Books {
+  pub readonly certificates: Map<Int, Certificate>,
+  shipments: Frozen<Map<Int, Shipment>>,  // so that `supposing` needn't copy them
+}
+  claim every id, certificate in @certificates { certificate.id == id }
+  claim every id, shipment in @shipments.value { shipment.id == id }
+
+pub fn Books.new(
+  take certificates: Map<Int, Certificate>,
+  take shipments: Map<Int, Shipment>,
+) -> Books {
+  proved require every id, certificate in certificates { certificate.id == id }
+  proved require every id, shipment in shipments { shipment.id == id }
+
+  Books { certificates, shipments: Frozen.of(shipments) }
 }
 
-fn Books.events(self) -> List<Event> { events_of(@certificates, @shipments) }
+// ## From the books to their ledger
 
-fn events_of(certificates: [Certificate], shipments: Map<Int, Shipment>) -> List<Event> {
-  var events = certificates.map(certificate => certificate.event())
-  for _, shipment in shipments {
+// Whether that's one of the books' certificates, departures or arrivals.
+spec fn Books.has(self, event: Event) -> Bool {
+  match event.action {
+    :certify(_) => @certificates.get(event.id) is some(certificate) and certificate.event() == event
+    :ship(_, _) =>
+      @shipments.value.get(event.id) is some(shipment) and shipment.departure() == event
+    :receive(_) =>
+      @shipments.value.get(event.id) is some(shipment) and shipment.arrival() == some(event)
+  }
+}
+
+// Whether those entries have each of the books' events exactly once, in order, and nothing else.
+spec fn Books.are_kept_in(self, entries: [Entry]) -> Bool {
+  events = ledger.events_in(entries)
+  ledger.adds_up(entries)
+    and ledger.is_strictly_ordered(events)
+    and every event: Event { events.has(event) == @has(event) }
+}
+
+spec fn Books.standing_grams(self) -> Int {
+  @certificates.values().sum(each => if each.is_withdrawn { 0 } else { each.grams })
+}
+
+fn Books.events(self) -> List<Event> {
+  claim result.sum(ledger.certified) == @standing_grams()
+  claim every event: Event { result.has(event) == @has(event) }
+  claim result.all_distinct(event => event.place())
+
+  var events = List<Event>()
+  for _, certificate in @certificates {
+    invariant every event: Event {
+      events.has(event) == (@has(event) and event.action is :certify(_) and not _rest.has(event.id))
+    }
+
+    invariant events.all_distinct(event => event.place())
+
+    events.push(certificate.event())
+  }
+
+  for _, shipment in @shipments.value {
+    invariant every event: Event {
+      events.has(event)
+        == (@has(event) and (event.action is :certify(_) or not _rest.has(event.id)))
+    }
+
+    invariant events.all_distinct(event => event.place())
+
     events.push(shipment.departure())
     if shipment.arrival() is some(arrival) { events.push(arrival) }
   }
 
   events
+}
+
+// Whether an event is in time to bear on a departure. This is NOTES.md's rule, so it doesn't look
+// at the turns that the events were given.
+spec fn Books.comes_before(self, event: Event, departure: Event) -> Bool {
+  if event.at != departure.at { return event.at < departure.at }
+  match event.action {
+    :certify(_) => true
+    :ship(_, _) => event.id < departure.id
+    :receive(_) =>
+      @shipments.value.get(event.id) is some(goods) and goods.departure().at < departure.at
+  }
+}
+
+// Every report starts from this.
+fn Books.ledger(self) -> Ledger {
+  claim @are_kept_in(result.entries)
+  claim ledger.is_in_order(result.entries)
+
+  // A shipment draws on all that came in time for it, and on nothing else.
+  claim every j, departure in result.entries {
+    every i, entry in result.entries {
+      if departure.event.action is :ship(_, _) {
+        (i < j) == @comes_before(entry.event, departure.event)
+      }
+    }
+  }
+
+  // The sites together hold no more than is on the certificates that still stand.
+  claim result.entries.sum(entry => entry.added - entry.drawn) <= @standing_grams()
+
+  ledger.replay(@events())
 }
 
 // ## Totals
@@ -37,7 +126,7 @@ pub data Totals is Json {
 
 pub fn Books.totals(self, sites: [Int]) -> List<Totals> {
   var by_site = Map.of(sites, site_id => (site_id, Totals { site_id }))
-  for entry in ledger.replay(@events()).entries {
+  for entry in @ledger().entries {
     edit totals = by_site.get(entry.event.site) else continue
     totals.balance_grams = entry.balance
     totals.received_grams += entry.added
@@ -48,7 +137,7 @@ pub fn Books.totals(self, sites: [Int]) -> List<Totals> {
     totals.supported_grams += entry.supported
 
     // Garments with no certified fiber in them aren't claimed as certified.
-    shipment = @shipments[entry.event.id]
+    shipment = @shipments.value[entry.event.id]
     if claimed > 0 { totals.claimed_garments += shipment.claimed().garments }
     totals.supported_garments += shipment.supported_garments(entry.supported)
   }
@@ -108,7 +197,7 @@ fn line_of(entry: Entry) -> Line {
 }
 
 pub fn Books.lines(self, site: Int) -> List<Line> {
-  ledger.replay(@events()).entries.filter(entry => entry.event.site == site).map(line_of)
+  @ledger().entries.filter(entry => entry.event.site == site).map(line_of)
 }
 
 // ## Where claims first exceed supply
@@ -152,10 +241,6 @@ spec fn is_short(entry: Entry) -> Bool {
 }
 
 // By site, and earliest first.
-fn first_shortfalls(events: [Event]) -> Map<Int, Shortfall> {
-  first_in(ledger.replay(events).entries)
-}
-
 fn first_in(entries: [Entry]) -> Map<Int, Shortfall> {
   proved require ledger.is_in_order(entries)
 
@@ -193,9 +278,8 @@ fn at_face_value(event: Event) -> Event {
 
 // Earliest first.
 pub fn Books.short_sites(self) -> List<ShortSite> {
-  events = @events()
-  own = first_shortfalls(events.map(at_face_value))
-  first_shortfalls(events)
+  own = first_in(ledger.replay(@events().map(at_face_value)).entries)
+  first_in(@ledger().entries)
     .map((site_id, first) => ShortSite { site_id, first, first_own: own.get(site_id) })
 }
 
@@ -210,22 +294,24 @@ pub data Affected is Json {
   garments_losing_support: Int,
 }
 
+// The books as they would be if that certificate stood, or if it were withdrawn.
+fn Books.supposing(self, certificate: Int, is_withdrawn: Bool) -> Books {
+  var certificates = copy @certificates
+  if edit certificates.get(certificate) is some(found) { found.is_withdrawn = is_withdrawn }
+  Books { certificates, shipments: @shipments }
+}
+
 // The shipments that have less support without the certificate than with it, earliest first. The
 // answer is the same before and after it's withdrawn.
 pub fn Books.resting_on(self, certificate: Int) -> List<Affected> {
-  certificates = @certificates.map(each => Certificate {
-    ..each,
-    is_withdrawn: each.is_withdrawn and each.id != certificate,
-  })
-
-  standing = ledger.replay(events_of(certificates, @shipments))
+  standing = @supposing(certificate, is_withdrawn: false).ledger()
   withdrawn = standing.without(certificate)
 
   var affected = List<Affected>()
   for i, entry in standing.entries {
     (before, after) = (entry.supported, withdrawn.entries[i].supported)
     if before == after { continue }
-    shipment = @shipments[entry.event.id]
+    shipment = @shipments.value[entry.event.id]
     affected.push(Affected {
       transfer_id: shipment.id,
       sender_id: shipment.sender,

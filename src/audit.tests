@@ -8,22 +8,16 @@ fn quantity(amount: Amount) -> Quantity {
 
 // Ids are positions in the lists. The database returns rows in any order, so these are reversed.
 fn books_and_model(supplies: [Supply], moves: [Move]) -> (Books, Model) {
-  var books = Books { certificates: [], shipments: Map() }, expected = Model {}
+  var certificates = Map<Int, Certificate>(), shipments = Map<Int, Shipment>(), expected = Model {}
   for id, supply in reverse supplies {
     Supply { site, time, grams, is_withdrawn } = supply
     expected.supplies[id] = supply
-    books.certificates.push(Certificate {
-      id,
-      site,
-      available_at: model.at(time),
-      grams,
-      is_withdrawn,
-    })
+    certificates[id] = Certificate { id, site, available_at: model.at(time), grams, is_withdrawn }
   }
 
   for id, move in reverse moves {
     expected.moves[id] = move
-    books.shipments[id] = Shipment {
+    shipments[id] = Shipment {
       id,
       sender: move.from,
       receiver: move.to,
@@ -38,7 +32,7 @@ fn books_and_model(supplies: [Supply], moves: [Move]) -> (Books, Model) {
     }
   }
 
-  (books, expected)
+  (Books(certificates, shipments), expected)
 }
 
 test "totals agree with the model" (supplies: List<Supply>, moves: List<Move>) {

@@ -15,6 +15,16 @@ data CertificateRow is Row {
   is_withdrawn: Bool,
 }
 
+fn CertificateRow.certificate(self) -> Certificate {
+  Certificate {
+    id: @id,
+    site: @site_id,
+    available_at: @available_at,
+    grams: @grams,
+    is_withdrawn: @is_withdrawn,
+  }
+}
+
 data ShipmentRow is Row {
   id: Int,
   sender_id: Int,
@@ -80,14 +90,8 @@ pub fn load(edit tx: Tx) -> Books {
     left join {access.current_rulings()} g on g.shipment_id = s.id and g.receipt_id = r.id
     """)
 
-  Books {
-    certificates: certificates.map(row => Certificate {
-      id: row.id,
-      site: row.site_id,
-      available_at: row.available_at,
-      grams: row.grams,
-      is_withdrawn: row.is_withdrawn,
-    }),
-    shipments: Map.of(shipments, row => (row.id, row.shipment())),
-  }
+  Books(
+    Map.of(certificates, row => (row.id, row.certificate())),
+    Map.of(shipments, row => (row.id, row.shipment())),
+  )
 }

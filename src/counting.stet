@@ -119,7 +119,7 @@ pub fn Shipment.arrival(self) -> Event? {
 pub data Certificate { id: Int, site: Int, available_at: Moment, grams: Grams, is_withdrawn: Bool }
 
 pub fn Certificate.event(self) -> Event {
-  claim result.at == @available_at and result.site == @site
+  claim result.at == @available_at and result.site == @site and result.id == @id
   claim result.action == :certify(if @is_withdrawn { 0 } else { @grams })
 
   grams: Grams = if @is_withdrawn { 0 } else { @grams }

@@ -14,6 +14,10 @@ pub data Event {
   action: Action,
 }
 
+// Events are replayed in this order. A certificate may have the same id as a transfer, so the last
+// part settles that tie.
+pub fn Event.place(self) -> (Moment, u8, Int, Bool) { (@at, @turn, @id, @action is :receive(_)) }
+
 pub data Entry {
   event: Event,
   added: Grams = 0,      // to the site's balance
@@ -39,8 +43,8 @@ pub spec fn received(entry: Entry) -> Int {
   if entry.event.action is :receive(_) { entry.added } else { 0 }
 }
 
-pub spec fn certified(entry: Entry) -> Int {
-  if entry.event.action is :certify(grams) { grams } else { 0 }
+pub spec fn certified(event: Event) -> Int {
+  if event.action is :certify(grams) { grams } else { 0 }
 }
 
 // The supported fiber that a transfer's sender has shipped, and its receiver hasn't been credited.
@@ -77,6 +81,15 @@ pub spec fn is_in_order(entries: [Entry]) -> Bool {
   }
 }
 
+pub spec fn events_in(entries: [Entry]) -> [Event] { entries.map(entry => entry.event) }
+
+// Whether the events are in their places, and no two share one.
+pub spec fn is_strictly_ordered(events: [Event]) -> Bool {
+  every j in 0..events.size {
+    every i in 0..j { events[i].place() < events[j].place() }
+  }
+}
+
 // ## Replaying
 
 pub type Ledger {
@@ -100,7 +113,9 @@ pub type Ledger {
   claim every _, grams in @on_the_way { grams >= 0 }
 
   // The whole chain never holds more fiber than its certificates put in.
-  claim @balances.values().sum() + @on_the_way.values().sum() <= @entries.sum(certified)
+  claim @balances.values().sum() + @on_the_way.values().sum()
+    <= @entries.sum(entry => certified(entry.event))
+  claim @balances.values().sum() == @entries.sum(entry => entry.added - entry.drawn)
 
 pub fn Ledger.balance(self, site: Int) -> Int {
   claim result == held(@entries, site) and result >= 0
@@ -135,10 +150,14 @@ fn Ledger.post(edit self, event: Event) {
 
 // The events may be in any order.
 pub fn replay(events: [Event]) -> Ledger {
-  claim is_permutation(result.entries.map(entry => entry.event), events)
+  claim is_permutation(events_in(result.entries), events)
   claim is_in_order(result.entries)
+  claim result.entries.sum(entry => entry.added - entry.drawn) <= events.sum(certified)
+  claim if events.all_distinct(event => event.place()) {
+    is_strictly_ordered(events_in(result.entries))
+  }
 
-  ordered = events.sorted_by(event => (event.at, event.turn, event.id))
+  ordered = events.sorted_by(event => event.place())
   var ledger = Ledger {}
   for done, event in ordered {
     invariant ledger.entries.size == done
@@ -147,6 +166,11 @@ pub fn replay(events: [Event]) -> Ledger {
     ledger.post(event)
   }
 
+  prove events_in(ledger.entries) == ordered
+  prove ordered.sum(certified) == events.sum(certified)
+  prove ledger.entries.sum(entry => certified(entry.event))
+    == events_in(ledger.entries).sum(certified)
+  prove ledger.on_the_way.values().sum() >= 0
   ledger
 }
 

@@ -92,7 +92,7 @@ data Impact is Json {
 fn show_impact(_: Auditor, request: http.Request, id: Int, window: Window) -> Impact {
   in_turn(() => {
     all = db.snapshot(tx => books.load(edit tx))
-    is_withdrawn = error.found(all.certificates.first_where(each => each.id == id)).is_withdrawn
+    is_withdrawn = error.found(all.certificates.get(id)).is_withdrawn
     request.compute(() => {
       affected = all.resting_on(id)
       Impact {
