@@ -1,5 +1,7 @@
 // What the books show: each site's totals and ledger, where claims first exceed supply, and what
 // rests on a certificate.
+part proofs/withdrawal
+
 import json { Json }
 import ./counting { Certificate, Shipment }
 import ./ledger { Entry, Event, Ledger }
@@ -294,8 +296,18 @@ pub data Affected is Json {
   garments_losing_support: Int,
 }
 
+// Whether these are the `other` books, with that certificate standing or withdrawn as it says.
+spec fn Books.differ_only_in(self, other: Books, certificate: Int, is_withdrawn: Bool) -> Bool {
+  @shipments.value == other.shipments.value and every id: Int {
+    @certificates.get(id) == other.certificates.get(id)
+      .map(each => if id == certificate { Certificate { ..each, is_withdrawn } } else { each })
+  }
+}
+
 // The books as they would be if that certificate stood, or if it were withdrawn.
 fn Books.supposing(self, certificate: Int, is_withdrawn: Bool) -> Books {
+  claim result.differ_only_in(self, certificate, is_withdrawn)
+
   var certificates = copy @certificates
   if edit certificates.get(certificate) is some(found) { found.is_withdrawn = is_withdrawn }
   Books { certificates, shipments: @shipments }

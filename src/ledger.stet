@@ -176,7 +176,7 @@ pub fn replay(events: [Event]) -> Ledger {
 
 // ## Withdrawing a certificate
 
-fn emptied(event: Event, certificate: Int) -> Event {
+pub fn emptied(event: Event, certificate: Int) -> Event {
   if event.action is :certify(_) and event.id == certificate {
     Event { ..event, action: :certify(0) }
   } else {
@@ -184,11 +184,17 @@ fn emptied(event: Event, certificate: Int) -> Event {
   }
 }
 
-// The ledger as it would be if that certificate were withdrawn, entry for entry.
+// Whether `after` has the same events in the same order, with that certificate's fiber taken out.
+pub spec fn is_without(after: [Entry], before: [Entry], certificate: Int) -> Bool {
+  after.size == before.size
+    and every i in 0..after.size { after[i].event == emptied(before[i].event, certificate) }
+}
+
+// The ledger as it would be if that certificate were withdrawn, entry for entry. This saves sorting
+// the events a second time.
 pub fn Ledger.without(self, certificate: Int) -> Ledger {
   proved require is_in_order(@entries)
-  claim result.entries.size == @entries.size
-  claim every i, entry in result.entries { entry.event == emptied(@entries[i].event, certificate) }
+  claim is_without(result.entries, @entries, certificate)
   claim every entry in result.entries {
     if entry.event.action is :certify(_) and entry.event.id == certificate { entry.added == 0 }
   }
@@ -198,45 +204,56 @@ pub fn Ledger.without(self, certificate: Int) -> Ledger {
 
   var after = Ledger {}
   for done, entry in @entries {
-    invariant after.entries.size == done
-    invariant every i in 0..done {
-      after.entries[i].event == emptied(@entries[i].event, certificate)
-        and after.entries[i].supported <= @entries[i].supported
-    }
+    invariant is_without(after.entries, @entries[..done], certificate)
 
-    invariant every site: Int { held(after.entries, site) <= held(@entries[..done], site) }
-    invariant every id: Int {
-      in_transit(after.entries, id) <= in_transit(@entries[..done], id)
-    }
-
-    spec had = held(after.entries, entry.event.site)
     after.post(emptied(entry.event, certificate))
-    proof each_is_right(@entries, done)
-    if entry.event.action is :ship(claimed, loss) {
-      spec posted = after.entries[done]
-      proof fiber.less_gives_less(
-        claimed,
-        loss,
-        had,
-        posted.drawn,
-        posted.supported,
-        held(@entries[..done], entry.event.site),
-        entry.drawn,
-        entry.supported,
-      )
-    }
   }
 
+  proof emptying_gives_less(after.entries, @entries, certificate)
   after
 }
 
-proof fn each_is_right(entries: [Entry], at: Int) {
-  require adds_up(entries), 0 <= at < entries.size
-  claim is_right(
-    entries[at],
-    held(entries[..at], entries[at].event.site),
-    in_transit(entries[..at], entries[at].event.id),
-  )
+pub proof fn emptying_gives_less(after: [Entry], before: [Entry], certificate: Int) {
+  require adds_up(after), adds_up(before), is_without(after, before, certificate)
+  claim every i in 0..after.size {
+    after[i].supported <= before[i].supported and after[i].added <= before[i].added
+  }
 
-  if at < entries.size - 1 { each_is_right(entries[..entries.size - 1], at) }
+  claim every site: Int { held(after, site) <= held(before, site) }
+  claim every transfer: Int { in_transit(after, transfer) <= in_transit(before, transfer) }
+
+  if after.is_empty() { return }
+  last = after.size - 1
+  emptying_gives_less(after[..last], before[..last], certificate)
+  (less, more) = (after[last], before[last])
+  if more.event.action is :ship(claimed, loss) {
+    fiber.less_gives_less(
+      claimed,
+      loss,
+      held(after[..last], more.event.site),
+      less.drawn,
+      less.supported,
+      held(before[..last], more.event.site),
+      more.drawn,
+      more.supported,
+    )
+  }
+}
+
+// The events settle every figure in a ledger.
+pub proof fn same_events_same_entries(a: [Entry], b: [Entry]) {
+  require adds_up(a), adds_up(b), events_in(a) == events_in(b)
+  claim a == b
+
+  if a.is_empty() { return }
+  last = a.size - 1
+  same_events_same_entries(a[..last], b[..last])
+  (x, y) = (a[last], b[last])
+  if x.event.action is :ship(claimed, loss) {
+    had = held(a[..last], x.event.site)
+    fiber.less_gives_less(claimed, loss, had, x.drawn, x.supported, had, y.drawn, y.supported)
+    fiber.less_gives_less(claimed, loss, had, y.drawn, y.supported, had, x.drawn, x.supported)
+  }
+
+  prove x == y
 }
