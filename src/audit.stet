@@ -313,14 +313,42 @@ fn Books.supposing(self, certificate: Int, is_withdrawn: Bool) -> Books {
   Books { certificates, shipments: @shipments }
 }
 
+// How many garments are supported, over all of those entries' shipments.
+spec fn Books.garments_in(self, entries: [Entry]) -> Int {
+  entries.sum(entry => {
+    if entry.event.action is :ship(_, _)
+        and @shipments.value.get(entry.event.id) is some(shipment) {
+      shipment.supported_garments(entry.supported)
+    } else {
+      0
+    }
+  })
+}
+
 // The shipments that have less support without the certificate than with it, earliest first. The
 // answer is the same before and after it's withdrawn.
 pub fn Books.resting_on(self, certificate: Int) -> List<Affected> {
+  // These are the report's two totals. `withdrawal_only_takes_away` shows that `without` is right.
+  claim if @supposing(certificate, is_withdrawn: false).ledger() returns was
+      and was.without(certificate) returns now {
+    result.size == range_list(0, was.entries.size)
+        .count(i => now.entries[i].supported < was.entries[i].supported)
+      and result.sum(each => each.garments_losing_support)
+        == @garments_in(was.entries) - @garments_in(now.entries)
+  }
+
   standing = @supposing(certificate, is_withdrawn: false).ledger()
   withdrawn = standing.without(certificate)
 
   var affected = List<Affected>()
   for i, entry in standing.entries {
+    invariant affected.size
+      == range_list(0, i).count(k => withdrawn.entries[k].supported < standing.entries[k].supported)
+    invariant affected.sum(each => each.garments_losing_support)
+      == @garments_in(standing.entries[..i]) - @garments_in(withdrawn.entries[..i])
+
+    proof ledger.each_is_right(standing.entries, i)
+    proof ledger.each_is_right(withdrawn.entries, i)
     (before, after) = (entry.supported, withdrawn.entries[i].supported)
     if before == after { continue }
     shipment = @shipments.value[entry.event.id]

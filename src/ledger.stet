@@ -90,6 +90,17 @@ pub spec fn is_strictly_ordered(events: [Event]) -> Bool {
   }
 }
 
+pub proof fn each_is_right(entries: [Entry], at: Int) {
+  require adds_up(entries), 0 <= at < entries.size
+  claim is_right(
+    entries[at],
+    held(entries[..at], entries[at].event.site),
+    in_transit(entries[..at], entries[at].event.id),
+  )
+
+  if at < entries.size - 1 { each_is_right(entries[..entries.size - 1], at) }
+}
+
 // ## Replaying
 
 pub type Ledger {
