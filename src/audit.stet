@@ -4,6 +4,7 @@ part proofs/withdrawal
 
 import json { Json }
 import ./counting { Certificate, Shipment }
+import ./fiber
 import ./ledger { Entry, Event, Ledger }
 
 // Each by its id.
@@ -171,7 +172,45 @@ pub data ShipmentLine {
 pub type Line = certificate(CertificateLine) | receipt(ReceiptLine) | shipment(ShipmentLine)
 pub Line is Json { tag = :member("type") }
 
+// Whether the line has that entry's figures.
+spec fn Line.shows(self, entry: Entry) -> Bool {
+  event = entry.event
+  @balance() == entry.balance and match self {
+    :certificate(line) => event.action is :certify(_)
+      and (line.certificate_id, line.at) == (event.id, event.at)
+      and line.added_grams == entry.added
+    :receipt(line) => event.action is :receive(counted)
+      and (line.transfer_id, line.at) == (event.id, event.at)
+      and line.counted_grams == counted
+      and line.added_grams == entry.added
+    :shipment(line) => event.action is :ship(claimed, _)
+      and (line.transfer_id, line.at) == (event.id, event.at)
+      and line.claimed_grams == claimed
+      and line.supported_grams == entry.supported
+      and line.supported_grams + line.lost_grams == entry.drawn
+  }
+}
+
+spec fn Line.balance(self) -> Int {
+  match self {
+    :certificate(line) => line.balance_grams
+    :receipt(line) => line.balance_grams
+    :shipment(line) => line.balance_grams
+  }
+}
+
+// What a reader would add to the last line's balance.
+spec fn Line.change(self) -> Int {
+  match self {
+    :certificate(line) => line.added_grams
+    :receipt(line) => line.added_grams
+    :shipment(line) => -(line.supported_grams + line.lost_grams)
+  }
+}
+
 fn line_of(entry: Entry) -> Line {
+  claim result.shows(entry)
+
   (id, at, balance_grams) = (entry.event.id, entry.event.at, entry.balance)
   match entry.event.action {
     :certify(_) => :certificate(CertificateLine {
@@ -199,7 +238,36 @@ fn line_of(entry: Entry) -> Line {
 }
 
 pub fn Books.lines(self, site: Int) -> List<Line> {
-  @ledger().entries.filter(entry => entry.event.site == site).map(line_of)
+  // There's a line for each of the site's own entries, in order.
+  claim if @ledger() returns whole {
+    own = whole.entries.filter(entry => entry.event.site == site)
+    result.size == own.size and every i, line in result { line.shows(own[i]) }
+  }
+
+  // An auditor who adds up the lines gets each balance that's shown.
+  claim every i, line in result { line.balance() == result[..i + 1].sum(each => each.change()) }
+
+  entries = @ledger().entries
+  lines = entries.filter(entry => entry.event.site == site).map(line_of)
+  proof lines_add_up(entries, site, lines)
+  lines
+}
+
+proof fn lines_add_up(entries: [Entry], site: Int, lines: [Line]) {
+  spec own = entries.filter(entry => entry.event.site == site)
+
+  require ledger.adds_up(entries), lines.size == own.size
+  require every i, line in lines { line.shows(own[i]) }
+
+  claim lines.sum(line => line.change()) == ledger.held(entries, site)
+  claim every i, line in lines { line.balance() == lines[..i + 1].sum(each => each.change()) }
+
+  last = entries.last() else return
+  lines_add_up(
+    entries[..entries.size - 1],
+    site,
+    if last.event.site == site { lines[..lines.size - 1] } else { lines },
+  )
 }
 
 // ## Where claims first exceed supply
@@ -242,9 +310,40 @@ spec fn is_short(entry: Entry) -> Bool {
   entry.event.action is :ship(claimed, _) and entry.supported < claimed
 }
 
+// Whether that entry is a shipment which needed more than its sender then had.
+spec fn lacked_fiber(entries: [Entry], at: Int) -> Bool {
+  entry = entries.get(at) else return false
+  entry.event.action is :ship(claimed, loss)
+    and not fiber.can_make(ledger.held(entries[..at], entry.event.site), claimed, loss)
+}
+
+// Whether that's the site's first such shipment, with what it had, claimed and could support.
+spec fn Shortfall.is_first(self, site: Int, entries: [Entry], at: Int) -> Bool {
+  entry = entries.get(at) else return false
+  event = entry.event
+  event.site == site
+    and lacked_fiber(entries, at)
+    and (every i in 0..at {
+      if entries[i].event.site == site { not lacked_fiber(entries, i) }
+    })
+    and (@transfer_id, @at) == (event.id, event.at)
+    and @available_grams == ledger.held(entries[..at], site)
+    and event.action is :ship(claimed, loss)
+    and @claimed_grams == claimed
+    and fiber.can_make(@available_grams, @supported_grams, loss)
+    and not fiber.can_make(@available_grams, @supported_grams + 1, loss)
+}
+
 // By site, and earliest first.
 fn first_in(entries: [Entry]) -> Map<Int, Shortfall> {
-  proved require ledger.is_in_order(entries)
+  proved require ledger.is_in_order(entries), ledger.adds_up(entries)
+  claim every at, entry in entries {
+    if lacked_fiber(entries, at) { result.has(entry.event.site) }
+  }
+
+  claim every site, first in result {
+    any at in 0..entries.size { first.is_first(site, entries, at) }
+  }
 
   // No site that was short is missed, and none was short any earlier.
   claim every entry in entries {
@@ -264,9 +363,22 @@ fn first_in(entries: [Entry]) -> Map<Int, Shortfall> {
   }
 
   var firsts = Map<Int, Shortfall>()
-  for entry in entries {
+  for at, entry in entries {
+    invariant every i in 0..at {
+      if lacked_fiber(entries, i) { firsts.has(entries[i].event.site) }
+    }
+
+    invariant every site, first in firsts {
+      any i in 0..at { first.is_first(site, entries, i) }
+    }
+
+    proof ledger.each_is_right(entries, at)
+    prove lacked_fiber(entries, at) == is_short(entry)
     if firsts.has(entry.event.site) { continue }
-    if shortfall_in(entry) is some(found) { firsts[entry.event.site] = found }
+    if shortfall_in(entry) is some(found) {
+      prove found.is_first(entry.event.site, entries, at)
+      firsts[entry.event.site] = found
+    }
   }
 
   firsts
@@ -280,6 +392,22 @@ fn at_face_value(event: Event) -> Event {
 
 // Earliest first.
 pub fn Books.short_sites(self) -> List<ShortSite> {
+  // A site that didn't have enough is always listed.
+  claim if @ledger() returns whole {
+    every at, entry in whole.entries {
+      if lacked_fiber(whole.entries, at) {
+        any short in result { short.site_id == entry.event.site }
+      }
+    }
+  }
+
+  // One that had enough never is.
+  claim if @ledger() returns whole {
+    every short in result {
+      any at in 0..whole.entries.size { short.first.is_first(short.site_id, whole.entries, at) }
+    }
+  }
+
   own = first_in(ledger.replay(@events().map(at_face_value)).entries)
   first_in(@ledger().entries)
     .map((site_id, first) => ShortSite { site_id, first, first_own: own.get(site_id) })
