@@ -1,6 +1,6 @@
 // What the books show: each site's totals and ledger, where claims first exceed supply, and what
 // rests on a certificate.
-part proofs/withdrawal
+part proofs/sums, proofs/withdrawal
 
 import json { Json }
 import ./counting { Certificate, Shipment }
@@ -127,22 +127,73 @@ pub data Totals is Json {
   supported_garments: Int = 0,
 }
 
+// What one entry adds to the claims of its site, in grams and in garments.
+spec fn grams_claimed(entry: Entry) -> Int {
+  if entry.event.action is :ship(claimed, _) { claimed } else { 0 }
+}
+
+spec fn Books.garments_claimed(self, entry: Entry) -> Int {
+  shipment = @shipments.value.get(entry.event.id) else return 0
+  if grams_claimed(entry) > 0 { shipment.claimed().garments } else { 0 }
+}
+
+spec fn Books.garments_supported(self, entry: Entry) -> Int {
+  shipment = @shipments.value.get(entry.event.id) else return 0
+  if entry.event.action is :ship(_, _) { shipment.supported_garments(entry.supported) } else { 0 }
+}
+
+// Whether those are the sums of the site's own entries.
+spec fn Books.are_totals(self, totals: Totals, entries: [Entry]) -> Bool {
+  own = entries.filter(entry => entry.event.site == totals.site_id)
+  totals.balance_grams == ledger.held(entries, totals.site_id)
+    and totals.received_grams == own.sum(entry => entry.added)
+    and totals.claimed_grams == own.sum(grams_claimed)
+    and totals.supported_grams == own.sum(entry => entry.supported)
+    and totals.claimed_garments == own.sum(entry => @garments_claimed(entry))
+    and totals.supported_garments == own.sum(entry => @garments_supported(entry))
+    and totals.received_grams == totals.balance_grams + totals.lost_grams + totals.supported_grams
+}
+
 pub fn Books.totals(self, sites: [Int]) -> List<Totals> {
+  claim every site: Int {
+    result.any(totals => totals.site_id == site) == sites.has(site)
+  }
+
+  claim if @ledger() returns whole {
+    every totals in result { @are_totals(totals, whole.entries) }
+  }
+
   var by_site = Map.of(sites, site_id => (site_id, Totals { site_id }))
-  for entry in @ledger().entries {
+  whole = @ledger()
+  for done, entry in whole.entries {
+    invariant every site: Int { by_site.has(site) == sites.has(site) }
+    invariant every site, totals in by_site {
+      totals.site_id == site and @are_totals(totals, whole.entries[..done])
+    }
+
+    spec so_far = whole.entries[..done + 1]
+    prove every site, totals in by_site {
+      if site != entry.event.site { @are_totals(totals, so_far) }
+    } by {
+      others_totals_stay(self, totals, whole.entries[..done], entry)
+    }
+
     edit totals = by_site.get(entry.event.site) else continue
     totals.balance_grams = entry.balance
     totals.received_grams += entry.added
 
-    :ship(claimed, _) = entry.event.action else continue
-    totals.lost_grams += entry.drawn - entry.supported
-    totals.claimed_grams += claimed
-    totals.supported_grams += entry.supported
+    if entry.event.action is :ship(claimed, _) {
+      totals.lost_grams += entry.drawn - entry.supported
+      totals.claimed_grams += claimed
+      totals.supported_grams += entry.supported
 
-    // Garments with no certified fiber in them aren't claimed as certified.
-    shipment = @shipments.value[entry.event.id]
-    if claimed > 0 { totals.claimed_garments += shipment.claimed().garments }
-    totals.supported_garments += shipment.supported_garments(entry.supported)
+      // Garments with no certified fiber in them aren't claimed as certified.
+      shipment = @shipments.value[entry.event.id]
+      if claimed > 0 { totals.claimed_garments += shipment.claimed().garments }
+      totals.supported_garments += shipment.supported_garments(entry.supported)
+    }
+
+    prove @are_totals(totals, so_far) by { ledger.each_is_right(whole.entries, done) }
   }
 
   by_site.values()
@@ -251,23 +302,6 @@ pub fn Books.lines(self, site: Int) -> List<Line> {
   lines = entries.filter(entry => entry.event.site == site).map(line_of)
   proof lines_add_up(entries, site, lines)
   lines
-}
-
-proof fn lines_add_up(entries: [Entry], site: Int, lines: [Line]) {
-  spec own = entries.filter(entry => entry.event.site == site)
-
-  require ledger.adds_up(entries), lines.size == own.size
-  require every i, line in lines { line.shows(own[i]) }
-
-  claim lines.sum(line => line.change()) == ledger.held(entries, site)
-  claim every i, line in lines { line.balance() == lines[..i + 1].sum(each => each.change()) }
-
-  last = entries.last() else return
-  lines_add_up(
-    entries[..entries.size - 1],
-    site,
-    if last.event.site == site { lines[..lines.size - 1] } else { lines },
-  )
 }
 
 // ## Where claims first exceed supply
@@ -441,16 +475,8 @@ fn Books.supposing(self, certificate: Int, is_withdrawn: Bool) -> Books {
   Books { certificates, shipments: @shipments }
 }
 
-// How many garments are supported, over all of those entries' shipments.
 spec fn Books.garments_in(self, entries: [Entry]) -> Int {
-  entries.sum(entry => {
-    if entry.event.action is :ship(_, _)
-        and @shipments.value.get(entry.event.id) is some(shipment) {
-      shipment.supported_garments(entry.supported)
-    } else {
-      0
-    }
-  })
+  entries.sum(entry => @garments_supported(entry))
 }
 
 // The shipments that have less support without the certificate than with it, earliest first. The
