@@ -21,6 +21,11 @@ import ./sites
 import ./transfers
 
 fn add_routes(edit router: http.Router<Text>) {
+  // Only an auditor can change anything, apart from declaring a shipment or a receipt.
+  claim before http.Router.adds(_, route, _) {
+    route.entry is :staff or not route.writes or route.text is "POST /shipments" | "POST /receipts"
+  }
+
   sites.add_routes(edit router)
   accounts.add_routes(edit router)
   certificates.add_routes(edit router)

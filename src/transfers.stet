@@ -85,6 +85,17 @@ fn Transfer.shown_in(self, scope: Scope) -> Transfer {
     @shipment is not none
   }
 
+  // Nothing else is hidden.
+  claim result == Transfer { ..self, shipment: result.shipment, receipt: result.receipt }
+  claim if scope == :one_site(@sender_id) {
+    result.shipment == @shipment and (@shipment is none or result.receipt == @receipt)
+  }
+
+  claim if scope == :one_site(@receiver_id) and @receipt is not none {
+    result.receipt == @receipt
+      and result.shipment.map(each => each.quantity()) == @shipment.map(each => each.quantity())
+  }
+
   :one_site(site) = scope else return self
   var shown = self
   if site != @sender_id {

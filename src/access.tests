@@ -1,0 +1,89 @@
+// Each scene is played twice, with a secret changed. Whoever shouldn't know the secret then tries
+// every route, and has to get the same bytes both times.
+import keys
+import server/scenarios
+import server/two_worlds
+import ./scenes { Goods, add_party, certify, with_server }
+
+with scenarios
+with Keys, keys.KeyChecks = scenes.test_keys()
+
+const cloth = Goods { day: 2, grams: 1000, percent: 60 }
+
+test "a receiver can't tell the production loss of a supplier that had enough" {
+  set_time_limit(5m)
+  two_worlds.run(with_server, worlds => {
+    (mill, sewing) = (add_party("Mill", "mill"), add_party("Sewing", "sewing"))
+    _ = certify("TC-1", mill.id, 5000, 1)
+    shipped = worlds.secretly_either(
+      owner: mill.client,
+      outsiders: [sewing.client],
+      () => mill.ship(sewing, "A", cloth, loss: 10),
+      () => mill.ship(sewing, "A", cloth, loss: 25),
+    )
+    expect sewing.receive(mill, "A", Goods { ..cloth, grams: 900 }).status() == 201
+    expect scenes.rule(shipped.int_at("id"), 570).status() == 201
+  })
+}
+
+test "a site can't tell the other side's figures before it gives its own" {
+  set_time_limit(5m)
+  is_sender_first = each(true, false)
+
+  // Its own declaration is meant to reveal them.
+  own_declaration = if is_sender_first { "POST /receipts" } else { "POST /shipments" }
+  two_worlds.run(
+    with_server,
+    worlds => {
+      (mill, sewing) = (add_party("Mill", "mill"), add_party("Sewing", "sewing"))
+      _ = certify("TC-1", mill.id, 5000, 1)
+      other = Goods { day: 3, grams: 700, percent: 80 }
+      (first, second) = if is_sender_first { (mill, sewing) } else { (sewing, mill) }
+      _ = worlds.secretly_either(
+        owner: first.client,
+        outsiders: [second.client],
+        () => if is_sender_first {
+          mill.ship(sewing, "A", cloth)
+        } else {
+          sewing.receive(mill, "A", cloth)
+        },
+        () => if is_sender_first {
+          mill.ship(sewing, "A", other)
+        } else {
+          sewing.receive(mill, "A", other)
+        },
+      )
+      worlds.also_get(["/transfers?status=awaiting_receipt", "/transfers?status=awaiting_shipment"])
+    },
+    except: [own_declaration],
+  )
+}
+
+test "a site can't tell what else its supplier holds or ships, or to whom" {
+  set_time_limit(5m)
+  two_worlds.run(with_server, worlds => {
+    (mill, sewing) = (add_party("Mill", "mill"), add_party("Sewing", "sewing"))
+    (rival, other_rival) = (add_party("Rival", "sewing"), add_party("Other rival", "sewing"))
+    _ = worlds.secretly_either(
+      owner: mill.client,
+      outsiders: [sewing.client],
+      () => {
+        _ = certify("TC-1", mill.id, 5000, 1)
+        _ = mill.ship(rival, "A", cloth)
+        rival.receive(mill, "A", cloth)
+      },
+      () => {
+        _ = certify("TC-2", mill.id, 9000, 2)
+        _ = mill.ship(other_rival, "B", Goods { ..cloth, grams: 3000 })
+        other_rival.receive(mill, "B", cloth)
+      },
+    )
+    _ = mill.ship(sewing, "A", cloth)
+    expect sewing.receive(mill, "A", cloth).status() == 201
+    worlds.also_get([
+      "/transfers?limit=1",
+      "/transfers?status=disputed",
+      "/transfers?site_id={rival.id}",
+    ])
+  })
+}
