@@ -1,4 +1,5 @@
 import keys
+import tasks
 import server/scenarios
 import ./scenes { auditor, certify, with_server, withdraw }
 
@@ -16,6 +17,19 @@ test "a certificate counts once, and can be recorded again only after it's withd
     expect withdraw(id).status() == 409 and withdraw(99).status() == 404
     expect certify("TC-1", gin, 100, 1).status() == 201
     expect auditor().get("/certificates").int_at("items.size") == 2
+  })
+}
+
+test "a certificate that several auditors record or withdraw at once counts once" {
+  with_server(() => {
+    gin = scenes.add_site("Gin", "gin")
+    added =
+      simulate(only: [], () => tasks.map_index(3, _ => certify("TC-1", gin, 1000, 1).status()))
+    expect added.sorted() == [201, 409, 409] and scenes.column("balance_grams") == [1000]
+
+    id = auditor().get("/certificates").int_at("items.0.id")
+    withdrawn = simulate(only: [], () => tasks.map_index(3, _ => withdraw(id).status()))
+    expect withdrawn.sorted() == [200, 409, 409] and scenes.column("balance_grams") == [0]
   })
 }
 

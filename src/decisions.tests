@@ -1,4 +1,5 @@
 import keys
+import tasks
 import server/scenarios
 import ./scenes { Goods, Party, add_party, auditor, rule, with_server }
 
@@ -102,5 +103,22 @@ test "the history keeps void declarations and replaced rulings, for auditors alo
     expect scenes.is_refused(
       "update declaration set void_reason = 'No' where voided_at is not null"
     )
+  })
+}
+
+test "a ruling that races a voiding never applies to the declaration that's made next" {
+  with_server(() => {
+    Dispute { id, sewing, brand } = start_dispute()
+    receipt_id = auditor().get("/transfers/{id}").int_at("receipt.id")
+    statuses = simulate(only: [], () => tasks.map_index(3, i => {
+      (if i == 0 { rule(id, 1000, 10) } else { scenes.void(receipt_id) }).status()
+    }))
+
+    expect statuses[0] is 201 | 409 and [statuses[1], statuses[2]].sorted() == [200, 409]
+    expect auditor().get("/transfers/{id}/history").int_at("rulings.size")
+      == if statuses[0] == 201 { 1 } else { 0 }
+
+    again = brand.receive(sewing, "A", received)
+    expect again.text_at("status") == "disputed" and again.int_at("counted.certified_grams") == 800
   })
 }

@@ -105,6 +105,10 @@ fn own_and_other_site(
 fn Parties.carry_garments(self) -> Bool { @sender.kind == :sewing and @receiver.kind == :buyer }
 
 fn declare(edit tx: Tx, declarer: Declarer, parties: Parties, figures: Figures) -> Transfer {
+  // A site gives only its own side's word.
+  require declarer.site
+    == if figures.side == :shipment { parties.sender.id.value } else { parties.receiver.id.value }
+
   if figures.garments > 0 and not parties.carry_garments() {
     fail fields.invalid("garments", "are only counted from a sewing factory to a buyer")
   }
