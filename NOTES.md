@@ -45,7 +45,8 @@
 - A certificate's impact is measured against today's books, with other withdrawals left as they are.
   So the impacts of two certificates needn't add up to that of both.
 - Certificate numbers are compared without regard to case. References have to match exactly.
-- No time may be more than five minutes ahead of the server's clock.
+- No time may be more than five minutes ahead of the server's clock, or before the year 0 in UTC.
+  Times are kept to the microsecond, and anything finer is dropped.
 - Everyone who's signed in sees every site's name and kind.
 - A site sees the other side's figures once it has declared its own, and never a supplier's loss.
 - One certificate or declaration is at most 100,000 tonnes and 10 million garments.

@@ -45,6 +45,7 @@ test "declarations that make no sense are refused" {
     for (from, to, field) in [
       (`id":2`, `id":99`, "receiver_id"),
       ("2027", "2028", "shipped_at"),
+      ("2027-02-01T00:00:00Z", "0000-01-01T00:00:00+00:01", "shipped_at"),
       (":50", ":100.01", "certified_percent"),
       (":50", ":50.001", "certified_percent"),
       (":5}", ":100}", "loss_percent"),
@@ -61,6 +62,10 @@ test "declarations that make no sense are refused" {
     expect auditor().post("/shipments", good).status() == 403
     expect auditor().get("/transfers").int_at("items.size") == 0
     expect mill.client.post("/shipments", good).status() == 201
+
+    earliest = good.replace("2027-02", "0000-01").replace(`"A"`, `"B"`)
+    expect mill.client.post("/shipments", earliest).text_at("shipment.happened_at")
+      == "0000-01-01T00:00:00.000Z"
   })
 }
 

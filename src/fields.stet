@@ -24,7 +24,12 @@ pub fn invalid(field: Str, reason: Literal) -> error.Error {
 // How far a client's clock may be ahead of ours.
 const clock_skew = 5m
 
+// The start of the year 0. An offset can name an earlier time, but RFC 3339 can't write it in UTC,
+// so an auditor's client might not be able to read any report that had it.
+const earliest_time = Moment.from_seconds(-62_167_219_200)
+
 // The books record what has happened, and not what's planned.
 pub fn require_past(field: Str, time: Moment) {
   if time > Clock.now() + clock_skew { fail invalid(field, "can't be in the future") }
+  if time < earliest_time { fail invalid(field, "can't be before the year 0") }
 }
