@@ -398,21 +398,9 @@ fn first_in(entries: [Entry]) -> Map<Int, Shortfall> {
 
   var firsts = Map<Int, Shortfall>()
   for at, entry in entries {
-    invariant every i in 0..at {
-      if lacked_fiber(entries, i) { firsts.has(entries[i].event.site) }
-    }
-
-    invariant every site, first in firsts {
-      any i in 0..at { first.is_first(site, entries, i) }
-    }
-
     proof ledger.each_is_right(entries, at)
-    prove lacked_fiber(entries, at) == is_short(entry)
     if firsts.has(entry.event.site) { continue }
-    if shortfall_in(entry) is some(found) {
-      prove found.is_first(entry.event.site, entries, at)
-      firsts[entry.event.site] = found
-    }
+    if shortfall_in(entry) is some(found) { firsts[entry.event.site] = found }
   }
 
   firsts

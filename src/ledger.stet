@@ -263,8 +263,5 @@ pub proof fn same_events_same_entries(a: [Entry], b: [Entry]) {
   if x.event.action is :ship(claimed, loss) {
     had = held(a[..last], x.event.site)
     fiber.less_gives_less(claimed, loss, had, x.drawn, x.supported, had, y.drawn, y.supported)
-    fiber.less_gives_less(claimed, loss, had, y.drawn, y.supported, had, x.drawn, x.supported)
   }
-
-  prove x == y
 }

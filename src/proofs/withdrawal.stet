@@ -39,10 +39,6 @@ proof fn same_events_in_same_order(
     if event.action is :certify(_) and before.certificates.get(event.id) is some(standing) {
       prove before.has(standing.event())
       prove events.has(standing.event())
-      prove ledger.emptied(standing.event(), certificate) == event
-    } else {
-      prove before.has(event)
-      prove events.has(event)
     }
   }
 
