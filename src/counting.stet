@@ -24,10 +24,22 @@ pub data Shipment {
 
 // What the sender has to support. A receiver's smaller figure doesn't lower it, or the sender
 // could sell the difference again.
-pub fn Shipment.claimed(self) -> Quantity { @ruling else @sent }
+pub fn Shipment.claimed(self) -> Quantity {
+  claim if @ruling is some(decided) { result == decided } else { result == @sent }
+
+  @ruling else @sent
+}
 
 // The most that the receiver can be credited with, which is none until it has confirmed.
-pub fn Shipment.counted(self) -> Quantity? { count(@sent, (try @receipt).quantity, @ruling) }
+pub fn Shipment.counted(self) -> Quantity? {
+  claim if @receipt is some(receipt) {
+    result == count(@sent, receipt.quantity, @ruling)
+  } else {
+    result is none
+  }
+
+  count(@sent, (try @receipt).quantity, @ruling)
+}
 
 pub fn count(sent: Quantity, received: Quantity, ruling: Quantity?) -> Quantity {
   claim if ruling is some(decided) {
