@@ -10,6 +10,9 @@
 - **Whose garments lose their support?** Fiber isn't traced by lot. A site has one balance, and its
   shipments draw on it in the order that they left. So a withdrawal takes support from the
   shipments that then find the balance short, which may not be those that held that very cotton.
+- **How much may a site infer about others?** Two things get past rule 6. When a supplier is short,
+  its receiver's ledger shows how much was supported, which follows from the supplier's balance and
+  loss. And ids are counted across all sites, so their gaps show roughly how busy the others are.
 
 ## Rules that must always hold
 1. A shipment is never supported by fiber that arrived after it left.
