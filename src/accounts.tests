@@ -1,5 +1,6 @@
 import keys
-import server/scenarios
+import tasks
+import server/scenarios { Reply, TestClient, wait }
 import ./scenes { auditor, with_server }
 
 with scenarios
@@ -19,6 +20,33 @@ test "a new token ends the last one, and so does revoking it" {
     expect auditor().post("/accounts/99/token", "").status() == 404
     expect auditor().post("/accounts/1/token", "").status() == 409
     expect auditor().delete("/accounts/1/token").status() == 409
+  })
+}
+
+// The request begins while the client's token is good, and `end_token` runs before it's all sent.
+// The library signs a request in again only if it takes over 3 s.
+fn held_open(client: TestClient, send: fn(TestClient) -> Reply, end_token: fn()) -> Reply {
+  replies = tasks.map_index(2, i => {
+    if i == 0 { return some(send(client.with_slow_body(2s))) }
+    wait(1s)
+    end_token()
+    none
+  })
+
+  replies[0] else panic("the first task has a reply")
+}
+
+test "an auditor can't undo their own revocation with a request that they had begun" {
+  with_server(() => {
+    id = auditor().post("/accounts", `{"name":"eve","role":"auditor"}`).int_at("id")
+    reply = held_open(
+      scenes.sign_in("eve", id),
+      eve => eve.post("/accounts/{id}/token", "\{          }"),
+      () => {
+        expect auditor().delete("/accounts/{id}/token").status() == 204
+      },
+    )
+    expect reply.status() == 401
   })
 }
 
