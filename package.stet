@@ -10,3 +10,7 @@ limits src/main.stet
   only src/books may use src/access.every_certificate, src/access.every_transfer
   only src/books, src/transfers may use src/access.standing_declarations, src/access.current_rulings
   nobody may use db.unchecked
+
+  // These callers don't check that their token still works. A route takes one of src/access.stet's.
+  nobody may use http.SignedIn.admit, http.Staff.admit, http.MaybeStaff.admit, http.IfSignedIn.admit
+  nobody may use verbs.HasRole.admit

@@ -1,7 +1,7 @@
 import keys
 import tasks
 import server/scenarios { Reply, TestClient, wait }
-import ./scenes { auditor, with_server }
+import ./scenes { Goods, auditor, with_server }
 
 with scenarios
 with Keys, keys.KeyChecks = scenes.test_keys()
@@ -47,6 +47,64 @@ test "an auditor can't undo their own revocation with a request that they had be
       },
     )
     expect reply.status() == 401
+  })
+}
+
+// A request to each route that writes, which works in the scene below.
+const writes: List<(Text, Text, Text)> = [
+  ("POST", "/sites", `{"name":"Gin","kind":"gin"}`),
+  ("POST", "/accounts", `{"name":"bo","role":"auditor"}`),
+  ("POST", "/accounts/2/token", "\{  }"),
+  ("DELETE", "/accounts/2/token", "\{  }"),
+  (
+    "POST",
+    "/certificates",
+    `{"number":"B","site_id":1,"grams":1,"available_at":"2027-02-01T00:00:00Z"}`,
+  ),
+  ("POST", "/certificates/1/withdrawal", `{"reason":"Forged"}`),
+  ("POST", "/transfers/1/rulings", `{"certified_grams":1,"reason":"Weighed"}`),
+  ("POST", "/declarations/1/void", `{"reason":"Mistyped"}`),
+  (
+    "POST",
+    "/shipments",
+    `{"receiver_id":2,"reference":"B","shipped_at":"2027-02-01T00:00:00Z","grams":1,"certified_percent":5,"loss_percent":0}`,
+  ),
+  (
+    "POST",
+    "/receipts",
+    `{"sender_id":2,"reference":"B","received_at":"2027-02-01T00:00:00Z","grams":1,"certified_percent":5}`,
+  ),
+]
+
+test "no write is saved once its token has been revoked or replaced" {
+  set_time_limit(5m)
+  method_that_ends_it = each("DELETE", "POST")
+  with_server(() => {
+    (spinner, mill) = (scenes.add_party("Spinner", "spinner"), scenes.add_party("Mill", "mill"))
+    _ = scenes.certify("A", spinner.id, 1000, 1)
+    _ = spinner.ship(mill, "A", Goods { day: 2, grams: 1000 })
+    _ = mill.receive(spinner, "A", Goods { day: 3, grams: 900 })
+    declarer = scenes.add_account("ann", spinner.id)
+    staff = auditor().post("/accounts", `{"name":"eve","role":"auditor"}`).int_at("id")
+
+    for (method, path, body) in writes {
+      id = if path is "/shipments" | "/receipts" { declarer } else { staff }
+      late = held_open(
+        scenes.sign_in("leaver", id),
+        client => client.call(method, path, body),
+        () => {
+          expect auditor().call(method_that_ends_it, "/accounts/{id}/token", "").status() < 300
+        },
+      )
+      expect late.status() == 401
+
+      // It's just as slow with a token that stays good, and then it's saved for the first time.
+      expect held_open(
+        scenes.sign_in("stayer", id),
+        client => client.call(method, path, body),
+        () => {},
+      ).status() < 300
+    }
   })
 }
 
