@@ -23,6 +23,7 @@
 5. A site that had enough fiber is never reported as short, and one that didn't always is.
 6. A site declares only for itself, and sees only its own business. Only auditors decide.
 7. What was declared or decided is never rewritten, lost or counted twice.
+8. A token that's been revoked or replaced changes nothing, even by a request that it had begun.
 
 ## Other rules that a user would notice
 - Certified grams are weight times percentage, rounded down. A production loss is rounded up.

@@ -7,7 +7,6 @@ import server/auth
 import server/db { Tx }
 import server/http { SignedIn, Staff }
 import server/rate
-import server/row
 import server/row_ids
 import server/tables
 import server/verbs
@@ -19,50 +18,67 @@ pub type Role = site | auditor
 pub Role is Json
 pub Role is Row
 
-pub type Auditor = Staff<Text>
-
 // The migrations add this account, which is an auditor's.
 pub const admin_id = 1
 
+// Whose token a request came with. The admin's is a setting, so it has no hash.
+pub type Login { account: Int, token_hash: [u8; 32]? }
+
+fn Login.name(self) -> Text { "{@account}" }
+
 data TokenOwner is Row { id: Int, role: Role }
 
-// The admin's token is a setting. Every other is stored, as its hash.
-pub fn sign_in(request: http.SignInRequest, admin_token: keys.Key) -> auth.SignIn<Text> {
+pub fn sign_in(request: http.SignInRequest, admin_token: keys.Key) -> auth.SignIn<Login> {
   proof = auth.verify_key("ADMIN_TOKEN", request.bearer(), admin_token) catch e {
     return auth.key_unavailable(e)
   }
 
   if proof is not none {
-    return auth.by_proof_lookup(proof, _ => :found("{admin_id}", Int(Role.auditor)))
+    admin = Login { account: admin_id, token_hash: none }
+    return auth.by_proof_lookup_with_id(proof, _ => :found(admin, Int(Role.auditor)), Login.name)
   }
 
-  auth.by_hash(request.bearer(), hash => {
-    owner = Accounts.whole().find_by_token<TokenOwner>("token_hash", hash) else return :unknown
-    :found("{owner.id}", Int(owner.role))
-  })
+  auth.by_hash_with_id(request.bearer(), find_token, Login.name)
 }
 
-pub fn as_viewer(_: Auditor) -> Viewer { Viewer { scope: :every_site } }
-
-pub fn account_of(auditor: Auditor) -> Int {
-  auditor.id.to_int() else panic("sign_in names a caller by their account's id")
+fn find_token(take hash: [u8; 32]) -> auth.LookupResult<Login> {
+  owner = Accounts.whole().find_by_token<TokenOwner>("token_hash", hash) else return :unknown
+  :found(Login { account: owner.id, token_hash: hash }, Int(owner.role))
 }
 
 data OwnAccount is Row { id: Int, site_id: Int? }
 
-fn own_account(edit tx: Tx, caller: SignedIn<Text>) -> OwnAccount {
-  row.required(tx.one<OwnAccount>("select id, site_id from {Accounts.readable(caller.owner())}"))
+// Every caller is admitted through this. A token can be revoked or replaced after `sign_in` has
+// found it, so a write checks it again in its own transaction.
+fn own_account(edit tx: Tx, caller: SignedIn<Login>) -> OwnAccount {
+  tx.one<OwnAccount>("""
+    select id, site_id from {Accounts.readable(caller.owner())}
+    where token_hash is not distinct from {caller.id.token_hash}
+    """)
+    else fail error.new(401, "That token no longer works.", code: "token_ended")
 }
+
+pub check Auditor { pub readonly account: Int, staff: Staff<Login> }
+
+pub Auditor is verbs.Caller<Login> {
+  checks = ["account"]
+
+  fn admit(take by: Staff<Login>, _: (), edit tx: Tx) -> Auditor {
+    Auditor { account: own_account(edit tx, http.caller_of_staff(by)).id, staff: by }
+  }
+}
+
+pub fn as_viewer(_: Auditor) -> Viewer { Viewer { scope: :every_site } }
 
 pub type Scope = every_site | one_site(Int)
 
 // Anyone who's signed in. An auditor sees every site's business, and others their own site's.
 pub check Viewer { pub readonly scope: Scope }
 
-pub Viewer is verbs.Caller<Text> {
+pub Viewer is verbs.Caller<Login> {
   checks = ["account"]
 
-  fn admit(take by: SignedIn<Text>, _: (), edit tx: Tx) -> Viewer {
+  fn admit(take by: SignedIn<Login>, _: (), edit tx: Tx) -> Viewer {
     // The table's check lets only an auditor's account have no site.
     site = own_account(edit tx, by).site_id else return Viewer { scope: :every_site }
     Viewer { scope: :one_site(site) }
@@ -75,12 +91,12 @@ pub check Declarer { pub readonly account: Int, pub readonly site: Int }
 // Every report reads all of the books, so one site mustn't be able to flood them.
 const declaration_rate = rate.Rate { name: "declarations", n: 20_000, per: 24h }
 
-pub Declarer is verbs.Caller<Text> {
+pub Declarer is verbs.Caller<Login> {
   checks = ["site"]
 
-  fn enter(by: SignedIn<Text>, _: http.Request) { rate.enforce(declaration_rate, by.id) }
+  fn enter(by: SignedIn<Login>, _: http.Request) { rate.enforce(declaration_rate, by.id.name()) }
 
-  fn admit(take by: SignedIn<Text>, _: (), edit tx: Tx) -> Declarer {
+  fn admit(take by: SignedIn<Login>, _: (), edit tx: Tx) -> Declarer {
     own = own_account(edit tx, by)
     Declarer {
       account: own.id,
@@ -106,7 +122,7 @@ pub Accounts is row_ids.Table {
 }
 
 pub fn all_accounts(auditor: Auditor) -> sql.Writable<Accounts, sql.Everyone> {
-  Accounts.whole().for_staff(auditor)
+  Accounts.whole().for_staff(auditor.staff)
 }
 
 // ## Sites

@@ -7,11 +7,11 @@ import server/db { Page, Tx }
 import server/http { Created }
 import server/row_ids { Id }
 import server/verbs { Verbs }
-import ./access { Accounts, Auditor, Role }
+import ./access { Accounts, Auditor, Login, Role }
 import ./fields { Name, Paging }
 import ./sites
 
-pub fn add_routes(edit router: http.Router<Text>) {
+pub fn add_routes(edit router: http.Router<Login>) {
   router.change("POST /accounts", add_account)
   router.read("GET /accounts", list_accounts)
 

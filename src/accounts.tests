@@ -50,6 +50,21 @@ test "an auditor can't undo their own revocation with a request that they had be
   })
 }
 
+test "an auditor who replaces their token just as it's revoked is left with none" {
+  with_server(() => {
+    id = auditor().post("/accounts", `{"name":"eve","role":"auditor"}`).int_at("id")
+    (eve, path) = (scenes.sign_in("eve", id), "/accounts/{id}/token")
+    replies = simulate(only: [], () => tasks.map_index(2, i => {
+      if i == 0 { auditor().delete(path) } else { eve.post(path, "") }
+    }))
+
+    expect replies[0].status() == 204 and replies[1].status() is 201 | 401
+    if replies[1].status() == 201 {
+      expect scenes.with_token("eve", replies[1].text_at("token")).get("/sites").status() == 401
+    }
+  })
+}
+
 // A request to each route that writes, which works in the scene below.
 const writes: List<(Text, Text, Text)> = [
   ("POST", "/sites", `{"name":"Gin","kind":"gin"}`),

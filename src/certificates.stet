@@ -8,11 +8,11 @@ import server/http { Created }
 import server/row
 import server/row_ids { Id }
 import server/verbs { Verbs }
-import ./access { Auditor, Certificates, Viewer }
+import ./access { Auditor, Certificates, Login, Viewer }
 import ./fields { Name, Paging, Reason, Weight }
 import ./sites
 
-pub fn add_routes(edit router: http.Router<Text>) {
+pub fn add_routes(edit router: http.Router<Login>) {
   router.change("POST /certificates", add_certificate)
   router.query("GET /certificates", list_certificates)
   router.change("POST /certificates/:id/withdrawal", withdraw_certificate)
@@ -40,7 +40,7 @@ fn add_certificate(auditor: Auditor, edit tx: Tx, new: NewCertificate) -> Create
 
   added = tx.execute_one<Certificate>("""
     insert into {access.all_certificates(auditor)} (number, site_id, grams, available_at, recorded_by)
-    values ({new.number}, {new.site_id}, {new.grams}, {new.available_at}, {access.account_of(auditor)})
+    values ({new.number}, {new.site_id}, {new.grams}, {new.available_at}, {auditor.account})
     on conflict do nothing returning *
     """)
   Created(
@@ -68,7 +68,7 @@ fn withdraw_certificate(
 
   row.required(tx.execute_one<Certificate>("""
     update {certificates}
-    set withdrawn_by = {access.account_of(auditor)}, withdrawn_at = now(),
+    set withdrawn_by = {auditor.account}, withdrawn_at = now(),
       withdrawal_reason = {withdrawal.reason}
     where id = {id} returning *
     """))

@@ -5,13 +5,13 @@ import json { Json }
 import server/db { Tx }
 import server/http { Created }
 import server/verbs { Verbs }
-import ./access { Auditor }
+import ./access { Auditor, Login }
 import ./counting { Garments }
 import ./fiber { Grams }
 import ./fields { Reason }
 import ./transfers { Declaration, Ruling, Transfer }
 
-pub fn add_routes(edit router: http.Router<Text>) {
+pub fn add_routes(edit router: http.Router<Login>) {
   router.change("POST /transfers/:id/rulings", add_ruling)
   router.change("POST /declarations/:id/void", void_declaration)
   router.query("GET /transfers/:id/history", show_history)
@@ -49,7 +49,7 @@ fn add_ruling(auditor: Auditor, edit tx: Tx, id: Int, new: NewRuling) -> Created
     insert into {access.all_rulings(auditor)}
       (shipment_id, receipt_id, certified_grams, garments, reason, decided_by)
     values ({shipment.id}, {receipt.id}, {new.certified_grams}, {garments}, {new.reason},
-      {access.account_of(auditor)})
+      {auditor.account})
     """)
   Created(transfers.find(edit tx, access.as_viewer(auditor), id))
 }
@@ -62,7 +62,7 @@ fn void_declaration(auditor: Auditor, edit tx: Tx, id: Int, voiding: Voiding) ->
   transfer_id = error.found(tx.one<Int>("select transfer_id from {declarations} where id = {id}"))
   voided = tx.execute_and_count("""
     update {declarations}
-    set voided_by = {access.account_of(auditor)}, voided_at = now(), void_reason = {voiding.reason}
+    set voided_by = {auditor.account}, voided_at = now(), void_reason = {voiding.reason}
     where id = {id} and voided_at is null
     """)
   if voided == 0 {

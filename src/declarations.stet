@@ -6,14 +6,14 @@ import server/db { Tx }
 import server/http { Created }
 import server/row
 import server/verbs { Verbs }
-import ./access { Declarer }
+import ./access { Declarer, Login }
 import ./counting { Garments }
 import ./fiber { Grams, LossPercent, Percent }
 import ./fields { Name, Weight }
 import ./sites
 import ./transfers { Side, Transfer }
 
-pub fn add_routes(edit router: http.Router<Text>) {
+pub fn add_routes(edit router: http.Router<Login>) {
   router.change("POST /shipments", declare_shipment)
   router.change("POST /receipts", declare_receipt)
 }

@@ -10,7 +10,7 @@ import server/config
 import server/db { Db }
 import server/http
 import server/slots
-import ./access { Role }
+import ./access { Login, Role }
 import ./accounts
 import ./certificates
 import ./declarations
@@ -20,7 +20,7 @@ import ./database
 import ./sites
 import ./transfers
 
-fn add_routes(edit router: http.Router<Text>) {
+fn add_routes(edit router: http.Router<Login>) {
   // Only an auditor can change anything, apart from declaring a shipment or a receipt.
   claim before http.Router.adds(_, route, _) {
     route.entry is :staff or not route.writes or route.text is "POST /shipments" | "POST /receipts"

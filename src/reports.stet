@@ -6,12 +6,12 @@ import server/http
 import server/rate
 import server/slots
 import server/verbs { Verbs }
-import ./access { Auditor, Viewer }
+import ./access { Auditor, Login, Viewer }
 import ./audit { Affected, Line, ShortSite, Totals }
 import ./books
 import ./sites { Site }
 
-pub fn add_routes(edit router: http.Router<Text>) {
+pub fn add_routes(edit router: http.Router<Login>) {
   router.with(http.Options { time_limit: 2m, cpu: 10s, memory: 2 << 30 }, group => {
     group.read("GET /balances", list_balances)
     group.read("GET /sites/:id/ledger", show_ledger)

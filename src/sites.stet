@@ -3,13 +3,13 @@ import error
 import json { Json }
 import sql { Row }
 import server/db { Page, Tx }
-import server/http { Created, SignedIn }
+import server/http { Created }
 import server/row_ids { Id }
 import server/verbs { Verbs }
-import ./access { Auditor, Sites }
+import ./access { Auditor, Login, Sites, Viewer }
 import ./fields { Name, Paging }
 
-pub fn add_routes(edit router: http.Router<Text>) {
+pub fn add_routes(edit router: http.Router<Login>) {
   router.change("POST /sites", add_site)
   router.read("GET /sites", list_sites)
 }
@@ -31,7 +31,7 @@ fn add_site(auditor: Auditor, edit tx: Tx, new: NewSite) -> Created<Site> {
   Created(added else fail error.conflict("Another site has that name.", code: "name_taken"))
 }
 
-fn list_sites(_: SignedIn<Text>, paging: Paging) -> Page<Site> {
+fn list_sites(_: Viewer, paging: Paging) -> Page<Site> {
   db.page<Site>(access.sites(), "id", paging.page())
 }
 

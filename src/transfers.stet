@@ -6,12 +6,12 @@ import server/db { Page, Tx }
 import server/http
 import server/row_ids { Id }
 import server/verbs { Verbs }
-import ./access { Declarations, Rulings, Scope, Transfers, Viewer }
+import ./access { Declarations, Login, Rulings, Scope, Transfers, Viewer }
 import ./counting { Garments, Quantity }
 import ./fiber { Grams, LossPercent, Percent }
 import ./fields { Paging }
 
-pub fn add_routes(edit router: http.Router<Text>) {
+pub fn add_routes(edit router: http.Router<Login>) {
   router.query("GET /transfers", list_transfers)
   router.query("GET /transfers/:id", show_transfer)
 }
