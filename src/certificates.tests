@@ -20,6 +20,17 @@ test "a certificate counts once, and can be recorded again only after it's withd
   })
 }
 
+test "a number that's pasted with a character that can't be seen doesn't count again" {
+  with_server(() => {
+    gin = scenes.add_site("Gin", "gin")
+    for number in ["TC-1", "TC-1\u{a0}", "\u{feff}TC-1", "TC\u{200b}-1", "TC\u{2011}1"] {
+      _ = certify(number, gin, 1000, 1)
+    }
+
+    expect scenes.column("balance_grams") == [1000]
+  })
+}
+
 test "a certificate that several auditors record or withdraw at once counts once" {
   with_server(() => {
     gin = scenes.add_site("Gin", "gin")
