@@ -1,5 +1,6 @@
 import keys
 import tasks
+import unicode
 import server/scenarios
 import ./scenes { auditor, certify, with_server, withdraw }
 
@@ -29,6 +30,34 @@ test "a number that's pasted with a character that can't be seen doesn't count a
 
     expect scenes.column("balance_grams") == [1000]
   })
+}
+
+fn is_accepted(number: Str) -> Bool {
+  body = json.object().put("number", number).put("site_id", 1).put("grams", 1)
+  json.try_decode<NewCertificate>(body.put("available_at", scenes.february(1)).finish()) is not none
+}
+
+// What a reader sees of a number, apart from its case.
+fn as_read(number: Str) -> Text {
+  var seen = ""
+  for c in unicode.nfkc(number).chars {
+    if unicode.is_printable(c) and not unicode.is_default_ignorable(c) { seen.push_char(c) }
+  }
+
+  unicode.name_key(seen)
+}
+
+// Case is all that the database ignores, and in some locales only that of ASCII's letters.
+test "numbers that the database tells apart look different, whichever character they end with" {
+  var accepted = Map<Text, Text>()
+  for code in 0..=0xffff {
+    number = "TC-1{Char.of(u32(code)) else continue}"
+    if not is_accepted(number) { continue }
+    expect as_read(number) != as_read("TC-1")
+    expect accepted.get_or_insert(as_read(number), number).lower_ascii() == number.lower_ascii()
+  }
+
+  expect ["CU-2027/000123", "ETKO 4471.2", "tc_1 (b)"].all(is_accepted)
 }
 
 test "a certificate that several auditors record or withdraw at once counts once" {
