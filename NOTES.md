@@ -48,7 +48,8 @@
   An auditor may then record its number again, as to correct a mistake.
 - A certificate's impact is measured against today's books, with other withdrawals left as they are.
   So the impacts of two certificates needn't add up to that of both.
-- Certificate numbers are compared without regard to case. References have to match exactly.
+- A certificate's number has to be in ASCII, and is compared without regard to case. References have
+  to match exactly. No name, number or reference may have any kind of space at either end.
 - No time may be more than five minutes ahead of the server's clock, or before the year 0 in UTC.
   Times are kept to the microsecond, and anything finer is dropped.
 - Everyone who's signed in sees every site's name and kind.

@@ -30,7 +30,13 @@ pub data Certificate is Json, Row {
   withdrawal_reason: Text?,
 }
 
-data NewCertificate is Json { number: Name, site_id: Int, grams: Weight, available_at: Moment }
+// A second spelling of a number would count its fiber again. Outside ASCII, some characters can't
+// be seen, and many look alike.
+type Number = Name
+  where it.bytes.all(byte => byte is ' '..='~'),
+    "must have only ASCII letters, digits, punctuation and spaces"
+
+data NewCertificate is Json { number: Number, site_id: Int, grams: Weight, available_at: Moment }
 
 fn add_certificate(auditor: Auditor, edit tx: Tx, new: NewCertificate) -> Created<Certificate> {
   fields.require_past("available_at", new.available_at)

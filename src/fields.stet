@@ -1,11 +1,12 @@
 // Fields that several kinds of request share.
 import error
+import unicode
 import server/owned
 import ./fiber { Grams }
 
 // People compare these by eye, so one can't differ from another by a space at its end.
 pub type Name = Text
-  where 1 <= it.char_count() <= 100 and it == it.trim(),
+  where 1 <= it.char_count() <= 100 and it == unicode.trim(it),
     "must have 1 to 100 characters, and no space at either end"
 
 pub type Reason = Text
