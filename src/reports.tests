@@ -1,6 +1,6 @@
 import keys
 import tasks
-import server/scenarios { kill, start }
+import server/scenarios { kill, set_peer, start, wait }
 import ./scenes { Goods, Party, add_party, auditor, certify, column, with_server }
 import ./fiber
 
@@ -182,5 +182,38 @@ test "reports that are asked for at once take turns, and see a withdrawal whole 
 
     (before, after) = ([90_000, 81_000, 64_800, 0], [54_000, 48_600, 38_880, 0])
     expect seen.all(grams => grams == before or grams == after) and seen[4] == after
+  })
+}
+
+// How long an auditor's report takes, after that many sites have each just asked for one.
+fn auditors_wait(path: Str, sites: [Party], sites_path: fn(Party) -> Text) -> Duration {
+  times = tasks.map_index(sites.size + 1, i => {
+    wait(500ms * i)
+    began = Clock.monotonic()
+    if sites.get(i) is some(site) {
+      expect site.client.with_timeout(3m).get(sites_path(site)).status() == 200
+    } else {
+      expect auditor().with_timeout(3m).get(path).status() == 200
+    }
+
+    Clock.monotonic() - began
+  })
+
+  times[sites.size]
+}
+
+test "sites that are waiting for their reports don't keep an auditor waiting" {
+  set_time_limit(5m)
+  with_server(() => {
+    sites = List.filled_by(15, i => add_party("Mill {i}", "mill"))
+
+    // A statement takes none of a test's time, so a slow database stands in for large books.
+    set_peer("sql", :slow(1s))
+
+    // The first crowd fills the pool, since connections are slow to open too.
+    _ = auditors_wait("/shortfalls", sites, _ => "/balances")
+    alone = auditors_wait("/shortfalls", [], _ => "/balances")
+    crowded = auditors_wait("/shortfalls", sites, _ => "/balances")
+    expect crowded < alone + 2s
   })
 }
