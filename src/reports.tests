@@ -185,17 +185,18 @@ test "reports that are asked for at once take turns, and see a withdrawal whole 
   })
 }
 
-// How long an auditor's report takes, after that many sites have each just asked for one.
-fn auditors_wait(path: Str, sites: [Party], sites_path: fn(Party) -> Text) -> Duration {
+// How long an auditor's report takes, after those sites have each just asked for one.
+fn auditors_wait(path: Str, sites: [Party], sites_path: Str) -> Duration {
   times = tasks.map_index(sites.size + 1, i => {
     wait(500ms * i)
     began = Clock.monotonic()
-    if sites.get(i) is some(site) {
-      expect site.client.with_timeout(3m).get(sites_path(site)).status() == 200
+    reply = if sites.get(i) is some(site) {
+      site.client.with_timeout(3m).get(sites_path.replace(":id", "{site.id}"))
     } else {
-      expect auditor().with_timeout(3m).get(path).status() == 200
+      auditor().with_timeout(3m).get(path)
     }
 
+    expect reply.status() == 200
     Clock.monotonic() - began
   })
 
@@ -204,16 +205,19 @@ fn auditors_wait(path: Str, sites: [Party], sites_path: fn(Party) -> Text) -> Du
 
 test "sites that are waiting for their reports don't keep an auditor waiting" {
   set_time_limit(5m)
+  sites_path = each("/balances", "/sites/:id/ledger")
   with_server(() => {
     sites = List.filled_by(15, i => add_party("Mill {i}", "mill"))
+    _ = certify("TC-1", sites[0].id, 1000, 1)
 
     // A statement takes none of a test's time, so a slow database stands in for large books.
     set_peer("sql", :slow(1s))
 
-    // The first crowd fills the pool, since connections are slow to open too.
-    _ = auditors_wait("/shortfalls", sites, _ => "/balances")
-    alone = auditors_wait("/shortfalls", [], _ => "/balances")
-    crowded = auditors_wait("/shortfalls", sites, _ => "/balances")
-    expect crowded < alone + 2s
+    for path in ["/shortfalls", "/balances", "/sites/1/ledger", "/certificates/1/impact"] {
+      // The first crowd fills the pool, since connections are slow to open too.
+      _ = auditors_wait(path, sites, sites_path)
+      alone = auditors_wait(path, [], sites_path)
+      expect auditors_wait(path, sites, sites_path) < alone + 2s
+    }
   })
 }
