@@ -20,16 +20,22 @@ pub fn add_routes(edit router: http.Router<Login>) {
   })
 }
 
-// A report is costly, so a site mustn't be able to keep the auditors waiting.
+// A report is costly, so sites mustn't be able to keep the auditors waiting.
 const report_rate = rate.Rate { name: "reports", n: 120, per: 1h }
 
-fn limit_reports(viewer: Viewer) {
-  if viewer.scope is :one_site(site) { rate.enforce(report_rate, "{site}") }
+// Each report holds all of the books in memory, so only this many run at once.
+const most_reports = 3
+
+// Sites first queue among themselves, for all but one of those places.
+fn in_turn<R>(viewer: Viewer, make_report: fn() -> R fails error.Error) -> R {
+  :one_site(site) = viewer.scope else return in_slot("reports", most_reports, make_report)
+  rate.enforce(report_rate, "{site}")
+  in_slot("sites' reports", most_reports - 1, () => in_slot("reports", most_reports, make_report))
 }
 
-// Each report holds all of the books in memory, so only a few run at once.
-fn in_turn<R>(make_report: fn() -> R fails error.Error) -> R {
-  slots.run_when_free("reports", () => 3, 1m, max_per_tenant: 2, make_report)
+// No account gets all of a queue's slots.
+fn in_slot<R>(queue: Str, size: Int, work: fn() -> R fails error.Error) -> R {
+  slots.run_when_free(queue, () => size, 1m, max_per_tenant: size - 1, work)
     else fail error.unavailable("Too many reports are waiting.", code: "busy")
 }
 
@@ -37,8 +43,7 @@ data Listed<T> { items: List<T> }
 Listed<T: Json> is Json
 
 fn list_balances(viewer: Viewer, request: http.Request) -> Listed<Totals> {
-  limit_reports(viewer)
-  in_turn(() => {
+  in_turn(viewer, () => {
     (site_ids, all) = db.snapshot(tx => {
       (
         tx.all<Int>("select id from {access.reported_sites(viewer)} order by id"),
@@ -62,8 +67,7 @@ fn Window.page_of<T: Copy>(self, all: [T]) -> Page<T> {
 }
 
 fn show_ledger(viewer: Viewer, request: http.Request, id: Int, window: Window) -> Page<Line> {
-  limit_reports(viewer)
-  in_turn(() => {
+  in_turn(viewer, () => {
     all = db.snapshot(tx => {
       _ = error.found(tx.find<Site>(access.reported_sites(viewer), id))
       books.load(edit tx)
@@ -73,8 +77,8 @@ fn show_ledger(viewer: Viewer, request: http.Request, id: Int, window: Window) -
   })
 }
 
-fn list_shortfalls(_: Auditor, request: http.Request) -> Listed<ShortSite> {
-  in_turn(() => {
+fn list_shortfalls(auditor: Auditor, request: http.Request) -> Listed<ShortSite> {
+  in_turn(access.as_viewer(auditor), () => {
     all = db.snapshot(tx => books.load(edit tx))
     Listed { items: request.compute(() => all.short_sites()) }
   })
@@ -89,8 +93,8 @@ data Impact is Json {
 }
 
 // For a certificate that still stands, this is what would happen.
-fn show_impact(_: Auditor, request: http.Request, id: Int, window: Window) -> Impact {
-  in_turn(() => {
+fn show_impact(auditor: Auditor, request: http.Request, id: Int, window: Window) -> Impact {
+  in_turn(access.as_viewer(auditor), () => {
     all = db.snapshot(tx => books.load(edit tx))
     is_withdrawn = error.found(all.certificates.get(id)).is_withdrawn
     request.compute(() => {
