@@ -54,6 +54,9 @@ pub fn main() {
   // Transactions behave as if they ran one at a time, across all copies of the server. So what a
   // handler has checked is still true when it commits.
   var opened = db.open_from_settings(db.all_serializable())
+
+  // A core serves nobody else while it reads a result, so whatever grows has to be read in parts.
+  opened.set_max_result_bytes(8 << 20)
   opened.migrate<database.Migrations>()
 
   // The cores share one limit on how many reports run at once.
