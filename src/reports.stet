@@ -6,7 +6,7 @@ import server/http
 import server/rate
 import server/slots
 import server/verbs { Verbs }
-import ./access { Auditor, Login, Viewer }
+import ./access { Auditor, Login, Scope, Viewer }
 import ./audit { Affected, Line, ShortSite, Totals }
 import ./books
 import ./sites { Site }
@@ -27,8 +27,8 @@ const report_rate = rate.Rate { name: "reports", n: 120, per: 1h }
 const most_reports = 3
 
 // Sites first queue among themselves, for all but one of those places.
-fn in_turn<R>(viewer: Viewer, make_report: fn() -> R fails error.Error) -> R {
-  :one_site(site) = viewer.scope else return in_slot("reports", most_reports, make_report)
+fn in_turn<R>(scope: Scope, make_report: fn() -> R fails error.Error) -> R {
+  :one_site(site) = scope else return in_slot("reports", most_reports, make_report)
   rate.enforce(report_rate, "{site}")
   in_slot("sites' reports", most_reports - 1, () => in_slot("reports", most_reports, make_report))
 }
@@ -43,7 +43,7 @@ data Listed<T> { items: List<T> }
 Listed<T: Json> is Json
 
 fn list_balances(viewer: Viewer, request: http.Request) -> Listed<Totals> {
-  in_turn(viewer, () => {
+  in_turn(viewer.scope, () => {
     (site_ids, all) = db.snapshot(tx => {
       (
         tx.all<Int>("select id from {access.reported_sites(viewer)} order by id"),
@@ -67,7 +67,7 @@ fn Window.page_of<T: Copy>(self, all: [T]) -> Page<T> {
 }
 
 fn show_ledger(viewer: Viewer, request: http.Request, id: Int, window: Window) -> Page<Line> {
-  in_turn(viewer, () => {
+  in_turn(viewer.scope, () => {
     all = db.snapshot(tx => {
       _ = error.found(tx.find<Site>(access.reported_sites(viewer), id))
       books.load(edit tx)
@@ -77,8 +77,8 @@ fn show_ledger(viewer: Viewer, request: http.Request, id: Int, window: Window) -
   })
 }
 
-fn list_shortfalls(auditor: Auditor, request: http.Request) -> Listed<ShortSite> {
-  in_turn(access.as_viewer(auditor), () => {
+fn list_shortfalls(_: Auditor, request: http.Request) -> Listed<ShortSite> {
+  in_turn(:every_site, () => {
     all = db.snapshot(tx => books.load(edit tx))
     Listed { items: request.compute(() => all.short_sites()) }
   })
@@ -93,8 +93,8 @@ data Impact is Json {
 }
 
 // For a certificate that still stands, this is what would happen.
-fn show_impact(auditor: Auditor, request: http.Request, id: Int, window: Window) -> Impact {
-  in_turn(access.as_viewer(auditor), () => {
+fn show_impact(_: Auditor, request: http.Request, id: Int, window: Window) -> Impact {
+  in_turn(:every_site, () => {
     all = db.snapshot(tx => books.load(edit tx))
     is_withdrawn = error.found(all.certificates.get(id)).is_withdrawn
     request.compute(() => {

@@ -185,39 +185,45 @@ test "reports that are asked for at once take turns, and see a withdrawal whole 
   })
 }
 
-// How long an auditor's report takes, after those sites have each just asked for one.
-fn auditors_wait(path: Str, sites: [Party], sites_path: Str) -> Duration {
-  times = tasks.map_index(sites.size + 1, i => {
-    wait(500ms * i)
-    began = Clock.monotonic()
-    reply = if sites.get(i) is some(site) {
-      site.client.with_timeout(3m).get(sites_path.replace(":id", "{site.id}"))
-    } else {
-      auditor().with_timeout(3m).get(path)
-    }
-
-    expect reply.status() == 200
-    Clock.monotonic() - began
+test "an auditor's report starts at once, however many sites are waiting" {
+  crowd = each(0, 1, 2, 3, 10)
+  waits = tasks.map_index(crowd + 1, i => {
+    _ = tasks.sleep(100ms * i)
+    asked = Clock.monotonic()
+    in_turn(if i < crowd { :one_site(i) } else { :every_site }, () => {
+      waited = Clock.monotonic() - asked
+      _ = tasks.sleep(3s)
+      waited
+    })
   })
 
-  times[sites.size]
+  expect waits[crowd] == 0s
 }
 
-test "sites that are waiting for their reports don't keep an auditor waiting" {
+test "each of an auditor's reports overtakes those of the sites that are waiting" {
   set_time_limit(5m)
   sites_path = each("/balances", "/sites/:id/ledger")
   with_server(() => {
-    sites = List.filled_by(15, i => add_party("Mill {i}", "mill"))
+    sites = List.filled_by(20, i => add_party("Mill {i}", "mill"))
     _ = certify("TC-1", sites[0].id, 1000, 1)
 
     // A statement takes none of a test's time, so a slow database stands in for large books.
     set_peer("sql", :slow(1s))
-
     for path in ["/shortfalls", "/balances", "/sites/1/ledger", "/certificates/1/impact"] {
-      // The first crowd fills the pool, since connections are slow to open too.
-      _ = auditors_wait(path, sites, sites_path)
-      alone = auditors_wait(path, [], sites_path)
-      expect auditors_wait(path, sites, sites_path) < alone + 2s
+      answered_at = tasks.map_index(sites.size + 1, i => {
+        wait(250ms * i)
+        reply = if sites.get(i) is some(site) {
+          site.client.with_timeout(3m).get(sites_path.replace(":id", "{site.id}"))
+        } else {
+          auditor().with_timeout(3m).get(path)
+        }
+
+        expect reply.status() == 200
+        Clock.monotonic()
+      })
+
+      // The auditor asked last. The few reports that ran beside theirs may end later in any case.
+      expect answered_at.count(time => time > answered_at[sites.size]) >= sites.size / 2
     }
   })
 }
