@@ -1,39 +1,23 @@
 // Reads the books from the database. Balances aren't stored, since a late declaration, a ruling or
 // a withdrawal can change every one that follows it, at every site down the chain.
 import sql { Row }
-import server/db { Tx }
+import server/db
 import ./access
 import ./audit { Books }
 import ./counting { Certificate, Garments, Quantity, Receipt, Shipment }
 import ./fiber { Grams, LossPercent, Percent }
 
-data CertificateRow is Row {
+// A certificate or a shipment. One statement reads both, so that they're from the same moment.
+data BooksRow is Row {
   id: Int,
-  site_id: Int,
-  available_at: Moment,
+  site_id: Int,  // the certificate's holder, or the sender
+  happened_at: Moment,
   grams: Grams,
-  is_withdrawn: Bool,
-}
-
-fn CertificateRow.certificate(self) -> Certificate {
-  Certificate {
-    id: @id,
-    site: @site_id,
-    available_at: @available_at,
-    grams: @grams,
-    is_withdrawn: @is_withdrawn,
-  }
-}
-
-data ShipmentRow is Row {
-  id: Int,
-  sender_id: Int,
-  receiver_id: Int,
-  shipped_at: Moment,
-  grams: Grams,
-  certified_percent: Percent,
+  is_withdrawn: Bool?,  // Only a certificate has this, and only a shipment has the rest.
+  receiver_id: Int?,
+  certified_percent: Percent?,
   loss_percent: LossPercent?,
-  garments: Garments,
+  garments: Garments?,
   received_at: Moment?,
   received_grams: Grams?,
   received_percent: Percent?,
@@ -42,23 +26,33 @@ data ShipmentRow is Row {
   ruled_garments: Garments?,
 }
 
-fn ShipmentRow.shipment(self) -> Shipment {
+fn BooksRow.certificate(self) -> Certificate? {
+  Certificate {
+    id: @id,
+    site: @site_id,
+    available_at: @happened_at,
+    grams: @grams,
+    is_withdrawn: try @is_withdrawn,
+  }
+}
+
+fn BooksRow.shipment(self) -> Shipment? {
   Shipment {
     id: @id,
-    sender: @sender_id,
-    receiver: @receiver_id,
-    left_at: @shipped_at,
+    sender: @site_id,
+    receiver: try @receiver_id,
+    left_at: @happened_at,
     sent: Quantity {
-      certified_grams: fiber.certified_grams(@grams, @certified_percent),
-      garments: @garments,
+      certified_grams: fiber.certified_grams(@grams, try @certified_percent),
+      garments: try @garments,
     },
-    loss: @loss_percent else panic("the table's check gives every shipment a loss"),
+    loss: try @loss_percent,
     receipt: @receipt(),
     ruling: @ruling(),
   }
 }
 
-fn ShipmentRow.receipt(self) -> Receipt? {
+fn BooksRow.receipt(self) -> Receipt? {
   certified_grams = fiber.certified_grams(try @received_grams, try @received_percent)
   Receipt {
     at: try @received_at,
@@ -66,21 +60,16 @@ fn ShipmentRow.receipt(self) -> Receipt? {
   }
 }
 
-fn ShipmentRow.ruling(self) -> Quantity? {
+fn BooksRow.ruling(self) -> Quantity? {
   Quantity { certified_grams: try @ruled_grams, garments: try @ruled_garments }
 }
 
 // A receipt that has no shipment is left out, since it counts for nothing.
-pub fn load(edit tx: Tx) -> Books {
-  certificates = tx.all<CertificateRow>("""
-    select id, site_id, available_at, grams, withdrawn_at is not null as is_withdrawn
-    from {access.every_certificate()}
-    """)
-
+fn all_rows() -> sql.Rows<BooksRow> {
   declarations = access.standing_declarations()
-  shipments = tx.all<ShipmentRow>("""
-    select t.id, t.sender_id, t.receiver_id,
-      s.happened_at as shipped_at, s.grams, s.certified_percent, s.loss_percent, s.garments,
+  """
+    select t.id, t.sender_id as site_id, s.happened_at, s.grams, null as is_withdrawn,
+      t.receiver_id, s.certified_percent, s.loss_percent, s.garments,
       r.happened_at as received_at, r.grams as received_grams,
       r.certified_percent as received_percent, r.garments as received_garments,
       g.certified_grams as ruled_grams, g.garments as ruled_garments
@@ -88,10 +77,34 @@ pub fn load(edit tx: Tx) -> Books {
     join {declarations} s on s.transfer_id = t.id and s.side = 'shipment'
     left join {declarations} r on r.transfer_id = t.id and r.side = 'receipt'
     left join {access.current_rulings()} g on g.shipment_id = s.id and g.receipt_id = r.id
-    """)
+    union all
+    select id, site_id, available_at, grams, withdrawn_at is not null,
+      null, null, null, null, null, null, null, null, null, null
+    from {access.every_certificate()}
+    """
+}
 
-  Books(
-    Map.of(certificates, row => (row.id, row.certificate())),
-    Map.of(shipments, row => (row.id, row.shipment())),
-  )
+// The rows that have been read so far.
+type Gathered { certificates: Map<Int, Certificate> = Map(), shipments: Map<Int, Shipment> = Map() }
+  claim every id, certificate in @certificates { certificate.id == id }
+  claim every id, shipment in @shipments { shipment.id == id }
+
+fn Gathered.add(edit self, row: BooksRow) {
+  if row.certificate() is some(certificate) {
+    @certificates[certificate.id] = certificate
+  } else {
+    shipment = row.shipment() else panic("the tables give a shipment all of its figures")
+    @shipments[shipment.id] = shipment
+  }
+}
+
+// The rows come in batches, and the core serves other requests between those.
+pub fn load() -> Books {
+  var gathered = Gathered {}
+  db.each_batch<BooksRow>("select * from {all_rows()} books", rows => {
+    for row in rows { gathered.add(row) }
+  })
+
+  Gathered { certificates, shipments } = take gathered
+  Books(certificates, shipments)
 }

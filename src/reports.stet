@@ -44,13 +44,8 @@ Listed<T: Json> is Json
 
 fn list_balances(viewer: Viewer, request: http.Request) -> Listed<Totals> {
   in_turn(viewer.scope, () => {
-    (site_ids, all) = db.snapshot(tx => {
-      (
-        tx.all<Int>("select id from {access.reported_sites(viewer)} order by id"),
-        books.load(edit tx),
-      )
-    })
-
+    site_ids = db.all<Int>("select id from {access.reported_sites(viewer)} order by id")
+    all = books.load()
     Listed { items: request.compute(() => all.totals(site_ids)) }
   })
 }
@@ -68,18 +63,15 @@ fn Window.page_of<T: Copy>(self, all: [T]) -> Page<T> {
 
 fn show_ledger(viewer: Viewer, request: http.Request, id: Int, window: Window) -> Page<Line> {
   in_turn(viewer.scope, () => {
-    all = db.snapshot(tx => {
-      _ = error.found(tx.find<Site>(access.reported_sites(viewer), id))
-      books.load(edit tx)
-    })
-
+    _ = error.found(db.find<Site>(access.reported_sites(viewer), id))
+    all = books.load()
     request.compute(() => window.page_of(all.lines(id)))
   })
 }
 
 fn list_shortfalls(_: Auditor, request: http.Request) -> Listed<ShortSite> {
   in_turn(:every_site, () => {
-    all = db.snapshot(tx => books.load(edit tx))
+    all = books.load()
     Listed { items: request.compute(() => all.short_sites()) }
   })
 }
@@ -95,7 +87,7 @@ data Impact is Json {
 // For a certificate that still stands, this is what would happen.
 fn show_impact(_: Auditor, request: http.Request, id: Int, window: Window) -> Impact {
   in_turn(:every_site, () => {
-    all = db.snapshot(tx => books.load(edit tx))
+    all = books.load()
     is_withdrawn = error.found(all.certificates.get(id)).is_withdrawn
     request.compute(() => {
       affected = all.resting_on(id)
