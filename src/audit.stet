@@ -21,6 +21,7 @@ pub fn Books.new(
 ) -> Books {
   proved require every id, certificate in certificates { certificate.id == id }
   proved require every id, shipment in shipments { shipment.id == id }
+  claim result.certificates == old certificates and result.shipments.value == old shipments
 
   Books { certificates, shipments: Frozen.of(shipments) }
 }
