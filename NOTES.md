@@ -1,6 +1,20 @@
 # Notes
 
 ## Open questions about the spec
+- **Whose date counts when a receipt is dated before its shipment?** The goods are taken to have left
+  at the receiver's earlier date, which stops a sender from postdating. But a receiver can then
+  backdate, to make an honest sender look short, or to draw on the sender's fiber ahead of its other
+  customers. The transfer shows as disputed, but a ruling marks it as decided and leaves the date.
+  Only voiding mends it. The alternative is for a ruling to set the dates too.
+- **Is "the smaller quantity" one figure or two?** It's taken to be the smaller certified grams. So
+  1,000 g sent at 50% and 500 g received at 100% count as 500 g. The smaller weight at the smaller
+  percentage would be 250 g.
+- **Do garments count before the buyer has confirmed them?** They do, by the sender's figures alone,
+  and nothing checks that their number suits their weight. The alternative is to count none until
+  there's a receipt.
+- **Is every auditor trusted with every account?** Any auditor can issue any stored token, so they
+  could declare in a site's name. Who issued a token isn't saved, and the accounts and tokens that an
+  auditor made outlast their own. The alternative is to leave accounts to the admin alone.
 - **What does a disagreement cost the sender?** The spec says that only the smaller quantity counts.
   That's taken to be about what supports later claims: the receiver is credited with the smaller
   one. The sender still has to account for all that it shipped as certified until an auditor
@@ -55,5 +69,7 @@
 - Everyone who's signed in sees every site's name and kind.
 - A site sees the other side's figures once it has declared its own, and never a supplier's loss.
 - One certificate or declaration is at most 100,000 tonnes and 10 million garments.
+- Of the three reports that run at once, sites get at most two. One that has waited a minute for its
+  turn gets 503.
 - On each copy of the server, an account may send 20,000 declarations a day, and a site may ask for
   120 reports an hour. Past that, the reply is 429. Auditors have no such limit.

@@ -88,7 +88,8 @@ const departure_turn: u8 = 1
 const instant_arrival_turn: u8 = 2
 
 // If a receipt is dated before its shipment, one of them is wrong. The goods are then taken to have
-// left at the earlier time and arrived at the later, so that neither side gains by a false date.
+// left at the earlier time and arrived at the later, so that neither side can use fiber too soon.
+// But an early receipt does move its shipment ahead of the sender's others (see NOTES.md).
 pub fn Shipment.departure(self) -> Event {
   claim result.site == @sender and result.id == @id
   claim result.action == :ship((@ruling else @sent).certified_grams, @loss)

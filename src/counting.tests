@@ -43,6 +43,11 @@ test "dating a shipment after its receipt doesn't let later fiber support it" {
   expect support([confirmed(1, 1, 2, 5, 0)]) == [0]
 }
 
+test "a receipt that's dated early moves its shipment ahead of one that both sides confirmed" {
+  expect support([confirmed(1, 1, 2, 3, 4), confirmed(2, 1, 3, 9, 10)]) == [100, 0]
+  expect support([confirmed(1, 1, 2, 3, 4), confirmed(2, 1, 3, 9, 2)]) == [0, 100]
+}
+
 test "goods that take no time can't be passed on in the same instant, whatever their ids" {
   expect support([confirmed(1, 1, 2, 1, 1), confirmed(2, 2, 3, 1, 1)]) == [100, 0]
   expect support([confirmed(2, 1, 2, 1, 1), confirmed(1, 2, 3, 1, 1)]) == [0, 100]
