@@ -112,11 +112,25 @@ pub fn Party.receive(self, from: Party, reference: Str, goods: Goods) -> Reply {
   @client.post("/receipts", body.finish())
 }
 
-pub fn rule(transfer_id: Int, certified_grams: Int, garments: Int = 0) -> Reply {
-  body = json.object().put("certified_grams", certified_grams).put("garments", garments)
+pub fn rule(
+  transfer_id: Int,
+  certified_grams: Int,
+  garments: Int = 0,
+  shipped_at: Moment? = none,
+  received_at: Moment? = none,
+) -> Reply {
+  var body = json.object().put("certified_grams", certified_grams).put("garments", garments)
+  if shipped_at is some(at) { body = body.put("shipped_at", at) }
+  if received_at is some(at) { body = body.put("received_at", at) }
   auditor().post("/transfers/{transfer_id}/rulings", body.put("reason", "Weighed again").finish())
 }
 
 pub fn void(declaration_id: Int) -> Reply {
   auditor().post("/declarations/{declaration_id}/void", `{"reason":"Mistyped"}`)
+}
+
+// The field that a request was refused for.
+pub fn faulty_field(reply: Reply) -> Text {
+  expect reply.status() == 400
+  reply.text_at("field")
 }

@@ -1,0 +1,145 @@
+// A receipt that's dated before its shipment makes an honest sender look short, until a ruling says
+// when the goods left and arrived.
+import keys
+import time
+import server/scenarios
+import ./scenes { Goods, Party, add_party, auditor, column, faulty_field, rule, with_server }
+
+with scenarios
+with Keys, keys.KeyChecks = scenes.test_keys()
+
+// Midnight on that day of 2026, as in "01-31".
+fn on(date: Str) -> Moment {
+  time.parse("2026-{date}T00:00:00Z") else panic("that's a date")
+}
+
+// The same, as the scenes' helpers count days.
+fn day(date: Str) -> Int { 1 + (on(date) - scenes.february(1)).seconds() / 86_400 }
+
+fn deliver(from: Party, to: Party, reference: Str, shipped: Str, received: Str) -> Int {
+  _ = from.ship(to, reference, Goods { day: day(shipped), grams: 1000 })
+  to.receive(from, reference, Goods { day: day(received), grams: 1000 }).int_at("id")
+}
+
+// The sites, and the transfers' ids.
+data Chain { spinner: Party, one: Party, two: Party, a: Int, b: Int, c: Int }
+
+// The spinner has enough for both A and B, but mill Two backdates its receipt of B.
+fn backdated_chain() -> Chain {
+  spinner = add_party("Spinner", "spinner")
+  (one, two) = (add_party("One", "mill"), add_party("Two", "mill"))
+  sewing = add_party("Sewing", "sewing")
+  _ = scenes.certify("TC-1", spinner.id, 1000, day("01-01"))
+  _ = scenes.certify("TC-2", spinner.id, 1000, day("02-10"))
+  a = deliver(spinner, one, "A", "01-11", "01-12")
+  b = deliver(spinner, two, "B", "02-15", "01-06")
+  c = deliver(two, sewing, "C", "02-17", "02-18")
+  Chain { spinner, one, two, a, b, c }
+}
+
+fn every_report() -> List<Text> {
+  paths = ["/balances", "/shortfalls", "/certificates/1/impact", "/certificates/2/impact"]
+  paths.map(path => copy auditor().get(path).body)
+    + [1, 2, 3, 4].map(site => copy auditor().get("/sites/{site}/ledger").body)
+}
+
+// The site, the transfer, the time and the grams available.
+fn earliest_shortfall() -> (Int, Int, Text, Int) {
+  reply = auditor().get("/shortfalls")
+  (
+    reply.int_at("items.0.site_id"),
+    reply.int_at("items.0.first.transfer_id"),
+    reply.text_at("items.0.first.at"),
+    reply.int_at("items.0.first.available_grams"),
+  )
+}
+
+fn expect_times(reply: scenarios.Reply, ruling: Str, shipped: Str, received: Str) {
+  expect reply.text_at("{ruling}.shipped_at") == "{on(shipped)}"
+  expect reply.text_at("{ruling}.received_at") == "{on(received)}"
+}
+
+test "a ruling's times clear an honest sender, and every report goes by them" {
+  with_server(() => {
+    Chain { spinner, two, a, b, c, .. } = backdated_chain()
+    expect auditor().get("/transfers/{b}").text_at("status") == "disputed"
+    expect earliest_shortfall() == (spinner.id, a, "{on("01-11")}", 0)
+    expect column("received_grams")[1] == 0 and column("supported_grams")[2] == 1000
+
+    decided = rule(b, 1000, shipped_at: on("02-15"), received_at: on("02-20"))
+    expect decided.status() == 201 and decided.text_at("status") == "decided"
+    expect decided.text_at("receipt.happened_at") == "{on("01-06")}"
+    expect_times(decided, "ruling", "02-15", "02-20")
+    for client in [auditor(), spinner.client, two.client] {
+      expect_times(client.get("/transfers/{b}"), "ruling", "02-15", "02-20")
+      expect_times(client.get("/transfers?status=decided"), "items.0.ruling", "02-15", "02-20")
+    }
+
+    expect column("received_grams") == [2000, 1000, 1000, 0]
+    expect auditor().get("/shortfalls").int_at("items.size") == 1
+    expect earliest_shortfall() == (two.id, c, "{on("02-17")}", 0)
+    lines = auditor().get("/sites/{two.id}/ledger")
+    expect lines.int_at("items.1.transfer_id") == b
+    expect lines.text_at("items.1.at") == "{on("02-20")}"
+
+    impact = auditor().get("/certificates/2/impact")
+    expect impact.int_at("shipments_losing_support") == 1
+    expect impact.int_at("shipments.items.0.transfer_id") == b
+    expect impact.text_at("shipments.items.0.at") == "{on("02-15")}"
+    expect impact.int_at("shipments.items.0.grams_losing_support") == 1000
+  })
+}
+
+test "a ruling on a backdated receipt needs both times, and no better ones than were declared" {
+  with_server(() => {
+    b = backdated_chain().b
+    expect faulty_field(rule(b, 1000)) == "shipped_at"
+    expect faulty_field(rule(b, 1000, shipped_at: on("02-15"))) == "received_at"
+    for (shipped, received, field) in [
+      ("02-16", "02-20", "shipped_at"),
+      ("01-04", "01-05", "received_at"),
+      ("02-15", "02-14", "received_at"),
+    ] {
+      reply = rule(b, 1000, shipped_at: on(shipped), received_at: on(received))
+      expect faulty_field(reply) == field
+    }
+
+    expect auditor().get("/transfers/{b}").text_at("status") == "disputed"
+    expect auditor().get("/transfers/{b}/history").int_at("rulings.size") == 0
+  })
+}
+
+test "a ruling's times are replaced, and lapse, along with it" {
+  with_server(() => {
+    Chain { spinner, two, b, .. } = backdated_chain()
+    undecided = every_report()
+    expect rule(b, 1000, shipped_at: on("02-15"), received_at: on("02-20")).status() == 201
+
+    second = rule(b, 1000, shipped_at: on("02-01"), received_at: on("02-16"))
+    expect second.status() == 201
+    expect earliest_shortfall() == (spinner.id, b, "{on("02-01")}", 0)
+    expect column("received_grams") == [2000, 1000, 0, 0]
+    history = auditor().get("/transfers/{b}/history")
+    expect history.int_at("rulings.size") == 2
+    expect_times(history, "rulings.0", "02-15", "02-20")
+    expect_times(history, "rulings.1", "02-01", "02-16")
+
+    expect scenes.void(second.int_at("receipt.id")).status() == 200
+    again = two.receive(spinner, "B", Goods { day: day("01-06"), grams: 1000 })
+    expect again.text_at("status") == "disputed" and every_report() == undecided
+  })
+}
+
+test "a ruling on any other dispute can't give times" {
+  with_server(() => {
+    Chain { spinner, one, .. } = backdated_chain()
+    _ = spinner.ship(one, "D", Goods { day: day("03-01"), grams: 500 })
+    d = one.receive(spinner, "D", Goods { day: day("03-02"), grams: 400 }).int_at("id")
+    timed = rule(d, 450, shipped_at: on("03-01"), received_at: on("03-02"))
+    expect faulty_field(timed) == "shipped_at"
+    expect faulty_field(rule(d, 450, received_at: on("03-02"))) == "received_at"
+
+    decided = rule(d, 450)
+    expect decided.status() == 201 and not decided.contains("shipped_at")
+  })
+}
