@@ -28,7 +28,7 @@ fn books_and_model(supplies: [Supply], moves: [Move]) -> (Books, Model) {
         at: model.at(time),
         quantity: quantity(amount),
       }),
-      ruling: move.ruling().map(quantity),
+      ruling: move.ruling().map(decision => quantity(decision.amount)),
     }
   }
 

@@ -4,7 +4,7 @@ import json
 import keys
 import server/scenarios { Reply }
 import ./fiber
-import ./model { Amount, Loss, Model, Move, Site, Small, Supply, Time }
+import ./model { Amount, Decision, Loss, Model, Move, Site, Small, Supply, Time, Trip }
 import ./scenes { Goods, Party, add_party, auditor, with_server }
 
 with scenarios
@@ -34,9 +34,10 @@ type Action =
   | withdraw(which: Small)
   | ship(Lot, Figures, Loss)
   | receive(Lot, Figures)
-  | agree(Lot, Time)                          // The receiver declares the sender's figures.
-  | rule(Lot, grams: Share, garments: Share)  // of the larger declaration's
+  | agree(Lot, Time)                                // The receiver declares the sender's figures.
+  | rule(Lot, grams: Share, garments: Share, Trip)  // Shares are of the larger declaration's.
   | void(Lot, is_shipment: Bool)
+  | backdate_and_rule(Lot, Figures, Trip)  // The other steps seldom lead to a ruling with times.
 
 // It takes a dozen steps to get a ruling that has lapsed.
 type History = List<Action> where 40 <= it.size <= 60
@@ -50,7 +51,7 @@ data File {
   id: Int? = none,
   shipment: Declared? = none,
   receipt: Declared? = none,
-  ruling: Amount? = none,
+  ruling: Decision? = none,
 }
 
 fn Lot.garments(self, figures: Figures) -> Small {
@@ -115,21 +116,31 @@ fn File.receive(edit self, parties: [Party], figures: Figures) {
   @note("receipt", reply, figures)
 }
 
-fn File.rule(edit self, grams_share: Share, garments_share: Share) {
+// The nearest times to those that a ruling may give, if it needs any.
+fn File.allowed_trip(self, wanted: Trip) -> Trip? {
+  (sent, received) = (try @shipment?.figures.time, try @receipt?.figures.time)
+  if received >= sent { return none }
+  Trip { left: min(wanted.left, sent), arrived: max(wanted.arrived, received) }
+}
+
+fn File.rule(edit self, grams_share: Share, garments_share: Share, wanted: Trip) {
   id = @id else return
   amounts = [@shipment, @receipt].filter_map(side => @lot.amount(try side?.figures))
   most_grams = amounts.map(each => Int(each.grams)).max() else 0
   most_garments = amounts.map(each => Int(each.garments)).max() else 0
   (grams, garments) = (most_grams * grams_share / 3, most_garments * garments_share / 3)
 
-  status = scenes.rule(id, grams, garments).status()
+  trip = @allowed_trip(wanted)
+  (left, arrived) =
+    (trip.map(each => model.at(each.left)), trip.map(each => model.at(each.arrived)))
+  status = scenes.rule(id, grams, garments, left, arrived).status()
   if @status() is not "disputed" | "decided" {
     expect status == 409
   } else if grams > most_grams or garments > most_garments {
     expect status == 400
   } else {
     expect status == 201
-    @ruling = Amount { grams, garments }
+    @ruling = Decision { amount: Amount { grams, garments }, trip }
   }
 }
 
@@ -137,6 +148,14 @@ fn File.void(edit self, is_shipment: Bool) {
   declared = (if is_shipment { @shipment.take() } else { @receipt.take() }) else return
   expect scenes.void(declared.id).status() == 200
   @ruling = none
+}
+
+fn File.backdate_and_rule(edit self, parties: [Party], figures: Figures, trip: Trip) {
+  shipped = @shipment?.figures.time else return
+  if shipped == 0 { return }
+  @void(is_shipment: false)
+  @receive(parties, Figures { ..figures, time: figures.time % shipped })
+  @rule(3, 3, trip)
 }
 
 data Told { parties: List<Party>, supplies: Map<Int, Supply> = Map(), files: List<File> }
@@ -157,8 +176,10 @@ fn Told.play(edit self, action: Action) {
     :agree(lot, time) => if @files[Int(lot)].shipment?.figures is some(sent) {
       @files[Int(lot)].receive(@parties, Figures { ..sent, time })
     }
-    :rule(lot, grams, garments) => @files[Int(lot)].rule(grams, garments)
+    :rule(lot, grams, garments, trip) => @files[Int(lot)].rule(grams, garments, trip)
     :void(lot, is_shipment) => @files[Int(lot)].void(is_shipment)
+    :backdate_and_rule(lot, figures, trip) =>
+      @files[Int(lot)].backdate_and_rule(@parties, figures, trip)
   }
 }
 

@@ -27,6 +27,9 @@ pub table Loss | percent: fiber.LossPercent | hundredths: Int {
 pub data Amount { grams: Small, garments: Small }
 pub data Supply { site: Site, time: Time, grams: Small, is_withdrawn: Bool }
 
+pub data Trip { left: Time, arrived: Time } where left <= arrived
+pub data Decision { amount: Amount, trip: Trip? }
+
 pub data Move {
   from: Site,
   to: Site,
@@ -34,30 +37,34 @@ pub data Move {
   sent: Amount,
   loss: Loss,
   received: (Time, Amount)?,
-  ruled: Amount?,
+  ruled: Decision?,
 }
 
 // Only a transfer with both declarations can have a ruling.
-pub fn Move.ruling(self) -> Amount? {
+pub fn Move.ruling(self) -> Decision? {
   if @received is none { none } else { @ruled }
 }
 
-fn Move.claimed(self) -> Amount { @ruling() else @sent }
+fn Move.claimed(self) -> Amount { @ruling()?.amount else @sent }
 
 pub fn Move.counted(self) -> Amount {
   (_, received) = @received else return @sent
-  @ruled else Amount {
+  @ruled?.amount else Amount {
     grams: min(@sent.grams, received.grams),
     garments: min(@sent.garments, received.garments),
   }
 }
 
-// Goods had certainly left by the time that they were received.
+// Unless an auditor says otherwise, goods had left by the time that they were received.
 fn Move.left(self) -> Time {
+  if @ruling()?.trip is some(trip) { return trip.left }
   if @received is some((time, _)) and time < @time { time } else { @time }
 }
 
-fn Move.arrived(self) -> Time? { max((try @received).0, @time) }
+fn Move.arrived(self) -> Time? {
+  if @ruling()?.trip is some(trip) { return trip.arrived }
+  max((try @received).0, @time)
+}
 
 // Each by its id.
 pub data Model { supplies: Map<Int, Supply> = Map(), moves: Map<Int, Move> = Map() }

@@ -143,3 +143,69 @@ test "a ruling on any other dispute can't give times" {
     expect decided.status() == 201 and not decided.contains("shipped_at")
   })
 }
+
+// ## Every way of giving the times
+
+// What a ruling may send as a time, and whether that's one. The clock is at 09:00 on 1 March 2027.
+table Sent | json: Str?                       | date: Str? {
+  missing  | none                             | none
+  null     | "null"                           | none
+  word     | `"yesterday"`                    | none
+  number   | "20260102"                       | none
+  zoneless | `"2026-01-02T00:00:00"`          | none
+  ancient  | `"0000-01-01T00:00:00+01:00"`    | none
+  future   | `"2027-03-01T10:00:00Z"`         | none
+  first    | `"2026-01-01T00:00:00Z"`         | "01-01"
+  second   | `"2026-01-01T19:00:00-05:00"`    | "01-02"
+  third    | `"2026-01-03T00:00:00Z"`         | "01-03"
+  fourth   | `"2026-01-04T00:00:00.0000009Z"` | "01-04"
+  fifth    | `"2026-01-05T00:00:00Z"`         | "01-05"
+}
+
+// The ticket's rules, for goods that were declared as shipped on 4 January.
+fn expected_fault(receipt: Str, shipped: Sent, received: Sent) -> Str? {
+  if receipt >= "01-04" {
+    if shipped is not :missing | :null { return "shipped_at" }
+    return if received is :missing | :null { none } else { "received_at" }
+  }
+
+  left = shipped.date else return "shipped_at"
+  if left > "01-04" { return "shipped_at" }
+  arrived = received.date else return "received_at"
+  if arrived < receipt or arrived < left { "received_at" } else { none }
+}
+
+test "a ruling is saved with just the times that it may give, or else names the one at fault" {
+  set_time_limit(5m)
+  receipt = each("01-02", "01-04", "01-05")
+  with_server(() => {
+    (spinner, mill) = (add_party("Spinner", "spinner"), add_party("Mill", "mill"))
+    _ = spinner.ship(mill, "A", Goods { day: day("01-04"), grams: 1000 })
+    id = mill.receive(spinner, "A", Goods { day: day(receipt), grams: 900 }).int_at("id")
+
+    var saved = 0
+    for shipped in Sent.all {
+      for received in Sent.all {
+        // `received_at` comes first, so a reply can't just name the first bad field in the body.
+        var body = `{"certified_grams":950,"reason":"Weighed"`.text()
+        if received.json is some(value) { body += `,"received_at":` + value }
+        if shipped.json is some(value) { body += `,"shipped_at":` + value }
+        reply = auditor().post("/transfers/{id}/rulings", body + "}")
+        if expected_fault(receipt, shipped, received) is some(field) {
+          expect faulty_field(reply) == field
+          continue
+        }
+
+        expect reply.status() == 201
+        saved += 1
+        if shipped.date is some(left) and received.date is some(arrived) {
+          expect_times(reply, "ruling", left, arrived)
+        } else {
+          expect not reply.contains("shipped_at") and not reply.contains("received_at")
+        }
+      }
+    }
+
+    expect auditor().get("/transfers/{id}/history").int_at("rulings.size") == saved
+  })
+}
