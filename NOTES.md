@@ -1,11 +1,6 @@
 # Notes
 
 ## Open questions about the spec
-- **Whose date counts when a receipt is dated before its shipment?** The goods are taken to have left
-  at the receiver's earlier date, which stops a sender from postdating. But a receiver can then
-  backdate, to make an honest sender look short, or to draw on the sender's fiber ahead of its other
-  customers. The transfer shows as disputed, but a ruling marks it as decided and leaves the date.
-  Only voiding mends it. The alternative is for a ruling to set the dates too.
 - **Is "the smaller quantity" one figure or two?** It's taken to be the smaller certified grams. So
   1,000 g sent at 50% and 500 g received at 100% count as 500 g. The smaller weight at the smaller
   percentage would be 250 g.
@@ -29,7 +24,8 @@
   loss. And ids are counted across all sites, so their gaps show roughly how busy the others are.
 
 ## Rules that must always hold
-1. A shipment is never supported by fiber that arrived after it left.
+1. A shipment is never supported by fiber that arrived after it left, by the ruled times where it
+   has them.
 2. Blending and processing never increase the grams of certified fiber, and no gram supports two
    shipments from a site.
 3. When a sender and a receiver disagree, only the smaller quantity counts until an auditor decides.
@@ -38,6 +34,7 @@
 6. A site declares only for itself, and sees only its own business. Only auditors decide.
 7. What was declared or decided is never rewritten, lost or counted twice.
 8. A token that's been revoked or replaced changes nothing, even by a request that it had begun.
+9. While a ruling with times applies, that transfer's declared times affect no report.
 
 ## Other rules that a user would notice
 - Certified grams are weight times percentage, rounded down. A production loss is rounded up.
@@ -50,10 +47,17 @@
 - A shipment with no receipt is charged to its sender and credited to nobody. Its garments are
   counted from the sender's figures. A receipt with no shipment counts for nothing.
 - Any difference in weight, percentage or garments is a dispute. There's no tolerance.
-- A receipt dated before its shipment is a dispute too. The goods are taken to have left at the
-  earlier time and arrived at the later. A ruling doesn't change times, so void the wrong one.
+- A receipt dated before its shipment is a dispute too. Until a ruling gives the times, the goods are
+  taken to have left at the earlier time and arrived at the later. That also goes for a saved ruling
+  that has none, and an auditor may rule again.
+- A ruling on such a dispute has to give `shipped_at` and `received_at`, and no other ruling may give
+  either. A null is the same as leaving one out.
+- A ruling gives neither side a better time than it declared. `shipped_at` is no later than the
+  sender's, and `received_at` is no earlier than the receiver's, or than `shipped_at`.
+- The 400 for a ruling's times names `shipped_at` if both are at fault, and `received_at` if they're
+  only out of order. A fault in the quantities is named before either.
 - A ruling sets the quantity for both sides. It may be below both declarations, but not above both.
-  The latest ruling applies, and it lapses if either declaration is voided.
+  The latest ruling applies, with its times, and it lapses if either declaration is voided.
 - `garments` is required from a sewing factory to a buyer, and refused anywhere else. A buyer can't
   ship or hold a certificate, so each garment is counted once.
 - A garment is supported only if there's fiber for all that was claimed of it, so a shipment with

@@ -1,9 +1,19 @@
 // Compares every field of every report with the slow model, on generated books.
-import ./counting { Quantity, Receipt }
-import ./model { Amount, Model, Move, Supply }
+import ./counting { Quantity, Receipt, Ruling, Times }
+import ./model { Amount, Decision, Model, Move, Supply }
 
 fn quantity(amount: Amount) -> Quantity {
   Quantity { certified_grams: amount.grams, garments: amount.garments }
+}
+
+fn ruling(decision: Decision) -> Ruling {
+  Ruling {
+    quantity: quantity(decision.amount),
+    times: decision.trip.map(trip => Times {
+      shipped_at: model.at(trip.left),
+      received_at: model.at(trip.arrived),
+    }),
+  }
 }
 
 // Ids are positions in the lists. The database returns rows in any order, so these are reversed.
@@ -28,7 +38,7 @@ fn books_and_model(supplies: [Supply], moves: [Move]) -> (Books, Model) {
         at: model.at(time),
         quantity: quantity(amount),
       }),
-      ruling: move.ruling().map(decision => quantity(decision.amount)),
+      ruling: move.ruling().map(ruling),
     }
   }
 

@@ -4,7 +4,7 @@ import sql { Row }
 import server/db
 import ./access
 import ./audit { Books }
-import ./counting { Certificate, Garments, Quantity, Receipt, Shipment }
+import ./counting { Certificate, Garments, Quantity, Receipt, Ruling, Shipment, Times }
 import ./fiber { Grams, LossPercent, Percent }
 
 // A certificate or a shipment. One statement reads both, so that they're from the same moment.
@@ -24,6 +24,8 @@ data BooksRow is Row {
   received_garments: Garments?,
   ruled_grams: Grams?,
   ruled_garments: Garments?,
+  ruled_shipped_at: Moment?,
+  ruled_received_at: Moment?,
 }
 
 fn BooksRow.certificate(self) -> Certificate? {
@@ -60,8 +62,13 @@ fn BooksRow.receipt(self) -> Receipt? {
   }
 }
 
-fn BooksRow.ruling(self) -> Quantity? {
-  Quantity { certified_grams: try @ruled_grams, garments: try @ruled_garments }
+fn BooksRow.ruling(self) -> Ruling? {
+  quantity = Quantity { certified_grams: try @ruled_grams, garments: try @ruled_garments }
+  Ruling { quantity, times: @ruled_times() }
+}
+
+fn BooksRow.ruled_times(self) -> Times? {
+  Times { shipped_at: try @ruled_shipped_at, received_at: try @ruled_received_at }
 }
 
 // A receipt that has no shipment is left out, since it counts for nothing.
@@ -72,14 +79,15 @@ fn all_rows() -> sql.Rows<BooksRow> {
       t.receiver_id, s.certified_percent, s.loss_percent, s.garments,
       r.happened_at as received_at, r.grams as received_grams,
       r.certified_percent as received_percent, r.garments as received_garments,
-      g.certified_grams as ruled_grams, g.garments as ruled_garments
+      g.certified_grams as ruled_grams, g.garments as ruled_garments,
+      g.shipped_at as ruled_shipped_at, g.received_at as ruled_received_at
     from {access.every_transfer()} t
     join {declarations} s on s.transfer_id = t.id and s.side = 'shipment'
     left join {declarations} r on r.transfer_id = t.id and r.side = 'receipt'
     left join {access.current_rulings()} g on g.shipment_id = s.id and g.receipt_id = r.id
     union all
     select id, site_id, available_at, grams, withdrawn_at is not null,
-      null, null, null, null, null, null, null, null, null, null
+      null, null, null, null, null, null, null, null, null, null, null, null
     from {access.every_certificate()}
     """
 }

@@ -10,6 +10,11 @@ pub Quantity is Json
 
 pub data Receipt { at: Moment, quantity: Quantity }
 
+// When goods left, and when they arrived.
+pub data Times { shipped_at: Moment, received_at: Moment } where shipped_at <= received_at
+
+pub data Ruling { quantity: Quantity, times: Times? = none }
+
 // A shipment, with the receiver's declaration and an auditor's ruling if it has them.
 pub data Shipment {
   id: Int,  // its transfer's
@@ -19,26 +24,26 @@ pub data Shipment {
   sent: Quantity,
   loss: LossPercent,
   receipt: Receipt? = none,
-  ruling: Quantity? = none,
+  ruling: Ruling? = none,
 }
 
 // What the sender has to support. A receiver's smaller figure doesn't lower it, or the sender
 // could sell the difference again.
 pub fn Shipment.claimed(self) -> Quantity {
-  claim if @ruling is some(decided) { result == decided } else { result == @sent }
+  claim if @ruling is some(decided) { result == decided.quantity } else { result == @sent }
 
-  @ruling else @sent
+  @ruling?.quantity else @sent
 }
 
 // The most that the receiver can be credited with, which is none until it has confirmed.
 pub fn Shipment.counted(self) -> Quantity? {
   claim if @receipt is some(receipt) {
-    result == count(@sent, receipt.quantity, @ruling)
+    result == count(@sent, receipt.quantity, @ruling?.quantity)
   } else {
     result is none
   }
 
-  count(@sent, (try @receipt).quantity, @ruling)
+  count(@sent, (try @receipt).quantity, @ruling?.quantity)
 }
 
 pub fn count(sent: Quantity, received: Quantity, ruling: Quantity?) -> Quantity {
@@ -87,16 +92,29 @@ const arrival_turn: u8 = 0
 const departure_turn: u8 = 1
 const instant_arrival_turn: u8 = 2
 
-// If a receipt is dated before its shipment, one of them is wrong. The goods are then taken to have
-// left at the earlier time and arrived at the later, so that neither side can use fiber too soon.
-// But an early receipt does move its shipment ahead of the sender's others (see NOTES.md).
+// If a receipt is dated before its shipment, one of them is wrong. Until a ruling gives the times,
+// the goods are taken to have left at the earlier and arrived at the later, so that neither side
+// can use fiber too soon.
+fn Shipment.times(self) -> Times? {
+  if @ruling?.times is some(ruled) { return ruled }
+  received_at = (try @receipt).at
+  Times { shipped_at: min(@left_at, received_at), received_at: max(@left_at, received_at) }
+}
+
 pub fn Shipment.departure(self) -> Event {
   claim result.site == @sender and result.id == @id
-  claim result.action == :ship((@ruling else @sent).certified_grams, @loss)
-  claim result.at == if @receipt is some(receipt) { min(@left_at, receipt.at) } else { @left_at }
+  claim result.action == :ship((@ruling?.quantity else @sent).certified_grams, @loss)
+  claim result.at
+    == if @ruling?.times is some(ruled) {
+      ruled.shipped_at
+    } else if @receipt is some(receipt) {
+      min(@left_at, receipt.at)
+    } else {
+      @left_at
+    }
 
   Event {
-    at: min(@left_at, @receipt?.at else @left_at),
+    at: @times()?.shipped_at else @left_at,
     turn: departure_turn,
     id: @id,
     site: @sender,
@@ -107,11 +125,11 @@ pub fn Shipment.departure(self) -> Event {
 pub fn Shipment.arrival(self) -> Event? {
   claim (result is none) == (@receipt is none)
   claim if result is some(event) and @receipt is some(receipt) {
-    counted = count(@sent, receipt.quantity, @ruling)
+    counted = count(@sent, receipt.quantity, @ruling?.quantity)
     event.site == @receiver
       and event.id == @id
       and event.action == :receive(counted.certified_grams)
-      and event.at == max(receipt.at, @left_at)
+      and event.at == (@ruling?.times?.received_at else max(receipt.at, @left_at))
   }
 
   // Goods never arrive before they leave.
@@ -119,10 +137,10 @@ pub fn Shipment.arrival(self) -> Event? {
     (event.at, event.turn) > (@departure().at, @departure().turn)
   }
 
-  received_at = (try @receipt).at
+  Times { shipped_at, received_at } = try @times()
   Event {
-    at: max(received_at, @left_at),
-    turn: if received_at == @left_at { instant_arrival_turn } else { arrival_turn },
+    at: received_at,
+    turn: if received_at == shipped_at { instant_arrival_turn } else { arrival_turn },
     id: @id,
     site: @receiver,
     action: :receive((try @counted()).certified_grams),

@@ -24,7 +24,7 @@ test "the smaller of each figure counts, until there's a ruling" {
   disputed = Shipment { ..confirmed(1, 1, 2, 1, 2), sent: quantity(1000, 10), receipt }
   expect disputed.counted() == quantity(800, 10) and disputed.claimed() == quantity(1000, 10)
 
-  decided = Shipment { ..disputed, ruling: quantity(900, 11) }
+  decided = Shipment { ..disputed, ruling: Ruling { quantity: quantity(900, 11) } }
   expect decided.counted() == quantity(900, 11) and decided.claimed() == quantity(900, 11)
   expect Shipment { ..disputed, receipt: none }.counted() is none
 }
@@ -46,6 +46,16 @@ test "dating a shipment after its receipt doesn't let later fiber support it" {
 test "a receipt that's dated early moves its shipment ahead of one that both sides confirmed" {
   expect support([confirmed(1, 1, 2, 3, 4), confirmed(2, 1, 3, 9, 10)]) == [100, 0]
   expect support([confirmed(1, 1, 2, 3, 4), confirmed(2, 1, 3, 9, 2)]) == [0, 100]
+}
+
+test "a ruling's times decide whether goods took any time, whatever was declared" {
+  settled = Ruling {
+    quantity: quantity(100),
+    times: Times { shipped_at: at(3), received_at: at(3) },
+  }
+
+  goods = Shipment { ..confirmed(1, 1, 2, 5, 2), ruling: settled }
+  expect support([goods, confirmed(2, 2, 3, 3, 9), confirmed(3, 2, 3, 4, 9)]) == [100, 0, 100]
 }
 
 test "goods that take no time can't be passed on in the same instant, whatever their ids" {

@@ -140,5 +140,15 @@ pub Migrations is db.Schema {
           old.loss_percent, old.garments, old.declared_by, old.declared_at)
         """,
     ),
+    db.step(
+      "rule_on_times",
+      """
+        alter table ruling
+          add shipped_at timestamptz,
+          add received_at timestamptz,
+          add check (num_nulls(shipped_at, received_at) in (0, 2)),
+          add check (shipped_at <= received_at)
+        """,
+    ),
   ]
 }

@@ -1,12 +1,12 @@
-// An auditor decides how much of a disputed transfer counts, and strikes out declarations that
-// are mistaken. Nothing is erased, so each transfer has a history.
+// An auditor decides how much of a disputed transfer counts and from when, and strikes out
+// declarations that are mistaken. Nothing is erased, so each transfer has a history.
 import error
 import json { Json }
 import server/db { Tx }
 import server/http { Created }
 import server/verbs { Verbs }
 import ./access { Auditor, Login }
-import ./counting { Garments }
+import ./counting { Garments, Times }
 import ./fiber { Grams }
 import ./fields { Reason }
 import ./transfers { Declaration, Ruling, Transfer }
@@ -17,7 +17,57 @@ pub fn add_routes(edit router: http.Router<Login>) {
   router.query("GET /transfers/:id/history", show_history)
 }
 
-data NewRuling is Json { certified_grams: Grams, garments: Garments?, reason: Reason }
+data NewRuling is Json {
+  certified_grams: Grams,
+  garments: Garments?,
+  reason: Reason,
+
+  // These are read one at a time, since a reply has to name `shipped_at` if both are at fault.
+  shipped_at: json.RawJson?,
+  received_at: json.RawJson?,
+}
+
+// A ruling gives times just if the receipt is dated before its shipment.
+fn NewRuling.times(self, shipment: Declaration, receipt: Declaration) -> Times? {
+  if receipt.happened_at >= shipment.happened_at {
+    refuse_time("shipped_at", @shipped_at)
+    refuse_time("received_at", @received_at)
+    return none
+  }
+
+  shipped_at = needed_time("shipped_at", @shipped_at)
+  if shipped_at > shipment.happened_at {
+    fail fields.invalid("shipped_at", "is later than the sender declared")
+  }
+
+  received_at = needed_time("received_at", @received_at)
+  if received_at < receipt.happened_at {
+    fail fields.invalid("received_at", "is earlier than the receiver declared")
+  }
+
+  if received_at < shipped_at {
+    fail fields.invalid("received_at", "is earlier than shipped_at")
+  }
+
+  Times { shipped_at, received_at }
+}
+
+fn needed_time(field: Str, sent: json.RawJson?) -> Moment {
+  time = read_time(field, sent)
+    else fail fields.invalid(field, "is needed when a receipt is dated before its shipment")
+  fields.require_past(field, time)
+  time
+}
+
+fn refuse_time(field: Str, sent: json.RawJson?) {
+  if read_time(field, sent) is not none {
+    fail fields.invalid(field, "is only allowed when a receipt is dated before its shipment")
+  }
+}
+
+fn read_time(field: Str, sent: json.RawJson?) -> Moment? {
+  (try sent).decode<Moment?>() catch _ { fail fields.invalid(field, "must be an RFC 3339 time") }
+}
 
 // A later ruling replaces an earlier one, which stays on record.
 fn add_ruling(auditor: Auditor, edit tx: Tx, id: Int, new: NewRuling) -> Created<Transfer> {
@@ -45,11 +95,12 @@ fn add_ruling(auditor: Auditor, edit tx: Tx, id: Int, new: NewRuling) -> Created
     fail fields.invalid("garments", "is more than either side declared")
   }
 
+  times = new.times(shipment, receipt)
   tx.execute("""
     insert into {access.all_rulings(auditor)}
-      (shipment_id, receipt_id, certified_grams, garments, reason, decided_by)
-    values ({shipment.id}, {receipt.id}, {new.certified_grams}, {garments}, {new.reason},
-      {auditor.account})
+      (shipment_id, receipt_id, certified_grams, garments, shipped_at, received_at, reason, decided_by)
+    values ({shipment.id}, {receipt.id}, {new.certified_grams}, {garments}, {times?.shipped_at},
+      {times?.received_at}, {new.reason}, {auditor.account})
     """)
   Created(transfers.find(edit tx, access.as_viewer(auditor), id))
 }

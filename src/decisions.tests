@@ -67,6 +67,7 @@ test "the database won't rewrite a transfer, a declaration or a ruling" {
 
     _ = rule(id, 900, 9)
     expect scenes.is_refused("update ruling set certified_grams = 1000")
+    expect scenes.is_refused("update ruling set shipped_at = now(), received_at = now()")
     expect scenes.is_refused("delete from ruling")
   })
 }

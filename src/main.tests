@@ -22,10 +22,14 @@ test "whatever fails, a shipment that was acknowledged is kept, and none counts 
   })
 }
 
-// A short chain, with a dispute in it, and two of everything for paging.
+// A short chain, with disputes in it, and two of everything for paging.
 fn set_up_supplier(name: Str) -> Customer {
   (mill, sewing) = (add_party("{name} mill", "mill"), add_party("{name} sewing", "sewing"))
   brand = add_party("{name} brand", "buyer")
+  _ = mill.ship(sewing, "{name} C", yarn)
+  backdated = sewing.receive(mill, "{name} C", Goods { ..yarn, day: 1 }).int_at("id")
+  _ = scenes.rule(backdated, 1000, shipped_at: scenes.february(2), received_at: scenes.february(3))
+
   shirts = Goods { ..yarn, garments: 5 }
   for reference in ["{name} A", "{name} B"] {
     _ = scenes.certify(reference, mill.id, 1000, 1)

@@ -1,6 +1,8 @@
 // A receipt that's dated before its shipment makes an honest sender look short, until a ruling says
 // when the goods left and arrived.
 import keys
+import sql
+import tasks
 import time
 import server/scenarios
 import ./scenes { Goods, Party, add_party, auditor, column, faulty_field, rule, with_server }
@@ -141,6 +143,46 @@ test "a ruling on any other dispute can't give times" {
 
     decided = rule(d, 450)
     expect decided.status() == 201 and not decided.contains("shipped_at")
+  })
+}
+
+// No route saves such a ruling now, but the database may have some.
+const old_ruling: Sql = """
+  insert into ruling (shipment_id, receipt_id, certified_grams, garments, reason, decided_by)
+  select s.id, r.id, 900, 0, 'Weighed', 1
+  from declaration s join declaration r using (transfer_id)
+  where s.side = 'shipment' and r.happened_at < s.happened_at
+  """
+
+test "a saved ruling that has no times keeps its effect, until an auditor rules again" {
+  with_server(() => {
+    Chain { spinner, a, b, .. } = backdated_chain()
+    expect not scenes.is_refused(old_ruling)
+    expect auditor().get("/transfers/{b}").text_at("status") == "decided"
+    expect earliest_shortfall() == (spinner.id, a, "{on("01-11")}", 100)
+    expect column("received_grams") == [2000, 100, 900, 900]
+
+    expect faulty_field(rule(b, 1000)) == "shipped_at"
+    expect rule(b, 1000, shipped_at: on("02-15"), received_at: on("02-16")).status() == 201
+    expect column("received_grams") == [2000, 1000, 1000, 1000]
+  })
+}
+
+test "of two rulings that are made at once, both times come from the one that applies" {
+  with_server(() => {
+    Chain { spinner, two, b, .. } = backdated_chain()
+    dates = [("02-15", "02-20"), ("02-12", "02-16")]
+    statuses = simulate(only: [], () => tasks.map_index(2, i => {
+      rule(b, 1000 - i, shipped_at: on(dates[i].0), received_at: on(dates[i].1)).status()
+    }))
+
+    expect statuses == [201, 201]
+    decided = auditor().get("/transfers/{b}")
+    (shipped, received) = dates[1000 - decided.int_at("counted.certified_grams")]
+    expect_times(decided, "ruling", shipped, received)
+    for (site, date) in [(spinner.id, shipped), (two.id, received)] {
+      expect auditor().get("/sites/{site}/ledger").contains("{on(date)}")
+    }
   })
 }
 

@@ -52,6 +52,8 @@ pub data Ruling is Json, Row {
   receipt_id: Int,
   certified_grams: Grams,
   garments: Garments,
+  shipped_at: Moment?,
+  received_at: Moment?,
   reason: Text,
   decided_by: Int,
   decided_at: Moment,
