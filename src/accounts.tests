@@ -136,6 +136,32 @@ test "only auditors add sites and manage accounts" {
   })
 }
 
+test "only the admin adds accounts and issues tokens, but any auditor lists and revokes them" {
+  with_server(() => {
+    spinner_id = scenes.add_account("ann", scenes.add_site("Spinner", "spinner"))
+    own_id = scenes.add_auditor("eve")
+    (spinner, eve) = (scenes.sign_in("ann", spinner_id), scenes.sign_in("eve", own_id))
+
+    for id in [spinner_id, own_id, 1, 99] {
+      expect eve.post("/accounts/{id}/token", "").status() == 403
+    }
+
+    for body in [
+      `{"name":"bo","role":"auditor"}`,
+      `{"name":"bo","role":"site","site_id":1}`,
+      `{"name":"ann"}`,
+    ] {
+      expect eve.post("/accounts", body).status() == 403
+    }
+
+    expect spinner.get("/sites").status() == 200
+    expect eve.get("/accounts").int_at("items.size") == 3
+    expect eve.delete("/accounts/{spinner_id}/token").status() == 204
+    expect spinner.get("/sites").status() == 401
+    expect scenes.sign_in("ann", spinner_id).get("/sites").status() == 200
+  })
+}
+
 test "a site's account names a site, and an auditor's doesn't" {
   with_server(() => {
     _ = scenes.add_site("Mill", "mill")

@@ -35,6 +35,11 @@ pub fn add_account(name: Str, site_id: Int) -> Int {
   auditor().post("/accounts", body).int_at("id")
 }
 
+pub fn add_auditor(name: Str) -> Int {
+  body = json.object().put("name", name).put("role", "auditor").finish()
+  auditor().post("/accounts", body).int_at("id")
+}
+
 pub fn sign_in(name: Str, account_id: Int) -> TestClient {
   with_token(name, auditor().post("/accounts/{account_id}/token", "").text_at("token"))
 }
