@@ -1,7 +1,7 @@
-import json
 import keys
 import server/access_test { Customer }
 import server/scenarios { becomes_true }
+import server/test_db
 import ./scenes { Goods, add_party, auditor, with_server }
 
 with scenarios
@@ -39,12 +39,11 @@ fn set_up_supplier(name: Str) -> Customer {
     _ = brand.receive(sewing, reference, shirts)
   }
 
-  _ = auditor()
-    .post("/accounts", json.object().put("name", "{name} auditor").put("role", "auditor").finish())
+  other_auditor = scenes.sign_in("{name} auditor", scenes.add_auditor("{name} auditor"))
 
   Customer {
     people: [mill.client, sewing.client, brand.client],
-    staff: [auditor()],
+    staff: [auditor(), other_auditor],
     staff_only: [
       "/accounts/*",
       "POST /sites",
@@ -55,17 +54,26 @@ fn set_up_supplier(name: Str) -> Customer {
       "/declarations/*",
       "/shortfalls",
     ],
+
+    // Only the admin can add or alter an account, or give one a token. Others may only end a token.
+    never_changes: [([other_auditor], "select id, name, role, site_id from account")],
+    refused: [(other_auditor, "POST PUT PATCH /accounts/*")],
   }
 }
 
 // This finds each route by itself, including any that's added later.
 test "each route keeps unrelated sites apart" {
   set_time_limit(5m)
-  access_test.run(with_server, set_up_supplier, [
-    :shared_reply("GET /sites"),
+  access_test.run(
+    with_server,
+    set_up_supplier,
+    [
+      :shared_reply("GET /sites"),
 
-    // A site may name any other as the second party to its own declaration.
-    :shared_input("POST /shipments", "receiver_id"),
-    :shared_input("POST /receipts", "sender_id"),
-  ])
+      // A site may name any other as the second party to its own declaration.
+      :shared_input("POST /shipments", "receiver_id"),
+      :shared_input("POST /receipts", "sender_id"),
+    ],
+    read_rows: test_db.rows,
+  )
 }
