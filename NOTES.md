@@ -7,9 +7,6 @@
 - **Do garments count before the buyer has confirmed them?** They do, by the sender's figures alone,
   and nothing checks that their number suits their weight. The alternative is to count none until
   there's a receipt.
-- **Is every auditor trusted with every account?** Any auditor can issue any stored token, so they
-  could declare in a site's name. Who issued a token isn't saved, and the accounts and tokens that an
-  auditor made outlast their own. The alternative is to leave accounts to the admin alone.
 - **What does a disagreement cost the sender?** The spec says that only the smaller quantity counts.
   That's taken to be about what supports later claims: the receiver is credited with the smaller
   one. The sender still has to account for all that it shipped as certified until an auditor
@@ -35,6 +32,7 @@
 7. What was declared or decided is never rewritten, lost or counted twice.
 8. A token that's been revoked or replaced changes nothing, even by a request that it had begun.
 9. While a ruling with times applies, that transfer's declared times affect no report.
+10. Nobody but the admin can add an account, or get a token for any account from the service.
 
 ## Other rules that a user would notice
 - Certified grams are weight times percentage, rounded down. A production loss is rounded up.

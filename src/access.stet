@@ -68,6 +68,21 @@ pub Auditor is verbs.Caller<Login> {
   }
 }
 
+// Whoever issues an account's token can act in its name, so only this one auditor may.
+pub check Admin { staff: Staff<Login> }
+
+pub Admin is verbs.Caller<Login> {
+  checks = ["account", "admin"]
+
+  fn admit(take by: Staff<Login>, _: (), edit tx: Tx) -> Admin {
+    if own_account(edit tx, http.caller_of_staff(by)).id != admin_id {
+      fail error.forbidden("Only the admin adds accounts and issues tokens.")
+    }
+
+    Admin { staff: by }
+  }
+}
+
 pub fn as_viewer(_: Auditor) -> Viewer { Viewer { scope: :every_site } }
 
 pub type Scope = every_site | one_site(Int)
@@ -121,8 +136,18 @@ pub Accounts is row_ids.Table {
   fn column() -> row_ids.Column { Accounts.whole().ids_in("id") }
 }
 
-pub fn all_accounts(auditor: Auditor) -> sql.Writable<Accounts, sql.Everyone> {
-  Accounts.whole().for_staff(auditor.staff)
+pub fn all_accounts(admin: Admin) -> sql.Writable<Accounts, sql.Everyone> {
+  Accounts.whole().for_staff(admin.staff)
+}
+
+pub fn listed_accounts(auditor: Auditor) -> sql.Rows<Accounts> {
+  Accounts.whole().for_staff(auditor.staff).read_only()
+}
+
+// This is the only change that any auditor may make to an account, so they aren't given its row.
+pub fn end_token(auditor: Auditor, edit tx: Tx, id: Int) {
+  accounts = Accounts.whole().for_staff(auditor.staff)
+  tx.must_change("update {accounts} set token_hash = null where id = {id}")
 }
 
 // ## Sites

@@ -1,4 +1,5 @@
-// Auditors add accounts, for sites and for other auditors, and hand out their tokens.
+// The admin adds accounts, for sites and for other auditors, and hands out their tokens. Any
+// auditor can revoke one, so that a leak is stopped at once.
 import error
 import json { Json }
 import sql { Row }
@@ -7,7 +8,7 @@ import server/db { Page, Tx }
 import server/http { Created }
 import server/row_ids { Id }
 import server/verbs { Verbs }
-import ./access { Accounts, Auditor, Login, Role }
+import ./access { Accounts, Admin, Auditor, Login, Role }
 import ./fields { Name, Paging }
 import ./sites
 
@@ -24,7 +25,7 @@ data Account is Json, Row { id: Id<Accounts>, name: Text, role: Role, site_id: I
 
 data NewAccount is Json { name: Name, role: Role, site_id: Int? }
 
-fn add_account(auditor: Auditor, edit tx: Tx, new: NewAccount) -> Created<Account> {
+fn add_account(admin: Admin, edit tx: Tx, new: NewAccount) -> Created<Account> {
   if (new.role == :site) != (new.site_id is not none) {
     fail fields.invalid(
       "site_id",
@@ -34,7 +35,7 @@ fn add_account(auditor: Auditor, edit tx: Tx, new: NewAccount) -> Created<Accoun
 
   if new.site_id is some(id) { _ = sites.named_by(edit tx, "site_id", id) }
   added = tx.execute_one<Account>("""
-    insert into {access.all_accounts(auditor)} (name, role, site_id)
+    insert into {access.all_accounts(admin)} (name, role, site_id)
     values ({new.name}, {new.role}, {new.site_id})
     on conflict (name) do nothing returning id, name, role, site_id
     """)
@@ -42,15 +43,15 @@ fn add_account(auditor: Auditor, edit tx: Tx, new: NewAccount) -> Created<Accoun
 }
 
 fn list_accounts(auditor: Auditor, paging: Paging) -> Page<Account> {
-  db.page<Account>(access.all_accounts(auditor), "id", paging.page())
+  db.page<Account>(access.listed_accounts(auditor), "id", paging.page())
 }
 
 // The account's last token stops working.
-fn replace_token(auditor: Auditor, edit tx: Tx, id: Int) -> http.Response {
+fn replace_token(admin: Admin, edit tx: Tx, id: Int) -> http.Response {
   refuse_admin(id)
   token = auth.new_token()
   tx.must_change(
-    "update {access.all_accounts(auditor)} set token_hash = {token.hash} where id = {id}"
+    "update {access.all_accounts(admin)} set token_hash = {token.hash} where id = {id}"
   )
   http.json_with_token(201, "token", token)
 }
@@ -58,7 +59,7 @@ fn replace_token(auditor: Auditor, edit tx: Tx, id: Int) -> http.Response {
 // The account stays, since what it declared or decided still names it.
 fn revoke_token(auditor: Auditor, edit tx: Tx, id: Int) {
   refuse_admin(id)
-  tx.must_change("update {access.all_accounts(auditor)} set token_hash = null where id = {id}")
+  access.end_token(auditor, edit tx, id)
 }
 
 // A stored token wouldn't end the one in the setting, though it would seem to.

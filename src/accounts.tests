@@ -50,7 +50,7 @@ test "an auditor can't undo their own revocation with a request that they had be
   })
 }
 
-test "an auditor who replaces their token just as it's revoked is left with none" {
+test "an auditor who asks for a new token just as theirs is revoked is left with none" {
   with_server(() => {
     id = auditor().post("/accounts", `{"name":"eve","role":"auditor"}`).int_at("id")
     (eve, path) = (scenes.sign_in("eve", id), "/accounts/{id}/token")
@@ -58,10 +58,8 @@ test "an auditor who replaces their token just as it's revoked is left with none
       if i == 0 { auditor().delete(path) } else { eve.post(path, "") }
     }))
 
-    expect replies[0].status() == 204 and replies[1].status() is 201 | 401
-    if replies[1].status() == 201 {
-      expect scenes.with_token("eve", replies[1].text_at("token")).get("/sites").status() == 401
-    }
+    expect replies[0].status() == 204 and replies[1].status() is 403 | 401
+    expect eve.get("/sites").status() == 401
   })
 }
 
@@ -114,8 +112,9 @@ test "no write is saved once its token has been revoked or replaced" {
       expect late.status() == 401
 
       // It's just as slow with a token that stays good, and then it's saved for the first time.
+      needs_admin = method == "POST" and path.starts_with("/accounts")
       expect held_open(
-        scenes.sign_in("stayer", id),
+        if needs_admin { auditor() } else { scenes.sign_in("stayer", id) },
         client => client.call(method, path, body),
         () => {},
       ).status() < 300
@@ -123,7 +122,7 @@ test "no write is saved once its token has been revoked or replaced" {
   })
 }
 
-test "only auditors add sites and manage accounts" {
+test "a site can't add sites or manage accounts" {
   with_server(() => {
     mill = scenes.add_party("Mill", "mill").client
     expect mill.post("/sites", `{"name":"Gin","kind":"gin"}`).status() == 403

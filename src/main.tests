@@ -39,6 +39,10 @@ fn set_up_supplier(name: Str) -> Customer {
     _ = brand.receive(sewing, reference, shirts)
   }
 
+  for path in ["/sites", "/transfers"] {
+    _ = mill.client.get("{path}?after={mill.client.get("{path}?limit=1").text_at("next")}")
+  }
+
   other_auditor = scenes.sign_in("{name} auditor", scenes.add_auditor("{name} auditor"))
 
   Customer {
