@@ -1,6 +1,6 @@
 // What the books show: each site's totals and ledger, where claims first exceed supply, and what
 // rests on a certificate.
-part proofs/sums, proofs/withdrawal
+part proofs/ruled_times, proofs/sums, proofs/withdrawal
 
 import json { Json }
 import ./counting { Certificate, Shipment }

@@ -29,6 +29,15 @@ data NewRuling is Json {
 
 // A ruling gives times just if the receipt is dated before its shipment.
 fn NewRuling.times(self, shipment: Declaration, receipt: Declaration) -> Times? {
+  claim if succeeds {
+    (result is not none) == (receipt.happened_at < shipment.happened_at)
+  }
+
+  // Neither side gets a better time than it declared.
+  claim if succeeds and result is some(ruled) {
+    ruled.shipped_at <= shipment.happened_at and ruled.received_at >= receipt.happened_at
+  }
+
   if receipt.happened_at >= shipment.happened_at {
     refuse_time("shipped_at", @shipped_at)
     refuse_time("received_at", @received_at)

@@ -1,0 +1,35 @@
+// Once a ruling has given a transfer's times, those that its two sides declared make no difference.
+part of audit
+
+// The same shipment, as if its sender and its receiver had declared those times.
+spec fn redated(shipment: Shipment, left_at: Moment, received_at: Moment) -> Shipment {
+  Shipment {
+    ..shipment,
+    left_at,
+    receipt: shipment.receipt.map(receipt => counting.Receipt { ..receipt, at: received_at }),
+  }
+}
+
+// Every report starts from the same ledger, whatever times were declared for that transfer.
+pub proof fn declared_times_are_ignored(
+  books: Books,
+  other: Books,
+  transfer: Int,
+  left_at: Moment,
+  received_at: Moment,
+) {
+  require books.shipments.value.get(transfer) is some(ruled) and ruled.ruling?.times is not none
+  require other.certificates == books.certificates
+  require every id: Int {
+    other.shipments.value.get(id) == books.shipments.value.get(id)
+      .map(each => if id == transfer { redated(each, left_at, received_at) } else { each })
+  }
+
+  require books.ledger() returns _, other.ledger() returns _
+  claim other.ledger().entries == books.ledger().entries
+
+  (was, now) = (books.ledger().entries, other.ledger().entries)
+  prove every event: Event { other.has(event) == books.has(event) }
+  same_members_sorted(ledger.events_in(now), ledger.events_in(was), (a, b) => a.place() < b.place())
+  ledger.same_events_same_entries(now, was)
+}
