@@ -1,24 +1,7 @@
 # Notes
 
 ## Open questions about the spec
-- **Is "the smaller quantity" one figure or two?** It's taken to be the smaller certified grams. So
-  1,000 g sent at 50% and 500 g received at 100% count as 500 g. The smaller weight at the smaller
-  percentage would be 250 g.
-- **Do garments count before the buyer has confirmed them?** They do, by the sender's figures alone,
-  and nothing checks that their number suits their weight. The alternative is to count none until
-  there's a receipt.
-- **What does a disagreement cost the sender?** The spec says that only the smaller quantity counts.
-  That's taken to be about what supports later claims: the receiver is credited with the smaller
-  one. The sender still has to account for all that it shipped as certified until an auditor
-  decides, or it could sell the disputed fiber a second time.
-- **Where does certified fiber come from?** The spec doesn't say. Here an auditor records a
-  certificate, which puts a number of grams at one site at one time. Sites can't do that.
-- **Whose garments lose their support?** Fiber isn't traced by lot. A site has one balance, and its
-  shipments draw on it in the order that they left. So a withdrawal takes support from the
-  shipments that then find the balance short, which may not be those that held that very cotton.
-- **How much may a site infer about others?** Two things get past rule 6. When a supplier is short,
-  its receiver's ledger shows how much was supported, which follows from the supplier's balance and
-  loss. And ids are counted across all sites, so their gaps show roughly how busy the others are.
+None.
 
 ## Rules that must always hold
 1. A shipment is never supported by fiber that arrived after it left, by the ruled times where it
@@ -36,14 +19,23 @@
 
 ## Other rules that a user would notice
 - Certified grams are weight times percentage, rounded down. A production loss is rounded up.
+- The smaller quantity is the smaller certified grams, and the smaller number of garments. So 1,000 g
+  sent at 50% and 500 g received at 100% count as 500 g.
+- The sender accounts for its whole claim until a ruling, though the receiver is credited with only
+  the smaller quantity.
+- Only an auditor's certificate brings fiber in. A site has one balance, with no tracing by lot. So a
+  withdrawal takes support from the shipments that then find the balance short, which may not be
+  those that held that very cotton.
 - A shipment that's short takes all that its sender has, and is supported as far as that goes.
   Fiber that comes later goes to later shipments.
 - Fiber that arrives at the instant that a shipment leaves can support it, unless that fiber also
   left its own sender in that instant.
 - Shipments that leave a site in the same instant draw in the order of their transfers' ids.
 - A ledger lists what arrives in the same instant by its id, and a certificate first if those tie.
-- A shipment with no receipt is charged to its sender and credited to nobody. Its garments are
-  counted from the sender's figures. A receipt with no shipment counts for nothing.
+- A shipment with no receipt is charged to its sender and credited to nobody. A receipt with no
+  shipment counts for nothing.
+- Garments count by the sender's figures until the buyer declares, since auditors need to see those
+  in transit. Nothing checks that their number suits their weight.
 - Any difference in weight, percentage or garments is a dispute. There's no tolerance.
 - A receipt dated before its shipment is a dispute too. Until a ruling gives the times, the goods are
   taken to have left at the earlier time and arrived at the later. That also goes for a saved ruling
@@ -70,6 +62,9 @@
   Times are kept to the microsecond, and anything finer is dropped.
 - Everyone who's signed in sees every site's name and kind.
 - A site sees the other side's figures once it has declared its own, and never a supplier's loss.
+- A receiver may learn how much of its own delivery was supported, though that follows from its
+  supplier's balance and loss. Ids are counted across all sites, so their gaps show roughly how busy
+  the others are. Rule 6 allows both.
 - One certificate or declaration is at most 100,000 tonnes and 10 million garments.
 - Of the three reports that run at once, sites get at most two. One that has waited a minute for its
   turn gets 503.
