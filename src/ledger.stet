@@ -259,6 +259,8 @@ pub proof fn same_events_same_entries(a: [Entry], b: [Entry]) {
   if a.is_empty() { return }
   last = a.size - 1
   same_events_same_entries(a[..last], b[..last])
+
+  // Equal balances give equal draws, since neither can be less than the other.
   (x, y) = (a[last], b[last])
   if x.event.action is :ship(claimed, loss) {
     had = held(a[..last], x.event.site)
