@@ -10,12 +10,17 @@ None.
    shipments from a site.
 3. When a sender and a receiver disagree, only the smaller quantity counts until an auditor decides.
 4. A withdrawn certificate supports nothing, however far down the chain its fiber went.
-5. A site that had enough fiber is never reported as short, and one that didn't always is.
+5. A site that had enough fiber, at the losses that it's charged, is never reported as short, and one
+   that didn't always is.
 6. A site declares only for itself, and sees only its own business. Only auditors decide.
 7. What was declared or decided is never rewritten, lost or counted twice.
 8. A token that's been revoked or replaced changes nothing, even by a request that it had begun.
 9. While a ruling with times applies, that transfer's declared times affect no report.
 10. Nobody but the admin can add an account, or get a token for any account from the service.
+11. No shipment is charged a smaller loss than its sender declared, or than the floor that applies to
+    it.
+12. Floors never give a shipment more support, or a site more fiber, than it would have with none.
+13. A site never sees a floor whose target is another site, another kind or another site's shipment.
 
 ## Other rules that a user would notice
 - Certified grams are weight times percentage, rounded down. A production loss is rounded up.
@@ -56,10 +61,28 @@ None.
   An auditor may then record its number again, as to correct a mistake.
 - A certificate's impact is measured against today's books, with other withdrawals left as they are.
   So the impacts of two certificates needn't add up to that of both.
+- A floor has one target: a kind, a site, or a standing shipment's declaration. No kind or site may be
+  a buyer, though a shipment to one may have a floor. A null is the same as leaving a field out.
+- A kind's or a site's floor covers the shipments that leave from `starts_at` until just before any
+  `ends_at`, whenever they were declared. A shipment leaves when the reports say that it does, so a
+  backdated receipt or a ruling can move it into a floor's period, or out of it.
+- A shipment's own floor comes first, then its sender's that cover it, then its sender's kind's that
+  cover it. Among one target's, the latest start wins. The winner applies even if it's the lowest.
+- A shipment's own floor lapses if that declaration is voided, and doesn't pass to a new one. It's
+  still listed, and can still be withdrawn.
+- Every report charges a shipment the larger of its declared loss and its floor. It's understated if
+  its floor is the larger, even if it claims no certified fiber. That's no dispute.
+- A second standing floor with the same target and start, or for the same shipment, gets 409. A
+  withdrawn floor stays on record, and is treated as never having applied.
+- The 400 for a floor names `kind` if there isn't exactly one target, whatever else is wrong. Any 400
+  comes before a 409.
+- A site sees the whole of each floor for its kind, itself or a shipment that it declared, including
+  the reason.
+- The floors' impact compares today's books with the same books with no floors.
 - A certificate's number has to be in ASCII, and is compared without regard to case. References have
   to match exactly. No name, number or reference may have any kind of space at either end.
-- No time may be more than five minutes ahead of the server's clock, or before the year 0 in UTC.
-  Times are kept to the microsecond, and anything finer is dropped.
+- No time may be outside the years 0 to 9999 in UTC, and only a floor's may be more than five minutes
+  ahead of the server's clock. Times are kept to the microsecond, and anything finer is dropped.
 - Everyone who's signed in sees every site's name and kind.
 - A site sees the other side's figures once it has declared its own, and never a supplier's loss.
 - A receiver may learn how much of its own delivery was supported, though that follows from its
