@@ -264,3 +264,28 @@ pub fn current_rulings() -> sql.Rows<Rulings> {
         and later.id > ruling.id)
     """)
 }
+
+// ## Loss floors
+
+pub type LossFloors {}
+LossFloors is tables.Shared { name = "loss_floor" }
+
+pub LossFloors is row_ids.Table {
+  Key = Int
+  fn column() -> row_ids.Column { LossFloors.whole().ids_in("id") }
+}
+
+pub fn all_floors(_: Auditor) -> sql.Writable<LossFloors, sql.Everyone> { LossFloors.rows() }
+
+// A shipment's floor isn't shown to its receiver, since it gives away the supplier's loss.
+pub fn visible_floors(viewer: Viewer) -> sql.Rows<LossFloors> {
+  floors = LossFloors.rows().read_only()
+  :one_site(site) = viewer.scope else return floors
+  floors.where("""
+    (site_id = {site}
+      or kind = (select own.kind from {sites()} own where own.id = {site})
+      or exists (
+        select 1 from {Declarations.rows()} d join {Transfers.rows()} t on t.id = d.transfer_id
+        where d.id = loss_floor.shipment_id and t.sender_id = {site}))
+    """)
+}

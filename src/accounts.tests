@@ -76,6 +76,8 @@ const writes: List<(Text, Text, Text)> = [
   ),
   ("POST", "/certificates/1/withdrawal", `{"reason":"Forged"}`),
   ("POST", "/transfers/1/rulings", `{"certified_grams":1,"reason":"Weighed"}`),
+  ("POST", "/loss-floors", `{"shipment_id":1,"loss_percent":5,"reason":"Surveyed"}`),
+  ("POST", "/loss-floors/1/withdrawal", `{"reason":"Too high"}`),
   ("POST", "/declarations/1/void", `{"reason":"Mistyped"}`),
   (
     "POST",

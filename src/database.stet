@@ -150,5 +150,48 @@ pub Migrations is db.Schema {
           add check (shipped_at <= received_at)
         """,
     ),
+    db.step(
+      "create_loss_floor",
+      """
+        create table loss_floor (
+          id bigserial primary key,
+          kind text check (kind in ('gin', 'spinner', 'mill', 'sewing')),
+          site_id bigint references site,
+          shipment_id bigint references declaration,
+          loss_percent numeric(4, 2) not null check (loss_percent >= 0),
+          starts_at timestamptz,
+          ends_at timestamptz,
+          reason text not null,
+          recorded_by bigint not null references account,
+          recorded_at timestamptz not null default now(),
+          withdrawn_by bigint references account,
+          withdrawn_at timestamptz,
+          withdrawal_reason text,
+          check (num_nonnulls(kind, site_id, shipment_id) = 1),
+          check (num_nonnulls(shipment_id, starts_at) = 1),
+          check (num_nonnulls(shipment_id, ends_at) <= 1),
+          check (starts_at < ends_at),
+          check (num_nulls(withdrawn_by, withdrawn_at, withdrawal_reason) in (0, 3)));
+        create unique index loss_floor_once_for_kind on loss_floor (kind, starts_at)
+          where withdrawn_at is null;
+        create unique index loss_floor_once_for_site on loss_floor (site_id, starts_at)
+          where withdrawn_at is null;
+        create unique index loss_floor_once_for_shipment on loss_floor (shipment_id)
+          where withdrawn_at is null
+        """,
+    ),
+    db_rules.on_update(
+      "loss_floor_is_only_withdrawn",
+      "loss_floor",
+      """
+        old.withdrawn_at is null
+        and (new.id, new.kind, new.site_id, new.shipment_id, new.loss_percent, new.starts_at,
+          new.ends_at, new.reason, new.recorded_by, new.recorded_at)
+        is not distinct from
+          (old.id, old.kind, old.site_id, old.shipment_id, old.loss_percent, old.starts_at,
+          old.ends_at, old.reason, old.recorded_by, old.recorded_at)
+        """,
+    ),
+    db_rules.on_delete("loss_floor_is_kept", "loss_floor", "false"),
   ]
 }

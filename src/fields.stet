@@ -25,12 +25,18 @@ pub fn invalid(field: Str, reason: Literal) -> error.Error {
 // How far a client's clock may be ahead of ours.
 const clock_skew = 5m
 
-// The start of the year 0. An offset can name an earlier time, but RFC 3339 can't write it in UTC,
-// so an auditor's client might not be able to read any report that had it.
+// The starts of the years 0 and 10000. An offset can name a time outside those, but RFC 3339 can't
+// write it in UTC, so an auditor's client might not be able to read any report that had it.
 const earliest_time = Moment.from_seconds(-62_167_219_200)
+const end_of_time = Moment.from_seconds(253_402_300_800)
+
+pub fn require_writable(field: Str, time: Moment) {
+  if time < earliest_time { fail invalid(field, "can't be before the year 0") }
+  if time >= end_of_time { fail invalid(field, "can't be after the year 9999") }
+}
 
 // The books record what has happened, and not what's planned.
 pub fn require_past(field: Str, time: Moment) {
   if time > Clock.now() + clock_skew { fail invalid(field, "can't be in the future") }
-  if time < earliest_time { fail invalid(field, "can't be before the year 0") }
+  require_writable(field, time)
 }

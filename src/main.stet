@@ -15,6 +15,7 @@ import ./accounts
 import ./certificates
 import ./declarations
 import ./decisions
+import ./loss_floors
 import ./reports
 import ./database
 import ./sites
@@ -32,6 +33,7 @@ fn add_routes(edit router: http.Router<Login>) {
   declarations.add_routes(edit router)
   transfers.add_routes(edit router)
   decisions.add_routes(edit router)
+  loss_floors.add_routes(edit router)
   reports.add_routes(edit router)
   router.health("/healthz", () => true)
 }

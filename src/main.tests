@@ -33,13 +33,19 @@ fn set_up_supplier(name: Str) -> Customer {
   shirts = Goods { ..yarn, garments: 5 }
   for reference in ["{name} A", "{name} B"] {
     _ = scenes.certify(reference, mill.id, 1000, 1)
-    _ = mill.ship(sewing, reference, yarn)
+    _ = scenes.floor_for_shipment(mill.ship(sewing, reference, yarn).int_at("shipment.id"), 5)
     _ = sewing.receive(mill, reference, Goods { ..yarn, grams: 900 })
     _ = sewing.ship(brand, reference, shirts)
     _ = brand.receive(sewing, reference, shirts)
   }
 
-  for path in ["/sites", "/transfers"] {
+  _ = scenes.floor_for_site(sewing.id, 20, scenes.february(1))
+
+  // A kind's floor is shown to every site of that kind, so this is for one that no supplier has.
+  gins = scenes.floor_for_kind("gin", 5, scenes.february(1), scenes.february(9))
+  _ = scenes.withdraw_floor(gins.int_at("id"))
+
+  for path in ["/sites", "/transfers", "/loss-floors"] {
     _ = mill.client.get("{path}?after={mill.client.get("{path}?limit=1").text_at("next")}")
   }
 
@@ -57,6 +63,8 @@ fn set_up_supplier(name: Str) -> Customer {
       "/transfers/:id/history",
       "/declarations/*",
       "/shortfalls",
+      "POST /loss-floors",
+      "/loss-floors/:id/*",
     ],
 
     // Only the admin can add or alter an account, or give one a token. Others may only end a token.

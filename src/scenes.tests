@@ -134,6 +134,41 @@ pub fn void(declaration_id: Int) -> Reply {
   auditor().post("/declarations/{declaration_id}/void", `{"reason":"Mistyped"}`)
 }
 
+fn add_floor(take body: json.Writer, loss: LossPercent) -> Reply {
+  auditor().post("/loss-floors", body.put("loss_percent", loss).put("reason", "Surveyed").finish())
+}
+
+fn period(starts_at: Moment, ends_at: Moment?) -> json.Writer {
+  body = json.object().put("starts_at", starts_at)
+  if ends_at is some(at) { body.put("ends_at", at) } else { body }
+}
+
+pub fn floor_for_kind(
+  kind: Str,
+  loss: LossPercent,
+  starts_at: Moment,
+  ends_at: Moment? = none,
+) -> Reply {
+  add_floor(period(starts_at, ends_at).put("kind", kind), loss)
+}
+
+pub fn floor_for_site(
+  site_id: Int,
+  loss: LossPercent,
+  starts_at: Moment,
+  ends_at: Moment? = none,
+) -> Reply {
+  add_floor(period(starts_at, ends_at).put("site_id", site_id), loss)
+}
+
+pub fn floor_for_shipment(declaration_id: Int, loss: LossPercent) -> Reply {
+  add_floor(json.object().put("shipment_id", declaration_id), loss)
+}
+
+pub fn withdraw_floor(floor_id: Int) -> Reply {
+  auditor().post("/loss-floors/{floor_id}/withdrawal", `{"reason":"Too high"}`)
+}
+
 // The field that a request was refused for.
 pub fn faulty_field(reply: Reply) -> Text {
   expect reply.status() == 400
