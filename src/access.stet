@@ -277,6 +277,12 @@ pub LossFloors is row_ids.Table {
 
 pub fn all_floors(_: Auditor) -> sql.Writable<LossFloors, sql.Everyone> { LossFloors.rows() }
 
+// Everyone's that aren't withdrawn, for working out balances. package.stet limits who may call
+// this.
+pub fn standing_floors() -> sql.Rows<LossFloors> {
+  LossFloors.rows().read_only().where("withdrawn_at is null")
+}
+
 // A shipment's floor isn't shown to its receiver, since it gives away the supplier's loss.
 pub fn visible_floors(viewer: Viewer) -> sql.Rows<LossFloors> {
   floors = LossFloors.rows().read_only()

@@ -5,12 +5,14 @@ part proofs/ruled_times, proofs/sums, proofs/withdrawal
 import json { Json }
 import ./counting { Certificate, Shipment }
 import ./fiber
+import ./floors { Floors }
 import ./ledger { Entry, Event, Ledger }
 
 // Each by its id.
 pub type Books {
   pub readonly certificates: Map<Int, Certificate>,
   shipments: Frozen<Map<Int, Shipment>>,  // so that `supposing` needn't copy them
+  floors: Frozen<Floors>,
 }
   claim every id, certificate in @certificates { certificate.id == id }
   claim every id, shipment in @shipments.value { shipment.id == id }
@@ -18,12 +20,14 @@ pub type Books {
 pub fn Books.new(
   take certificates: Map<Int, Certificate>,
   take shipments: Map<Int, Shipment>,
+  take floors: Floors,
 ) -> Books {
   proved require every id, certificate in certificates { certificate.id == id }
   proved require every id, shipment in shipments { shipment.id == id }
   claim result.certificates == old certificates and result.shipments.value == old shipments
+  claim identical(result.floors.value, old floors)
 
-  Books { certificates, shipments: Frozen.of(shipments) }
+  Books { certificates, shipments: Frozen.of(shipments), floors: Frozen.of(floors) }
 }
 
 // ## From the books to their ledger
@@ -32,8 +36,8 @@ pub fn Books.new(
 spec fn Books.has(self, event: Event) -> Bool {
   match event.action {
     :certify(_) => @certificates.get(event.id) is some(certificate) and certificate.event() == event
-    :ship(_, _) =>
-      @shipments.value.get(event.id) is some(shipment) and shipment.departure() == event
+    :ship(_, _) => @shipments.value.get(event.id) is some(shipment)
+      and shipment.departure(@floors.value) == event
     :receive(_) =>
       @shipments.value.get(event.id) is some(shipment) and shipment.arrival() == some(event)
   }
@@ -75,7 +79,7 @@ fn Books.events(self) -> List<Event> {
 
     invariant events.all_distinct(event => event.place())
 
-    events.push(shipment.departure())
+    events.push(shipment.departure(@floors.value))
     if shipment.arrival() is some(arrival) { events.push(arrival) }
   }
 
@@ -90,7 +94,7 @@ spec fn Books.comes_before(self, event: Event, departure: Event) -> Bool {
     :certify(_) => true
     :ship(_, _) => event.id < departure.id
     :receive(_) =>
-      @shipments.value.get(event.id) is some(goods) and goods.departure().at < departure.at
+      @shipments.value.get(event.id) is some(goods) and goods.shipped_at() < departure.at
   }
 }
 
@@ -449,10 +453,12 @@ pub data Affected is Json {
 
 // Whether these are the `other` books, with that certificate standing or withdrawn as it says.
 spec fn Books.differ_only_in(self, other: Books, certificate: Int, is_withdrawn: Bool) -> Bool {
-  @shipments.value == other.shipments.value and every id: Int {
-    @certificates.get(id) == other.certificates.get(id)
-      .map(each => if id == certificate { Certificate { ..each, is_withdrawn } } else { each })
-  }
+  @shipments.value == other.shipments.value
+    and identical(@floors.value, other.floors.value)
+    and every id: Int {
+      @certificates.get(id) == other.certificates.get(id)
+        .map(each => if id == certificate { Certificate { ..each, is_withdrawn } } else { each })
+    }
 }
 
 // The books as they would be if that certificate stood, or if it were withdrawn.
@@ -461,7 +467,7 @@ fn Books.supposing(self, certificate: Int, is_withdrawn: Bool) -> Books {
 
   var certificates = copy @certificates
   if edit certificates.get(certificate) is some(found) { found.is_withdrawn = is_withdrawn }
-  Books { certificates, shipments: @shipments }
+  Books { certificates, shipments: @shipments, floors: @floors }
 }
 
 spec fn Books.garments_in(self, entries: [Entry]) -> Int {

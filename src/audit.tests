@@ -1,6 +1,8 @@
 // Compares every field of every report with the slow model, on generated books.
 import ./counting { Quantity, Receipt, Ruling, Times }
-import ./model { Amount, Decision, Model, Move, Supply }
+import ./floors { Floor, Schedule, Term }
+import ./model { Amount, Decision, Loss, Minimum, Model, Move, Period, Site, Small, Supply }
+import ./sites { Kind }
 
 fn quantity(amount: Amount) -> Quantity {
   Quantity { certified_grams: amount.grams, garments: amount.garments }
@@ -16,9 +18,49 @@ fn ruling(decision: Decision) -> Ruling {
   }
 }
 
+// Two sites share a kind, and one doesn't.
+const kinds: Map<Int, Kind> = Map.of_pairs([(1, Kind.mill), (2, Kind.sewing), (3, Kind.mill)])
+
+type Aim = kind_of(Site, Period) | site(Site, Period) | shipment(Small)
+
+fn term(floor: Floor, period: Period) -> Term {
+  Term { floor, starts_at: model.at(period.starts), ends_at: period.ends.map(model.at) }
+}
+
+// Gives the model the same floors, and leaves out those that the database would refuse as repeats.
+fn floors_for(aims: [(Aim, Loss)], edit expected: Model) -> Floors {
+  var floors = Floors { kinds }, taken = Set<Text>()
+  for id, (aim, loss) in aims {
+    floor = Floor { id, loss: loss.percent }
+    target: model.Target = match aim {
+      :kind_of(site, period) => {
+        if not taken.add("{kinds[site]} {period.starts}") { continue }
+        floors.of_kind.get_or_insert(kinds[site], Schedule()).add(term(floor, period))
+        :kind(kinds[site], period)
+      }
+      :site(site, period) => {
+        if not taken.add("{site} {period.starts}") { continue }
+        floors.of_site.get_or_insert(site, Schedule()).add(term(floor, period))
+        :site(site, period)
+      }
+      :shipment(which) => {
+        transfer = which % 8
+        if not taken.add("{transfer}") { continue }
+        floors.of_shipment[transfer] = floor
+        :shipment(transfer)
+      }
+    }
+
+    expected.minimums[id] = Minimum { target, loss }
+  }
+
+  floors
+}
+
 // Ids are positions in the lists. The database returns rows in any order, so these are reversed.
-fn books_and_model(supplies: [Supply], moves: [Move]) -> (Books, Model) {
-  var certificates = Map<Int, Certificate>(), shipments = Map<Int, Shipment>(), expected = Model {}
+fn books_and_model(supplies: [Supply], moves: [Move], aims: [(Aim, Loss)]) -> (Books, Model) {
+  var certificates = Map<Int, Certificate>(), shipments = Map<Int, Shipment>()
+  var expected = Model { kinds }
   for id, supply in reverse supplies {
     Supply { site, time, grams, is_withdrawn } = supply
     expected.supplies[id] = supply
@@ -42,26 +84,43 @@ fn books_and_model(supplies: [Supply], moves: [Move]) -> (Books, Model) {
     }
   }
 
-  (Books(certificates, shipments), expected)
+  floors = floors_for(aims, edit expected)
+  (Books(certificates, shipments, floors), expected)
 }
 
-test "totals agree with the model" (supplies: List<Supply>, moves: List<Move>) {
-  (books, expected) = books_and_model(supplies, moves)
+test "totals agree with the model" (
+  supplies: List<Supply>,
+  moves: List<Move>,
+  aims: List<(Aim, Loss)>,
+) {
+  (books, expected) = books_and_model(supplies, moves, aims)
   expect books.totals([1, 2, 3]) == [1, 2, 3].map(site => expected.totals(site))
   expect books.totals([2]) == [expected.totals(2)]
 }
 
-test "ledgers agree with the model" (supplies: List<Supply>, moves: List<Move>) {
-  (books, expected) = books_and_model(supplies, moves)
+test "ledgers agree with the model" (
+  supplies: List<Supply>,
+  moves: List<Move>,
+  aims: List<(Aim, Loss)>,
+) {
+  (books, expected) = books_and_model(supplies, moves, aims)
   for site in 1..=3 { expect books.lines(site) == expected.lines(site) }
 }
 
-test "shortfalls agree with the model" (supplies: List<Supply>, moves: List<Move>) {
-  (books, expected) = books_and_model(supplies, moves)
+test "shortfalls agree with the model" (
+  supplies: List<Supply>,
+  moves: List<Move>,
+  aims: List<(Aim, Loss)>,
+) {
+  (books, expected) = books_and_model(supplies, moves, aims)
   expect books.short_sites() == expected.short_sites()
 }
 
-test "a withdrawal's impact agrees with the model" (supplies: List<Supply>, moves: List<Move>) {
-  (books, expected) = books_and_model(supplies, moves)
+test "a withdrawal's impact agrees with the model" (
+  supplies: List<Supply>,
+  moves: List<Move>,
+  aims: List<(Aim, Loss)>,
+) {
+  (books, expected) = books_and_model(supplies, moves, aims)
   for id in 0..supplies.size { expect books.resting_on(id) == expected.resting_on(id) }
 }

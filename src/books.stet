@@ -6,14 +6,19 @@ import ./access
 import ./audit { Books }
 import ./counting { Certificate, Garments, Quantity, Receipt, Ruling, Shipment, Times }
 import ./fiber { Grams, LossPercent, Percent }
+import ./floors { Floor, Floors, Schedule, Term }
+import ./sites { Kind }
 
-// A certificate or a shipment. One statement reads both, so that they're from the same moment.
+// A shipment, a certificate, a floor or a site. One statement reads them all, so that they're from
+// the same moment.
 data BooksRow is Row {
   id: Int,
-  site_id: Int,  // the certificate's holder, or the sender
-  happened_at: Moment,
-  grams: Grams,
-  is_withdrawn: Bool?,  // Only a certificate has this, and only a shipment has the rest.
+  site_id: Int?,         // the sender, the certificate's holder, or the floor's target
+  happened_at: Moment?,  // or the floor's start
+  grams: Grams?,
+  is_withdrawn: Bool?,  // Only a certificate has this.
+
+  // Only a shipment has these.
   receiver_id: Int?,
   certified_percent: Percent?,
   loss_percent: LossPercent?,
@@ -26,14 +31,21 @@ data BooksRow is Row {
   ruled_garments: Garments?,
   ruled_shipped_at: Moment?,
   ruled_received_at: Moment?,
+
+  kind: Kind?,  // the site's, or the floor's target
+
+  // Only a floor has these.
+  floor_percent: LossPercent?,
+  floor_transfer_id: Int?,
+  floor_ends_at: Moment?,
 }
 
 fn BooksRow.certificate(self) -> Certificate? {
   Certificate {
     id: @id,
-    site: @site_id,
-    available_at: @happened_at,
-    grams: @grams,
+    site: try @site_id,
+    available_at: try @happened_at,
+    grams: try @grams,
     is_withdrawn: try @is_withdrawn,
   }
 }
@@ -41,11 +53,11 @@ fn BooksRow.certificate(self) -> Certificate? {
 fn BooksRow.shipment(self) -> Shipment? {
   Shipment {
     id: @id,
-    sender: @site_id,
+    sender: try @site_id,
     receiver: try @receiver_id,
-    left_at: @happened_at,
+    left_at: try @happened_at,
     sent: Quantity {
-      certified_grams: fiber.certified_grams(@grams, try @certified_percent),
+      certified_grams: fiber.certified_grams(try @grams, try @certified_percent),
       garments: try @garments,
     },
     loss: try @loss_percent,
@@ -71,7 +83,8 @@ fn BooksRow.ruled_times(self) -> Times? {
   Times { shipped_at: try @ruled_shipped_at, received_at: try @ruled_received_at }
 }
 
-// A receipt that has no shipment is left out, since it counts for nothing.
+// A receipt that has no shipment is left out, since it counts for nothing. So is a floor whose
+// shipment was voided, or it would pass to the transfer's next one.
 fn all_rows() -> sql.Rows<BooksRow> {
   declarations = access.standing_declarations()
   """
@@ -80,29 +93,66 @@ fn all_rows() -> sql.Rows<BooksRow> {
       r.happened_at as received_at, r.grams as received_grams,
       r.certified_percent as received_percent, r.garments as received_garments,
       g.certified_grams as ruled_grams, g.garments as ruled_garments,
-      g.shipped_at as ruled_shipped_at, g.received_at as ruled_received_at
+      g.shipped_at as ruled_shipped_at, g.received_at as ruled_received_at,
+      null as kind, null::numeric(4, 2) as floor_percent, null::bigint as floor_transfer_id,
+      null::timestamptz as floor_ends_at
     from {access.every_transfer()} t
     join {declarations} s on s.transfer_id = t.id and s.side = 'shipment'
     left join {declarations} r on r.transfer_id = t.id and r.side = 'receipt'
     left join {access.current_rulings()} g on g.shipment_id = s.id and g.receipt_id = r.id
     union all
     select id, site_id, available_at, grams, withdrawn_at is not null,
-      null, null, null, null, null, null, null, null, null, null, null, null
+      null, null, null, null, null, null, null, null, null, null, null, null, null, null, null, null
     from {access.every_certificate()}
+    union all
+    select f.id, f.site_id, f.starts_at, null, null,
+      null, null, null, null, null, null, null, null, null, null, null, null,
+      f.kind, f.loss_percent, s.transfer_id, f.ends_at
+    from {access.standing_floors()} f
+    left join {declarations} s on s.id = f.shipment_id
+    where f.shipment_id is null or s.id is not null
+    union all
+    select id, null, null, null, null,
+      null, null, null, null, null, null, null, null, null, null, null, null, kind, null, null, null
+    from {access.sites()}
     """
 }
 
 // The rows that have been read so far.
-type Gathered { certificates: Map<Int, Certificate> = Map(), shipments: Map<Int, Shipment> = Map() }
+type Gathered {
+  certificates: Map<Int, Certificate> = Map(),
+  shipments: Map<Int, Shipment> = Map(),
+  floors: Floors = Floors {},
+}
   claim every id, certificate in @certificates { certificate.id == id }
   claim every id, shipment in @shipments { shipment.id == id }
 
 fn Gathered.add(edit self, row: BooksRow) {
   if row.certificate() is some(certificate) {
     @certificates[certificate.id] = certificate
+  } else if row.floor_percent is some(loss) {
+    add_floor(edit @floors, Floor { id: row.id, loss }, row)
+  } else if row.kind is some(kind) {
+    @floors.kinds[row.id] = kind
   } else {
     shipment = row.shipment() else panic("the tables give a shipment all of its figures")
     @shipments[shipment.id] = shipment
+  }
+}
+
+fn add_floor(edit floors: Floors, floor: Floor, row: BooksRow) {
+  if row.floor_transfer_id is some(transfer) {
+    floors.of_shipment[transfer] = floor
+    return
+  }
+
+  starts_at = row.happened_at else panic("the table gives any other floor a start")
+  term = Term { floor, starts_at, ends_at: row.floor_ends_at }
+  if row.kind is some(kind) {
+    floors.of_kind.get_or_insert(kind, Schedule()).add(term)
+  } else {
+    site = row.site_id else panic("the table gives a floor a target")
+    floors.of_site.get_or_insert(site, Schedule()).add(term)
   }
 }
 
@@ -113,6 +163,6 @@ pub fn load() -> Books {
     for row in rows { gathered.add(row) }
   })
 
-  Gathered { certificates, shipments } = take gathered
-  Books(certificates, shipments)
+  Gathered { certificates, shipments, floors } = take gathered
+  Books(certificates, shipments, floors)
 }

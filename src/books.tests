@@ -115,3 +115,27 @@ test "goods whose receipt is dated first leave at that time, and arrive at the s
     expect auditor().get("/sites/{mill.id}/ledger").text_at("items.1.at") == "{february(5)}"
   })
 }
+
+test "each target's floor counts until it's withdrawn, even for what was declared before it" {
+  with_server(() => {
+    (sewing, brand) = stocked_factory()
+
+    // The receipt comes first, so that the shipment's id isn't its transfer's.
+    _ = brand.receive(sewing, "A", shirts)
+    shipment = sewing.ship(brand, "A", shirts, loss: 10).int_at("shipment.id")
+    _ = scenes.floor_for_kind("mill", 99, february(1))
+    expect column("lost_grams")[0] == 89
+
+    of_kind = scenes.floor_for_kind("sewing", 50, february(1)).int_at("id")
+    expect column("lost_grams")[0] == 800
+    of_site = scenes.floor_for_site(sewing.id, 20, february(1)).int_at("id")
+    expect column("lost_grams")[0] == 200
+    own = scenes.floor_for_shipment(shipment, 60).int_at("id")
+    expect column("lost_grams")[0] == 1200
+
+    for (id, lost) in [(own, 200), (of_site, 800), (of_kind, 89)] {
+      _ = scenes.withdraw_floor(id)
+      expect column("lost_grams")[0] == lost
+    }
+  })
+}

@@ -1,6 +1,7 @@
 // What counts, and from when, given what a sender and a receiver have each declared.
 import json { Json }
 import ./fiber { Grams, LossPercent }
+import ./floors { Floor, Floors }
 import ./ledger { Event }
 
 pub type Garments = Int where 0 <= it <= 10_000_000
@@ -22,7 +23,7 @@ pub data Shipment {
   receiver: Int,
   left_at: Moment,
   sent: Quantity,
-  loss: LossPercent,
+  loss: LossPercent,  // as declared
   receipt: Receipt? = none,
   ruling: Ruling? = none,
 }
@@ -101,10 +102,8 @@ fn Shipment.times(self) -> Times? {
   Times { shipped_at: min(@left_at, received_at), received_at: max(@left_at, received_at) }
 }
 
-pub fn Shipment.departure(self) -> Event {
-  claim result.site == @sender and result.id == @id
-  claim result.action == :ship((@ruling?.quantity else @sent).certified_grams, @loss)
-  claim result.at
+pub fn Shipment.shipped_at(self) -> Moment {
+  claim result
     == if @ruling?.times is some(ruled) {
       ruled.shipped_at
     } else if @receipt is some(receipt) {
@@ -113,12 +112,29 @@ pub fn Shipment.departure(self) -> Event {
       @left_at
     }
 
+  @times()?.shipped_at else @left_at
+}
+
+// The floor that applies, if it's above the declared loss. The shipment is then understated.
+pub fn Shipment.higher_floor(self, floors: Floors) -> Floor? {
+  floor = try floors.applying(@id, @sender, @shipped_at())
+  if floor.loss > @loss { floor } else { none }
+}
+
+pub fn Shipment.departure(self, floors: Floors) -> Event {
+  claim result.site == @sender and result.id == @id
+  claim result.at == @shipped_at() and result.turn == departure_turn
+  claim result.action is :ship(claimed, charged)
+    and claimed == (@ruling?.quantity else @sent).certified_grams
+    and charged.units
+      == max(@loss.units, floors.applying(@id, @sender, result.at)?.loss.units else 0)
+
   Event {
-    at: @times()?.shipped_at else @left_at,
+    at: @shipped_at(),
     turn: departure_turn,
     id: @id,
     site: @sender,
-    action: :ship(@claimed().certified_grams, @loss),
+    action: :ship(@claimed().certified_grams, @higher_floor(floors)?.loss else @loss),
   }
 }
 
@@ -133,9 +149,7 @@ pub fn Shipment.arrival(self) -> Event? {
   }
 
   // Goods never arrive before they leave.
-  claim if result is some(event) {
-    (event.at, event.turn) > (@departure().at, @departure().turn)
-  }
+  claim if result is some(event) { (event.at, event.turn) > (@shipped_at(), departure_turn) }
 
   Times { shipped_at, received_at } = try @times()
   Event {

@@ -6,6 +6,7 @@ import server/scenarios { Reply }
 import ./fiber
 import ./model { Amount, Decision, Loss, Model, Move, Site, Small, Supply, Time, Trip }
 import ./scenes { Goods, Party, add_party, auditor, with_server }
+import ./sites { Kind }
 
 with scenarios
 with Keys, keys.KeyChecks = scenes.test_keys()
@@ -187,6 +188,7 @@ fn Told.play(edit self, action: Action) {
 
 fn Told.model(self) -> Model {
   Model {
+    kinds: Map.of_pairs([(1, Kind.mill), (2, Kind.sewing), (3, Kind.buyer)]),
     supplies: @supplies,
     moves: Map.of_pairs(@files.filter_map(file => (try file.id, try file.move()))),
   }

@@ -6,6 +6,7 @@ import ./audit {
 }
 import ./fiber
 import ./scenes
+import ./sites { Kind }
 
 // With few sites and times, ties, circles and backdated receipts are common.
 pub type Site = Int where 1 <= it <= 3
@@ -66,8 +67,48 @@ fn Move.arrived(self) -> Time? {
   max((try @received).0, @time)
 }
 
+pub data Period { starts: Time, ends: Time? } where ends is not some(end) or starts < end
+
+// A shipment goes by its move's id.
+pub type Target = kind(Kind, Period) | site(Site, Period) | shipment(Int)
+
+// A floor that stands, and hasn't lapsed.
+pub data Minimum { target: Target, loss: Loss }
+
 // Each by its id.
-pub data Model { supplies: Map<Int, Supply> = Map(), moves: Map<Int, Move> = Map() }
+pub data Model {
+  kinds: Map<Int, Kind>,
+  supplies: Map<Int, Supply> = Map(),
+  moves: Map<Int, Move> = Map(),
+  minimums: Map<Int, Minimum> = Map(),
+}
+
+// ## Floors
+
+fn Period.covers(self, time: Time) -> Bool { @starts <= time and time < (@ends else 4) }
+
+// If a floor is for that shipment at all, the one with the highest rank applies.
+fn Model.rank(self, target: Target, move_id: Int) -> (Int, Int)? {
+  move = @moves[move_id]
+  match target {
+    :shipment(id) if id == move_id => (3, 0)
+    :site(site, period) if site == move.from and period.covers(move.left()) => (2, period.starts)
+    :kind(kind, period) if kind == @kinds[move.from] and period.covers(move.left()) =>
+      (1, period.starts)
+    else => none
+  }
+}
+
+// The id of the floor that applies, if it's above the declared loss.
+fn Model.understated_by(self, move_id: Int) -> Int? {
+  ranked = @minimums.filter_map((id, minimum) => (try @rank(minimum.target, move_id), id))
+  (_, winner) = try ranked.max()
+  if @minimums[winner].loss.hundredths > @moves[move_id].loss.hundredths { winner } else { none }
+}
+
+fn Model.charged(self, move_id: Int) -> Loss {
+  if @understated_by(move_id) is some(id) { @minimums[id].loss } else { @moves[move_id].loss }
+}
 
 // ## What becomes of each shipment
 
@@ -100,21 +141,22 @@ fn Model.outcomes(self, trusting: Bool = false) -> List<Outcome> {
       })
 
       spent = done.sum(earlier => if earlier.move.from == move.from { earlier.used } else { 0 })
-      done.push(outcome(id, move, @certified(move.from, now) + arrived - spent, trusting))
+      stock = @certified(move.from, now) + arrived - spent
+      done.push(outcome(id, move, @charged(id), stock, trusting))
     }
   }
 
   done
 }
 
-fn outcome(id: Int, move: Move, stock: Int, trusting: Bool) -> Outcome {
+fn outcome(id: Int, move: Move, loss: Loss, stock: Int, trusting: Bool) -> Outcome {
   (claimed, counted) = (move.claimed(), move.counted())
 
   // Feed in a gram at a time, until the goods are made or the stock runs out.
   var used = 0, made = 0
   while made < claimed.grams and used < stock {
     used += 1
-    made = used * (10_000 - move.loss.hundredths) / 10_000
+    made = used * (10_000 - loss.hundredths) / 10_000
   }
 
   good = min(made, counted.grams)
