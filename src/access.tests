@@ -3,7 +3,7 @@
 import keys
 import server/scenarios
 import server/two_worlds
-import ./scenes { Goods, add_party, certify, with_server }
+import ./scenes { Goods, add_party, certify, february, with_server }
 
 with scenarios
 with Keys, keys.KeyChecks = scenes.test_keys()
@@ -85,5 +85,36 @@ test "a site can't tell what else its supplier holds or ships, or to whom" {
       "/transfers?status=disputed",
       "/transfers?site_id={rival.id}",
     ])
+  })
+}
+
+test "a site can't tell the floors of its supplier, its supplier's kind or its supplier's shipment" {
+  set_time_limit(5m)
+  two_worlds.run(with_server, worlds => {
+    (mill, sewing) = (add_party("Mill", "mill"), add_party("Sewing", "sewing"))
+    rival = add_party("Rival", "sewing")
+    _ = certify("TC-1", mill.id, 5000, 1)
+    shipments = ["A", "B"].map(reference => {
+      _ = sewing.receive(mill, reference, Goods { ..cloth, grams: 900 })
+      mill.ship(sewing, reference, cloth).int_at("shipment.id")
+    })
+
+    expect scenes.rule(1, 570).status() == 201
+    _ = scenes.floor_for_kind("sewing", 20, february(1))
+    _ = worlds.secretly_either(
+      owner: scenes.auditor(),
+      outsiders: [sewing.client],
+      () => {
+        _ = scenes.floor_for_kind("mill", 8, february(1))
+        _ = scenes.floor_for_site(rival.id, 30, february(1))
+        scenes.floor_for_shipment(shipments[0], 0)
+      },
+      () => {
+        _ = scenes.floor_for_kind("gin", 5, february(1))
+        _ = scenes.floor_for_site(mill.id, 12, february(2))
+        scenes.floor_for_shipment(shipments[1], 40)
+      },
+    )
+    worlds.also_get(["/loss-floors?limit=1"])
   })
 }

@@ -4,7 +4,9 @@ import json
 import keys
 import server/scenarios { Reply }
 import ./fiber
-import ./model { Amount, Decision, Loss, Model, Move, Site, Small, Supply, Time, Trip }
+import ./model {
+  Amount, Decision, Loss, Minimum, Model, Move, Period, Site, Small, Supply, Time, Trip,
+}
 import ./scenes { Goods, Party, add_party, auditor, with_server }
 import ./sites { Kind }
 
@@ -30,6 +32,9 @@ type Share = Int where 0 <= it <= 4  // in thirds
 
 data Figures { time: Time, weight: Positive, blend: Blend, garments: Positive }
 
+// What a floor is recorded for.
+type Aim = kind(is_mill: Bool, Period) | site(is_mill: Bool, Period) | shipment(Lot)
+
 type Action =
   | certify(is_at_mill: Bool, time: Time, grams: Positive)
   | withdraw(which: Small)
@@ -39,9 +44,11 @@ type Action =
   | rule(Lot, grams: Share, garments: Share, Trip)  // Shares are of the larger declaration's.
   | void(Lot, is_shipment: Bool)
   | backdate_and_rule(Lot, Figures, Trip)  // The other steps seldom lead to a ruling with times.
+  | floor(Aim, Loss)
+  | withdraw_floor(which: Small)
 
 // It takes a dozen steps to get a ruling that has lapsed.
-type History = List<Action> where 40 <= it.size <= 60
+type History = List<Action> where 50 <= it.size <= 75
 
 // ## What the server was told
 
@@ -159,12 +166,62 @@ fn File.backdate_and_rule(edit self, parties: [Party], figures: Figures, trip: T
   @rule(3, 3, trip)
 }
 
-data Told { parties: List<Party>, supplies: Map<Int, Supply> = Map(), files: List<File> }
+// A shipment's floor is for the `declaration` that stood when it was recorded.
+data Recorded { aim: Aim, declaration: Int?, loss: Loss, is_withdrawn: Bool = false }
+
+fn Recorded.is_repeated_by(self, new: Recorded) -> Bool {
+  not @is_withdrawn and match (@aim, new.aim) {
+    (:kind(a, first), :kind(b, second)) => a == b and first.starts == second.starts
+    (:site(a, first), :site(b, second)) => a == b and first.starts == second.starts
+    (:shipment(_), :shipment(_)) => @declaration == new.declaration
+    else => false
+  }
+}
+
+data Told {
+  parties: List<Party>,
+  supplies: Map<Int, Supply> = Map(),
+  files: List<File>,
+  floors: Map<Int, Recorded> = Map(),
+}
+
+fn site_of(is_mill: Bool) -> Site {
+  if is_mill { 1 } else { 2 }
+}
+
+const kinds: Map<Int, Kind> = Map.of_pairs([(1, Kind.mill), (2, Kind.sewing), (3, Kind.buyer)])
+
+fn Told.add_floor(edit self, aim: Aim, loss: Loss) {
+  var new = Recorded { aim, declaration: none, loss }
+  reply = match aim {
+    :kind(is_mill, period) => scenes.floor_for_kind(
+      kinds[site_of(is_mill)].name,
+      loss.percent,
+      model.at(period.starts),
+      period.ends.map(model.at),
+    )
+    :site(is_mill, period) => scenes.floor_for_site(
+      site_of(is_mill),
+      loss.percent,
+      model.at(period.starts),
+      period.ends.map(model.at),
+    )
+    :shipment(lot) => {
+      declaration = @files[Int(lot)].shipment?.id else return
+      new.declaration = declaration
+      scenes.floor_for_shipment(declaration, loss.percent)
+    }
+  }
+
+  is_repeat = @floors.any((_, earlier) => earlier.is_repeated_by(new))
+  expect reply.status() == if is_repeat { 409 } else { 201 }
+  if not is_repeat { @floors[reply.int_at("id")] = new }
+}
 
 fn Told.play(edit self, action: Action) {
   match action {
     :certify(is_at_mill, time, grams) => {
-      site: Site = if is_at_mill { 1 } else { 2 }
+      site = site_of(is_at_mill)
       reply = scenes.certify("TC-{@supplies.size}", site, grams, 1, model.time_of_day(time))
       @supplies[reply.int_at("id")] = Supply { site, time, grams, is_withdrawn: false }
     }
@@ -181,16 +238,45 @@ fn Told.play(edit self, action: Action) {
     :void(lot, is_shipment) => @files[Int(lot)].void(is_shipment)
     :backdate_and_rule(lot, figures, trip) =>
       @files[Int(lot)].backdate_and_rule(@parties, figures, trip)
+    :floor(aim, loss) => @add_floor(aim, loss)
+    :withdraw_floor(which) => if @floors.keys().get(which % 8) is some(id) {
+      expect scenes.withdraw_floor(id).status() == if @floors[id].is_withdrawn { 409 } else { 200 }
+      @floors[id].is_withdrawn = true
+    }
   }
 }
 
 // ## The comparisons
 
+fn Told.minimum(self, floor: Recorded) -> Minimum? {
+  if floor.is_withdrawn { return none }
+  target: model.Target = match floor.aim {
+    :kind(is_mill, period) => :kind(kinds[site_of(is_mill)], period)
+    :site(is_mill, period) => :site(site_of(is_mill), period)
+    :shipment(lot) => {
+      file = @files[Int(lot)]
+      if file.shipment?.id != floor.declaration { return none }
+      :shipment(try file.id)
+    }
+  }
+
+  Minimum { target, loss: floor.loss }
+}
+
+// The two sites that can have floors are of different kinds.
+fn Recorded.is_seen_by(self, site: Int) -> Bool {
+  match @aim {
+    :kind(is_mill, _) | :site(is_mill, _) => site == site_of(is_mill)
+    :shipment(lot) => site == lot.from
+  }
+}
+
 fn Told.model(self) -> Model {
   Model {
-    kinds: Map.of_pairs([(1, Kind.mill), (2, Kind.sewing), (3, Kind.buyer)]),
+    kinds,
     supplies: @supplies,
     moves: Map.of_pairs(@files.filter_map(file => (try file.id, try file.move()))),
+    minimums: Map.of_pairs(@floors.filter_map((id, floor) => (id, try @minimum(floor)))),
   }
 }
 
@@ -206,6 +292,7 @@ fn Told.expect_other_reports(self) {
   for Party { id, client } in @parties {
     expect client.get("/balances").json_at("items") == json.encode([expected.totals(id)])
     expect client.get("/sites/{id}/ledger").json_at("items") == json.encode(expected.lines(id))
+    expect scenes.listed_floors(client) == @floors.keys().filter(key => @floors[key].is_seen_by(id))
   }
 
   for id, _ in @supplies {

@@ -1,20 +1,15 @@
 import keys
 import tasks
-import server/scenarios { TestClient }
+import server/scenarios
 import ./scenes {
   Goods, add_party, add_site, auditor, faulty_field, february, floor_for_kind, floor_for_shipment,
-  floor_for_site, with_server,
+  floor_for_site, listed_floors, with_server,
 }
 
 with scenarios
 with Keys, keys.KeyChecks = scenes.test_keys()
 
 const yarn = Goods { day: 2, grams: 1000 }
-
-fn listed(client: TestClient, query: Str = "") -> List<Int> {
-  reply = client.get("/loss-floors{query}")
-  List.filled_by(reply.int_at("items.size"), i => reply.int_at("items.{i}.id"))
-}
 
 test "a floor shows what was sent, and who recorded it and when" {
   with_server(() => {
@@ -34,6 +29,18 @@ test "a floor shows what was sent, and who recorded it and when" {
   })
 }
 
+// The test of every route can't try these, since each works only once.
+test "an auditor who records and withdraws a floor changes no account" {
+  with_server(() => {
+    eve = scenes.sign_in("eve", scenes.add_auditor("eve"))
+    accounts = copy auditor().get("/accounts").body
+    floor = `{"kind":"gin","loss_percent":5,"reason":"Survey","starts_at":"2027-01-01T00:00:00Z"}`
+    expect eve.post("/loss-floors", floor).status() == 201
+    expect eve.post("/loss-floors/1/withdrawal", `{"reason":"Old"}`).int_at("withdrawn_by") == 2
+    expect auditor().get("/accounts").body == accounts
+  })
+}
+
 test "a target has one standing floor for each start, and a withdrawn one stays on record" {
   with_server(() => {
     (mill, brand) = (add_party("Mill", "mill"), add_party("Brand", "buyer"))
@@ -42,7 +49,7 @@ test "a target has one standing floor for each start, and a withdrawn one stays 
       expect floor_for(target, mill.id, shipment, 5).status() == 201
       expect floor_for(target, mill.id, shipment, 6).status() == 409
 
-      id = listed(auditor())[target * 2]
+      id = listed_floors(auditor())[target * 2]
       withdrawn = scenes.withdraw_floor(id)
       expect withdrawn.status() == 200 and withdrawn.int_at("withdrawn_by") == 1
       expect withdrawn.text_at("withdrawal_reason") == "Too high"
@@ -53,7 +60,7 @@ test "a target has one standing floor for each start, and a withdrawn one stays 
     expect floor_for_kind("mill", 5, february(1), ends_at: february(9)).status() == 409
     expect floor_for_kind("mill", 5, february(1, 1us)).status() == 201
     expect floor_for_site(mill.id, 5, february(1, 1us)).status() == 201
-    expect scenes.withdraw_floor(99).status() == 404 and listed(auditor()).size == 8
+    expect scenes.withdraw_floor(99).status() == 404 and listed_floors(auditor()).size == 8
     expect faulty_field(auditor().post("/loss-floors/1/withdrawal", `{"reason":" "}`)) == "reason"
   })
 }
@@ -78,7 +85,7 @@ test "a floor that several auditors record or withdraw at once does so once" {
     )
     expect added.sorted() == [201, 409]
 
-    [id] = listed(auditor()) else panic("one floor is listed")
+    [id] = listed_floors(auditor()) else panic("one floor is listed")
     withdrawn =
       simulate(only: [], () => tasks.map_index(2, _ => scenes.withdraw_floor(id).status()))
     expect withdrawn.sorted() == [200, 409]
@@ -134,7 +141,7 @@ test "a bad floor is refused for the field at fault" {
 
     expect refused_for(`"shipment_id":1,"loss_percent":5`) == "reason"
     expect refused_for(`"loss_percent":100`) == "kind" and refused_for("") == "kind"
-    expect listed(auditor()).is_empty()
+    expect listed_floors(auditor()).is_empty()
 
     widest = `{"site_id":1,"loss_percent":99.99,"reason":"Survey",`
       + `"starts_at":"0000-01-01T00:00:00Z","ends_at":"9999-12-31T23:59:59.999999Z"}`
@@ -161,12 +168,12 @@ test "a site sees the floors for its kind, itself and what it shipped, and can't
     _ = scenes.withdraw_floor(3)
     _ = scenes.void(shipments[0])
 
-    expect listed(auditor()) == [1, 2, 3, 4, 5]
-    expect [one, two, sewing, brand].map(party => listed(party.client))
+    expect listed_floors(auditor()) == [1, 2, 3, 4, 5]
+    expect [one, two, sewing, brand].map(party => listed_floors(party.client))
       == [[1, 3, 5], [1, 4], [2], []]
 
     next = one.client.get("/loss-floors?limit=2").text_at("next")
-    expect listed(one.client, "?after={next}") == [5]
+    expect listed_floors(one.client, "?after={next}") == [5]
 
     own = `{"site_id":1,"loss_percent":0,"reason":"Ours","starts_at":"2027-01-01T00:00:00Z"}`
     expect one.client.post("/loss-floors", own).status() == 403

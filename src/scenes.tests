@@ -169,6 +169,12 @@ pub fn withdraw_floor(floor_id: Int) -> Reply {
   auditor().post("/loss-floors/{floor_id}/withdrawal", `{"reason":"Too high"}`)
 }
 
+// The ids of the floors that the client is shown.
+pub fn listed_floors(client: TestClient, query: Str = "") -> List<Int> {
+  reply = client.get("/loss-floors{query}")
+  List.filled_by(reply.int_at("items.size"), i => reply.int_at("items.{i}.id"))
+}
+
 // The field that a request was refused for.
 pub fn faulty_field(reply: Reply) -> Text {
   expect reply.status() == 400
