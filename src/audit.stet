@@ -4,8 +4,8 @@ part proofs/ruled_times, proofs/sums, proofs/withdrawal
 
 import json { Json }
 import ./counting { Certificate, Shipment }
-import ./fiber
-import ./floors { Floors }
+import ./fiber { LossPercent }
+import ./floors { Floor, Floors }
 import ./ledger { Entry, Event, Ledger }
 
 // Each by its id.
@@ -130,6 +130,7 @@ pub data Totals is Json {
   supported_grams: Int = 0,
   claimed_garments: Int = 0,
   supported_garments: Int = 0,
+  understated_shipments: Int = 0,
 }
 
 // What one entry adds to the claims of its site, in grams and in garments.
@@ -147,6 +148,12 @@ spec fn Books.garments_supported(self, entry: Entry) -> Int {
   if entry.event.action is :ship(_, _) { shipment.supported_garments(entry.supported) } else { 0 }
 }
 
+// The floor of that entry's shipment, if it's above the declared loss.
+spec fn Books.understated_by(self, entry: Entry) -> Floor? {
+  if entry.event.action is not :ship(_, _) { return none }
+  (try @shipments.value.get(entry.event.id)).higher_floor(@floors.value)
+}
+
 // Whether those are the sums of the site's own entries.
 spec fn Books.are_totals(self, totals: Totals, entries: [Entry]) -> Bool {
   own = entries.filter(entry => entry.event.site == totals.site_id)
@@ -156,6 +163,7 @@ spec fn Books.are_totals(self, totals: Totals, entries: [Entry]) -> Bool {
     and totals.supported_grams == own.sum(entry => entry.supported)
     and totals.claimed_garments == own.sum(entry => @garments_claimed(entry))
     and totals.supported_garments == own.sum(entry => @garments_supported(entry))
+    and totals.understated_shipments == own.count(entry => @understated_by(entry) is not none)
     and totals.received_grams == totals.balance_grams + totals.lost_grams + totals.supported_grams
 }
 
@@ -187,7 +195,7 @@ pub fn Books.totals(self, sites: [Int]) -> List<Totals> {
     totals.balance_grams = entry.balance
     totals.received_grams += entry.added
 
-    if entry.event.action is :ship(claimed, _) {
+    if entry.event.action is :ship(claimed, charged) {
       totals.lost_grams += entry.drawn - entry.supported
       totals.claimed_grams += claimed
       totals.supported_grams += entry.supported
@@ -196,6 +204,7 @@ pub fn Books.totals(self, sites: [Int]) -> List<Totals> {
       shipment = @shipments.value[entry.event.id]
       if claimed > 0 { totals.claimed_garments += shipment.claimed().garments }
       totals.supported_garments += shipment.supported_garments(entry.supported)
+      if charged > shipment.loss { totals.understated_shipments += 1 }
     }
 
     prove @are_totals(totals, so_far) by { ledger.each_is_right(whole.entries, done) }
@@ -223,6 +232,11 @@ pub data ShipmentLine {
   supported_grams: Int,
   lost_grams: Int,
   balance_grams: Int,
+  loss_percent: LossPercent,  // as charged
+
+  // Only an understated shipment has these.
+  declared_loss_percent: LossPercent?,
+  floor_id: Int?,
 }
 
 pub type Line = certificate(CertificateLine) | receipt(ReceiptLine) | shipment(ShipmentLine)
@@ -239,9 +253,10 @@ spec fn Line.shows(self, entry: Entry) -> Bool {
       and (line.transfer_id, line.at) == (event.id, event.at)
       and line.counted_grams == counted
       and line.added_grams == entry.added
-    :shipment(line) => event.action is :ship(claimed, _)
+    :shipment(line) => event.action is :ship(claimed, charged)
       and (line.transfer_id, line.at) == (event.id, event.at)
       and line.claimed_grams == claimed
+      and line.loss_percent == charged
       and line.supported_grams == entry.supported
       and line.supported_grams + line.lost_grams == entry.drawn
   }
@@ -264,8 +279,17 @@ spec fn Line.change(self) -> Int {
   }
 }
 
-fn line_of(entry: Entry) -> Line {
-  claim result.shows(entry)
+// Whether a shipment's line names its floor and its declared loss just if it's understated.
+spec fn Books.is_explained_in(self, entry: Entry, line: Line) -> Bool {
+  :shipment(shown) = line else return true
+  floor = @understated_by(entry)
+  shown.floor_id == floor?.id
+    and shown.declared_loss_percent
+      == if floor is none { none } else { @shipments.value.get(entry.event.id)?.loss }
+}
+
+fn Books.line_of(self, entry: Entry) -> Line {
+  claim result.shows(entry) and @is_explained_in(entry, result)
 
   (id, at, balance_grams) = (entry.event.id, entry.event.at, entry.balance)
   match entry.event.action {
@@ -282,14 +306,21 @@ fn line_of(entry: Entry) -> Line {
       added_grams: entry.added,
       balance_grams,
     })
-    :ship(claimed_grams, _) => :shipment(ShipmentLine {
-      transfer_id: id,
-      at,
-      claimed_grams,
-      supported_grams: entry.supported,
-      lost_grams: entry.drawn - entry.supported,
-      balance_grams,
-    })
+    :ship(claimed_grams, loss_percent) => {
+      shipment = @shipments.value[id]
+      floor = shipment.higher_floor(@floors.value)
+      :shipment(ShipmentLine {
+        transfer_id: id,
+        at,
+        claimed_grams,
+        supported_grams: entry.supported,
+        lost_grams: entry.drawn - entry.supported,
+        balance_grams,
+        loss_percent,
+        declared_loss_percent: floor.map(_ => shipment.loss),
+        floor_id: floor?.id,
+      })
+    }
   }
 }
 
@@ -297,14 +328,15 @@ pub fn Books.lines(self, site: Int) -> List<Line> {
   // There's a line for each of the site's own entries, in order.
   claim if @ledger() returns whole {
     own = whole.entries.filter(entry => entry.event.site == site)
-    result.size == own.size and every i, line in result { line.shows(own[i]) }
+    result.size == own.size
+      and every i, line in result { line.shows(own[i]) and @is_explained_in(own[i], line) }
   }
 
   // An auditor who adds up the lines gets each balance that's shown.
   claim every i, line in result { line.balance() == result[..i + 1].sum(each => each.change()) }
 
   entries = @ledger().entries
-  lines = entries.filter(entry => entry.event.site == site).map(line_of)
+  lines = entries.filter(entry => entry.event.site == site).map(entry => @line_of(entry))
   proof lines_add_up(entries, site, lines)
   lines
 }

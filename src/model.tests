@@ -188,6 +188,7 @@ pub fn Model.totals(self, site: Int) -> Totals {
     supported_grams: shipped.sum(each => each.supported),
     claimed_garments: claims.sum(each => Int(each.garments)),
     supported_garments: shipped.sum(each => each.garments),
+    understated_shipments: shipped.count(each => @understated_by(each.id) is not none),
   }
 }
 
@@ -220,6 +221,9 @@ pub fn Model.lines(self, site: Int) -> List<Line> {
             supported_grams: supported,
             lost_grams: used - supported,
             balance_grams: 0,
+            loss_percent: @charged(id).percent,
+            declared_loss_percent: @understated_by(id).map(_ => move.loss.percent),
+            floor_id: @understated_by(id),
           }),
         )
       )

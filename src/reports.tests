@@ -85,7 +85,7 @@ test "a ledger has a line for each event, a page at a time" {
       == `[{"type":"receipt","transfer_id":1,"at":"2027-02-04T00:00:00.000Z","counted_grams":90000,`
         + `"added_grams":54000,"balance_grams":54000},`
         + `{"type":"shipment","transfer_id":3,"at":"2027-02-05T00:00:00.000Z","claimed_grams":81000,`
-        + `"supported_grams":48600,"lost_grams":5400,"balance_grams":0}]`
+        + `"supported_grams":48600,"lost_grams":5400,"balance_grams":0,"loss_percent":10.00}]`
 
     path = "/sites/{chain.spinner.id}/ledger"
     first = auditor().get("{path}?limit=2")
