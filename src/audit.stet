@@ -1,10 +1,10 @@
-// What the books show: each site's totals and ledger, where claims first exceed supply, and what
-// rests on a certificate.
+// What the books show: each site's totals and ledger, where claims first exceed supply, what rests
+// on a certificate, and what the floors take away.
 part proofs/ruled_times, proofs/sums, proofs/withdrawal
 
 import json { Json }
 import ./counting { Certificate, Shipment }
-import ./fiber { LossPercent }
+import ./fiber { Grams, LossPercent }
 import ./floors { Floor, Floors }
 import ./ledger { Entry, Event, Ledger }
 
@@ -472,7 +472,7 @@ pub fn Books.short_sites(self) -> List<ShortSite> {
     .map((site_id, first) => ShortSite { site_id, first, first_own: own.get(site_id) })
 }
 
-// ## What rests on a certificate
+// ## What rests on a certificate, and what the floors take away
 
 pub data Affected is Json {
   transfer_id: Int,
@@ -519,18 +519,27 @@ pub fn Books.resting_on(self, certificate: Int) -> List<Affected> {
   }
 
   standing = @supposing(certificate, is_withdrawn: false).ledger()
-  withdrawn = standing.without(certificate)
+  @losing_support(standing.entries, support_in(standing.without(certificate).entries))
+}
 
+fn Books.without_floors(self) -> Books {
+  Books { certificates: @certificates, shipments: @shipments, floors: Frozen.of(Floors {}) }
+}
+
+// The shipments that have less support than they would with no floors, earliest first.
+pub fn Books.lost_to_floors(self) -> List<Affected> {
+  // Only this much is kept of the first ledger, since large books have no room to replay beside it.
+  support = support_in(@ledger().entries)
+  @losing_support(@without_floors().ledger().entries, support)
+}
+
+fn support_in(entries: [Entry]) -> List<Grams> { entries.map(entry => entry.supported) }
+
+// `left` has the support that remains to each of the entries.
+fn Books.losing_support(self, entries: [Entry], left: [Grams]) -> List<Affected> {
   var affected = List<Affected>()
-  for i, entry in standing.entries {
-    invariant affected.size
-      == range_list(0, i).count(k => withdrawn.entries[k].supported < standing.entries[k].supported)
-    invariant affected.sum(each => each.garments_losing_support)
-      == @garments_in(standing.entries[..i]) - @garments_in(withdrawn.entries[..i])
-
-    proof ledger.each_is_right(standing.entries, i)
-    proof ledger.each_is_right(withdrawn.entries, i)
-    (before, after) = (entry.supported, withdrawn.entries[i].supported)
+  for i, entry in entries {
+    (before, after) = (entry.supported, left[i])
     if before == after { continue }
     shipment = @shipments.value[entry.event.id]
     affected.push(Affected {

@@ -124,3 +124,12 @@ test "a withdrawal's impact agrees with the model" (
   (books, expected) = books_and_model(supplies, moves, aims)
   for id in 0..supplies.size { expect books.resting_on(id) == expected.resting_on(id) }
 }
+
+test "the floors' impact agrees with the model" (
+  supplies: List<Supply>,
+  moves: List<Move>,
+  aims: List<(Aim, Loss)>,
+) {
+  (books, expected) = books_and_model(supplies, moves, aims)
+  expect books.lost_to_floors() == expected.lost_to_floors()
+}

@@ -3,6 +3,7 @@
 import json
 import keys
 import server/scenarios { Reply }
+import ./audit { Affected }
 import ./fiber
 import ./model {
   Amount, Decision, Loss, Minimum, Model, Move, Period, Site, Small, Supply, Time, Trip,
@@ -285,6 +286,14 @@ fn expect_balances(expected: Model) {
     == json.encode([1, 2, 3].map(site => expected.totals(site)))
 }
 
+fn expect_impact(path: Str, affected: [Affected]) {
+  impact = auditor().get(path)
+  expect impact.json_at("shipments.items") == json.encode(affected)
+  expect impact.int_at("shipments_losing_support") == affected.size
+  expect impact.int_at("garments_losing_support")
+    == affected.sum(each => each.garments_losing_support)
+}
+
 fn Told.expect_other_reports(self) {
   expected = @model()
   expect auditor().get("/shortfalls").json_at("items") == json.encode(expected.short_sites())
@@ -296,12 +305,10 @@ fn Told.expect_other_reports(self) {
   }
 
   for id, _ in @supplies {
-    (impact, affected) = (auditor().get("/certificates/{id}/impact"), expected.resting_on(id))
-    expect impact.json_at("shipments.items") == json.encode(affected)
-    expect impact.int_at("shipments_losing_support") == affected.size
-    expect impact.int_at("garments_losing_support")
-      == affected.sum(each => each.garments_losing_support)
+    expect_impact("/certificates/{id}/impact", expected.resting_on(id))
   }
+
+  expect_impact("/loss-floors/impact", expected.lost_to_floors())
 
   // A transfer is read by SQL of its own, so it could disagree with the reports.
   for file in @files {

@@ -65,6 +65,7 @@ fn set_up_supplier(name: Str) -> Customer {
       "/shortfalls",
       "POST /loss-floors",
       "/loss-floors/:id/*",
+      "/loss-floors/impact",
     ],
 
     // Only the admin can add or alter an account, or give one a token. Others may only end a token.

@@ -289,9 +289,19 @@ fn Model.outcomes_if(self, certificate: Int, is_withdrawn: Bool) -> List<Outcome
 }
 
 pub fn Model.resting_on(self, certificate: Int) -> List<Affected> {
-  after = @outcomes_if(certificate, is_withdrawn: true)
+  losses_between(
+    @outcomes_if(certificate, is_withdrawn: false),
+    @outcomes_if(certificate, is_withdrawn: true),
+  )
+}
+
+pub fn Model.lost_to_floors(self) -> List<Affected> {
+  losses_between(Model { ..copy self, minimums: Map() }.outcomes(), @outcomes())
+}
+
+fn losses_between(before: [Outcome], after: [Outcome]) -> List<Affected> {
   var affected = List<Affected>()
-  for i, was in @outcomes_if(certificate, is_withdrawn: false) {
+  for i, was in before {
     if was.supported == after[i].supported and was.garments == after[i].garments { continue }
     affected.push(Affected {
       transfer_id: was.id,

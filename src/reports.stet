@@ -1,5 +1,6 @@
 // Each report reads the books as they are at one moment, and replays them.
 import error
+import format
 import json { Json }
 import server/db { Page }
 import server/http
@@ -17,6 +18,7 @@ pub fn add_routes(edit router: http.Router<Login>) {
     group.read("GET /sites/:id/ledger", show_ledger)
     group.read("GET /shortfalls", list_shortfalls)
     group.read("GET /certificates/:id/impact", show_impact)
+    group.read("GET /loss-floors/impact", show_floors_impact)
   })
 }
 
@@ -77,27 +79,38 @@ fn list_shortfalls(_: Auditor, request: http.Request) -> Listed<ShortSite> {
 }
 
 data Impact is Json {
-  certificate_id: Int,
-  is_withdrawn: Bool,
   garments_losing_support: Int,
   shipments_losing_support: Int,
   shipments: Page<Affected>,
 }
 
+fn Impact.new(affected: [Affected], window: Window) -> Impact {
+  Impact {
+    garments_losing_support: affected.sum(each => each.garments_losing_support),
+    shipments_losing_support: affected.size,
+    shipments: window.page_of(affected),
+  }
+}
+
+data CertificateImpact is Json {
+  certificate_id: Int,
+  is_withdrawn: Bool,
+  impact: format.Flat<Impact>,
+}
+
 // For a certificate that still stands, this is what would happen.
-fn show_impact(_: Auditor, request: http.Request, id: Int, window: Window) -> Impact {
+fn show_impact(_: Auditor, request: http.Request, id: Int, window: Window) -> CertificateImpact {
   in_turn(:every_site, () => {
     all = books.load()
     is_withdrawn = error.found(all.certificates.get(id)).is_withdrawn
-    request.compute(() => {
-      affected = all.resting_on(id)
-      Impact {
-        certificate_id: id,
-        is_withdrawn,
-        garments_losing_support: affected.sum(each => each.garments_losing_support),
-        shipments_losing_support: affected.size,
-        shipments: window.page_of(affected),
-      }
-    })
+    impact = request.compute(() => Impact(all.resting_on(id), window))
+    CertificateImpact { certificate_id: id, is_withdrawn, impact: format.Flat(impact) }
+  })
+}
+
+fn show_floors_impact(_: Auditor, request: http.Request, window: Window) -> Impact {
+  in_turn(:every_site, () => {
+    all = books.load()
+    request.compute(() => Impact(all.lost_to_floors(), window))
   })
 }

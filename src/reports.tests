@@ -209,7 +209,10 @@ test "each of an auditor's reports overtakes those of the sites that are waiting
 
     // A statement takes none of a test's time, so a slow database stands in for large books.
     set_peer("sql", :slow(1s))
-    for path in ["/shortfalls", "/balances", "/sites/1/ledger", "/certificates/1/impact"] {
+    for path in [
+      "/shortfalls", "/balances", "/sites/1/ledger", "/certificates/1/impact",
+      "/loss-floors/impact",
+    ] {
       answered_at = tasks.map_index(sites.size + 1, i => {
         wait(250ms * i)
         reply = if sites.get(i) is some(site) {
