@@ -3,20 +3,13 @@
 import keys
 import sql
 import tasks
-import time
 import server/scenarios
-import ./scenes { Goods, Party, add_party, auditor, column, faulty_field, rule, with_server }
+import ./scenes {
+  Goods, Party, add_party, auditor, column, day, faulty_field, on, rule, with_server,
+}
 
 with scenarios
 with Keys, keys.KeyChecks = scenes.test_keys()
-
-// Midnight on that day of 2026, as in "01-31".
-fn on(date: Str) -> Moment {
-  time.parse("2026-{date}T00:00:00Z") else panic("that's a date")
-}
-
-// The same, as the scenes' helpers count days.
-fn day(date: Str) -> Int { 1 + (on(date) - scenes.february(1)).seconds() / 86_400 }
 
 fn deliver(from: Party, to: Party, reference: Str, shipped: Str, received: Str) -> Int {
   _ = from.ship(to, reference, Goods { day: day(shipped), grams: 1000 })

@@ -58,6 +58,14 @@ pub fn february(day: Int, time_of_day: Duration = 0s) -> Moment {
   first + 24h * (day - 1) + time_of_day
 }
 
+// Midnight on that day of 2026, as in "01-31".
+pub fn on(date: Str) -> Moment {
+  time.parse("2026-{date}T00:00:00Z") else panic("that's a date")
+}
+
+// The same, as the helpers below count days.
+pub fn day(date: Str) -> Int { 1 + (on(date) - february(1)).seconds() / 86_400 }
+
 pub fn certify(
   number: Str,
   site_id: Int,
