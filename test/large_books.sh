@@ -1,7 +1,7 @@
 #!/bin/sh
 # Runs each report on large books: 100 chains of four sites, with LOTS lots passed down them, which
 # is three transfers each. Every tenth lot's cloth has a backdated receipt, which would leave its
-# mill short but for a ruling.
+# mill short but for a ruling. Each kind and each site has a floor, and so does that cloth.
 # The rows go straight into the database, since declaring takes longer.
 set -e
 command -v psql >/dev/null || { echo "psql isn't installed" >"$SKIP_FILE"; exit 0; }
@@ -41,7 +41,16 @@ select s.id, r.id, s.grams, 0, s.happened_at, s.happened_at + interval '24h', 'B
 from declaration s join declaration r using (transfer_id)
 where s.side = 'shipment' and r.happened_at < s.happened_at;
 
-analyze site, certificate, transfer, declaration, ruling;
+-- The kinds' floors would leave everyone short, but the sites' own come first.
+insert into loss_floor (kind, site_id, shipment_id, loss_percent, starts_at, reason, recorded_by)
+select kind, null::bigint, null::bigint, 50, '2019-01-01'::timestamptz, 'Surveyed', 1
+from unnest(array['gin', 'spinner', 'mill', 'sewing']) kind
+union all
+select null, id, null, 10, '2019-01-01', 'Surveyed', 1 from site where kind <> 'buyer'
+union all
+select null, null, shipment_id, 5, null, 'Surveyed', 1 from ruling;
+
+analyze site, certificate, transfer, declaration, ruling, loss_floor;
 SQL
 
 # expect PATH TEXT [BODY]: the reply to a GET, or to a POST of that body, has that text.
@@ -55,10 +64,24 @@ expect /balances "\"supported_garments\":$((lots / 100 * 3000))"
 expect /shortfalls '"items":[]'
 expect '/sites/2/ledger?limit=10000' '"supported_grams":810000'
 expect /certificates/1/impact "\"garments_losing_support\":3000,"
+expect /loss-floors/impact '"shipments_losing_support":0,'
+expect '/loss-floors?limit=200' '"next":'
 expect '/transfers?status=disputed' '"items":[]'
 expect '/transfers?site_id=7' '"status":"confirmed"'
 expect /transfers/1 '"status":"confirmed"'
 expect '/transfers?status=decided' '"received_at":'
+
+# Higher floors for the spinners leave a fifth of their fiber in the waste, and not a tenth.
+psql -q -v ON_ERROR_STOP=1 "$DATABASE_URL" <<'SQL'
+insert into loss_floor (site_id, loss_percent, starts_at, reason, recorded_by)
+select id, 20, '2019-06-01', 'Surveyed again', 1 from site where kind = 'spinner';
+SQL
+
+expect /balances "\"supported_grams\":$((lots / 100 * 800000)),\"claimed_garments\":0,\
+\"supported_garments\":0,\"understated_shipments\":$((lots / 100))}"
+garments=$(grep -o '"supported_garments":[0-9]*' reply.json | awk -F: '{ n += $2 } END { printf "%.0f", n }')
+expect '/loss-floors/impact?limit=10000' "\"garments_losing_support\":$((lots * 3000 - garments)),"
+expect '/sites/1/ledger?limit=10000' '"loss_percent":20.00,"declared_loss_percent":10.00,'
 
 # The earliest time that there is puts the first lot's cloth ahead of its yarn.
 expect /transfers/2/rulings '"status":"decided"' '{"certified_grams": 810000, "reason": "Again",
