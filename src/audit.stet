@@ -1,6 +1,6 @@
 // What the books show: each site's totals and ledger, where claims first exceed supply, what rests
 // on a certificate, and what the floors take away.
-part proofs/ruled_times, proofs/sums, proofs/withdrawal
+part proofs/floors, proofs/ruled_times, proofs/sums, proofs/withdrawal
 
 import json { Json }
 import ./counting { Certificate, Shipment }
@@ -204,6 +204,10 @@ pub fn Books.totals(self, sites: [Int]) -> List<Totals> {
       shipment = @shipments.value[entry.event.id]
       if claimed > 0 { totals.claimed_garments += shipment.claimed().garments }
       totals.supported_garments += shipment.supported_garments(entry.supported)
+      prove (charged > shipment.loss) == (@understated_by(entry) is not none) by {
+        prove @has(entry.event)
+      }
+
       if charged > shipment.loss { totals.understated_shipments += 1 }
     }
 
@@ -506,40 +510,73 @@ spec fn Books.garments_in(self, entries: [Entry]) -> Int {
   entries.sum(entry => @garments_supported(entry))
 }
 
+// Whether the rows add up to the shipments and the garments that lose support between two ledgers.
+spec fn Books.is_lost_between(self, rows: [Affected], was: [Entry], now: [Entry]) -> Bool {
+  now.size == was.size
+    and rows.size == range_list(0, was.size).count(i => now[i].supported < was[i].supported)
+    and rows.sum(each => each.garments_losing_support) == @garments_in(was) - @garments_in(now)
+}
+
 // The shipments that have less support without the certificate than with it, earliest first. The
 // answer is the same before and after it's withdrawn.
 pub fn Books.resting_on(self, certificate: Int) -> List<Affected> {
   // These are the report's two totals. `withdrawal_only_takes_away` shows that `without` is right.
   claim if @supposing(certificate, is_withdrawn: false).ledger() returns was
       and was.without(certificate) returns now {
-    result.size == range_list(0, was.entries.size)
-        .count(i => now.entries[i].supported < was.entries[i].supported)
-      and result.sum(each => each.garments_losing_support)
-        == @garments_in(was.entries) - @garments_in(now.entries)
+    @is_lost_between(result, was.entries, now.entries)
   }
 
   standing = @supposing(certificate, is_withdrawn: false).ledger()
-  @losing_support(standing.entries, support_in(standing.without(certificate).entries))
+  left = Support(standing.without(certificate).entries)
+  @losing_support(standing.entries, left)
 }
 
 fn Books.without_floors(self) -> Books {
+  claim result.lack_floors_of(self)
+
   Books { certificates: @certificates, shipments: @shipments, floors: Frozen.of(Floors {}) }
 }
 
 // The shipments that have less support than they would with no floors, earliest first.
 pub fn Books.lost_to_floors(self) -> List<Affected> {
-  // Only this much is kept of the first ledger, since large books have no room to replay beside it.
-  support = support_in(@ledger().entries)
-  @losing_support(@without_floors().ledger().entries, support)
+  claim if @without_floors().ledger() returns was and @ledger() returns now {
+    @is_lost_between(result, was.entries, now.entries)
+  }
+
+  left = Support(@ledger().entries)
+  bare = @without_floors()
+  unfloored = bare.ledger()
+  proof floors_only_take_away(self, bare)
+  @losing_support(unfloored.entries, left)
 }
 
-fn support_in(entries: [Entry]) -> List<Grams> { entries.map(entry => entry.supported) }
+// All that a comparison needs of a ledger. Large books have no room to replay beside a whole one.
+type Support { grams: List<Grams>, entries: ProofOnly<List<Entry>> }
+  claim @grams == @entries.map(entry => entry.supported)
 
-// `left` has the support that remains to each of the entries.
-fn Books.losing_support(self, entries: [Entry], left: [Grams]) -> List<Affected> {
+fn Support.new(entries: [Entry]) -> Support {
+  claim result.entries == entries
+
+  Support { grams: entries.map(entry => entry.supported), entries: proof_only(entries) }
+}
+
+fn Books.losing_support(self, was: [Entry], now: Support) -> List<Affected> {
+  proved require ledger.adds_up(was),
+    ledger.adds_up(now.entries),
+    ledger.is_no_better(now.entries, was)
+  claim @is_lost_between(result, was, now.entries)
+
+  proof ledger.worse_gives_less(now.entries, was)
   var affected = List<Affected>()
-  for i, entry in entries {
-    (before, after) = (entry.supported, left[i])
+  for i, entry in was {
+    invariant affected.size
+      == range_list(0, i).count(k => now.entries[k].supported < was[k].supported)
+    invariant affected.sum(each => each.garments_losing_support)
+      == @garments_in(was[..i]) - @garments_in(now.entries[..i])
+
+    proof ledger.each_is_right(was, i)
+    proof ledger.each_is_right(now.entries, i)
+    (before, after) = (entry.supported, now.grams[i])
     if before == after { continue }
     shipment = @shipments.value[entry.event.id]
     affected.push(Affected {

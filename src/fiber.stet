@@ -62,19 +62,20 @@ pub fn draw(balance: Int, claimed: Grams, loss: LossPercent) -> Draw {
   Draw { drawn: balance, supported: balance * kept / whole }
 }
 
-// A smaller balance never supports more, and never leaves more behind.
+// A smaller balance or a higher loss never supports more, and never leaves more behind.
 pub proof fn less_gives_less(
-  claimed: Int,
-  loss: LossPercent,
+  claimed: Grams,
+  high_loss: LossPercent,
   small: Int,
   small_drawn: Int,
   small_supported: Int,
+  low_loss: LossPercent,
   large: Int,
   large_drawn: Int,
   large_supported: Int,
 ) {
-  require small <= large
-  require is_fair_draw(small_drawn, small_supported, small, claimed, loss)
-  require is_fair_draw(large_drawn, large_supported, large, claimed, loss)
+  require 0 <= small <= large, high_loss >= low_loss
+  require is_fair_draw(small_drawn, small_supported, small, claimed, high_loss)
+  require is_fair_draw(large_drawn, large_supported, large, claimed, low_loss)
   claim small_supported <= large_supported and small - small_drawn <= large - large_drawn
 }

@@ -101,6 +101,13 @@ pub proof fn each_is_right(entries: [Entry], at: Int) {
   if at < entries.size - 1 { each_is_right(entries[..entries.size - 1], at) }
 }
 
+proof fn none_is_negative(entries: [Entry]) {
+  require adds_up(entries)
+  claim every site: Int { held(entries, site) >= 0 }
+
+  if not entries.is_empty() { none_is_negative(entries[..entries.size - 1]) }
+}
+
 // ## Replaying
 
 pub type Ledger {
@@ -220,14 +227,33 @@ pub fn Ledger.without(self, certificate: Int) -> Ledger {
     after.post(emptied(entry.event, certificate))
   }
 
-  proof emptying_gives_less(after.entries, @entries, certificate)
+  proof worse_gives_less(after.entries, @entries)
   after
 }
 
-pub proof fn emptying_gives_less(after: [Entry], before: [Entry], certificate: Int) {
-  require adds_up(after), adds_up(before), is_without(after, before, certificate)
+// ## Comparing two ledgers
+
+// Whether it's the same event, but perhaps with less fiber on its certificate, or a higher loss.
+pub spec fn is_no_better_than(after: Event, before: Event) -> Bool {
+  after == Event { ..before, action: after.action } and match before.action {
+    :certify(grams) => after.action is :certify(left) and left <= grams
+    :ship(claimed, loss) =>
+      after.action is :ship(same, charged) and same == claimed and charged >= loss
+    :receive(_) => after.action == before.action
+  }
+}
+
+pub spec fn is_no_better(after: [Entry], before: [Entry]) -> Bool {
+  after.size == before.size
+    and every i in 0..after.size { is_no_better_than(after[i].event, before[i].event) }
+}
+
+pub proof fn worse_gives_less(after: [Entry], before: [Entry]) {
+  require adds_up(after), adds_up(before), is_no_better(after, before)
   claim every i in 0..after.size {
-    after[i].supported <= before[i].supported and after[i].added <= before[i].added
+    after[i].supported <= before[i].supported
+      and after[i].added <= before[i].added
+      and after[i].balance <= before[i].balance
   }
 
   claim every site: Int { held(after, site) <= held(before, site) }
@@ -235,15 +261,17 @@ pub proof fn emptying_gives_less(after: [Entry], before: [Entry], certificate: I
 
   if after.is_empty() { return }
   last = after.size - 1
-  emptying_gives_less(after[..last], before[..last], certificate)
+  worse_gives_less(after[..last], before[..last])
+  none_is_negative(after[..last])
   (less, more) = (after[last], before[last])
-  if more.event.action is :ship(claimed, loss) {
+  if more.event.action is :ship(claimed, loss) and less.event.action is :ship(_, charged) {
     fiber.less_gives_less(
       claimed,
-      loss,
+      charged,
       held(after[..last], more.event.site),
       less.drawn,
       less.supported,
+      loss,
       held(before[..last], more.event.site),
       more.drawn,
       more.supported,
@@ -263,7 +291,8 @@ pub proof fn same_events_same_entries(a: [Entry], b: [Entry]) {
   // Equal balances give equal draws, since neither can be less than the other.
   (x, y) = (a[last], b[last])
   if x.event.action is :ship(claimed, loss) {
+    none_is_negative(a[..last])
     had = held(a[..last], x.event.site)
-    fiber.less_gives_less(claimed, loss, had, x.drawn, x.supported, had, y.drawn, y.supported)
+    fiber.less_gives_less(claimed, loss, had, x.drawn, x.supported, loss, had, y.drawn, y.supported)
   }
 }

@@ -17,7 +17,7 @@ pub proof fn withdrawal_only_takes_away(before: Books, after: Books, certificate
   (was, now) = (before.ledger().entries, after.ledger().entries)
   same_events_in_same_order(before, after, certificate, was, now)
   ledger.same_events_same_entries(now, before.ledger().without(certificate).entries)
-  ledger.emptying_gives_less(now, was, certificate)
+  ledger.worse_gives_less(now, was)
 }
 
 proof fn same_events_in_same_order(
