@@ -62,6 +62,7 @@ proof fn floors_keep_the_order(books: Books, bare: Books, was: [Entry], now: [En
       and charged[i].place() == event.place()
   }
 
+  // A loss has no part in an event's place, so these are the same events as `now`'s, in order.
   prove ledger.is_strictly_ordered(charged)
   prove every event in charged { books.has(event) }
   prove every event in ledger.events_in(now) { charged.has(event) } by {

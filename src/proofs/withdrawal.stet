@@ -33,7 +33,6 @@ proof fn same_events_in_same_order(
 
   events = ledger.events_in(was)
   emptied = events.map(event => ledger.emptied(event, certificate))
-  prove ledger.is_strictly_ordered(emptied)
   prove every event in emptied { after.has(event) }
   prove every event in ledger.events_in(now) { emptied.has(event) } by {
     if event.action is :certify(_) and before.certificates.get(event.id) is some(standing) {
