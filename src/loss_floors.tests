@@ -140,6 +140,7 @@ test "a bad floor is refused for the field at fault" {
     }
 
     expect refused_for(`"shipment_id":1,"loss_percent":5`) == "reason"
+    expect refused_for(`"shipment_id":1,"loss_percent":5,"reason":"a\u0000"`) == "reason"
     expect refused_for(`"loss_percent":100`) == "kind" and refused_for("") == "kind"
     expect listed_floors(auditor()).is_empty()
 
