@@ -117,6 +117,10 @@ pub fn Shipment.shipped_at(self) -> Moment {
 
 // The floor that applies, if it's above the declared loss. The shipment is then understated.
 pub fn Shipment.higher_floor(self, floors: Floors) -> Floor? {
+  spec applying = floors.applying(@id, @sender, @shipped_at())
+  claim (result is not none) == (applying is some(least) and least.loss.units > @loss.units)
+  claim result is none or result == applying
+
   floor = try floors.applying(@id, @sender, @shipped_at())
   if floor.loss > @loss { floor } else { none }
 }
