@@ -1,9 +1,9 @@
-// What the books show: each site's totals and ledger, where claims first exceed supply, what rests
-// on a certificate, and what the floors take away.
+// What the books show: each site's totals and ledger, the deliveries of garments, where claims
+// first exceed supply, what rests on a certificate, and what the floors take away.
 part proofs/floors, proofs/ruled_times, proofs/sums, proofs/withdrawal
 
 import json { Json }
-import ./counting { Certificate, Shipment }
+import ./counting { Certificate, Garments, Shipment }
 import ./fiber { Grams, LossPercent }
 import ./floors { Floor, Floors }
 import ./ledger { Entry, Event, Ledger }
@@ -343,6 +343,45 @@ pub fn Books.lines(self, site: Int) -> List<Line> {
   lines = entries.filter(entry => entry.event.site == site).map(entry => @line_of(entry))
   proof lines_add_up(entries, site, lines)
   lines
+}
+
+// ## Deliveries of garments
+
+pub data Delivery {
+  transfer_id: Int,
+  sender_id: Int,
+  receiver_id: Int,
+  at: Moment,
+  claimed_garments: Garments,
+  supported_garments: Garments,
+  floor: Floor?,  // if it's understated
+  is_received: Bool,
+}
+
+// The floors know every site's kind, whether or not it has any.
+fn Books.is_delivery(self, shipment: Shipment) -> Bool {
+  kinds = @floors.value.kinds
+  kinds.get(shipment.sender) is some(:sewing) and kinds.get(shipment.receiver) is some(:buyer)
+}
+
+fn Books.delivery_in(self, entry: Entry) -> Delivery? {
+  :ship(claimed_grams, _) = entry.event.action else return none
+  shipment = @shipments.value[entry.event.id]
+  if not @is_delivery(shipment) { return none }
+  Delivery {
+    transfer_id: shipment.id,
+    sender_id: shipment.sender,
+    receiver_id: shipment.receiver,
+    at: entry.event.at,
+    claimed_garments: if claimed_grams > 0 { shipment.claimed().garments } else { 0 },
+    supported_garments: shipment.supported_garments(entry.supported),
+    floor: shipment.higher_floor(@floors.value),
+    is_received: shipment.receipt is not none,
+  }
+}
+
+pub fn Books.deliveries(self) -> List<Delivery> {
+  @ledger().entries.filter_map(entry => @delivery_in(entry))
 }
 
 // ## Where claims first exceed supply

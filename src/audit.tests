@@ -19,7 +19,7 @@ fn ruling(decision: Decision) -> Ruling {
 }
 
 // Two sites share a kind, and one doesn't.
-const kinds: Map<Int, Kind> = Map.of_pairs([(1, Kind.mill), (2, Kind.sewing), (3, Kind.mill)])
+const usual_kinds: Map<Int, Kind> = Map.of_pairs([(1, Kind.mill), (2, Kind.sewing), (3, Kind.mill)])
 
 type Aim = kind_of(Site, Period) | site(Site, Period) | shipment(Small)
 
@@ -29,6 +29,7 @@ fn term(floor: Floor, period: Period) -> Term {
 
 // Gives the model the same floors, and leaves out those that the database would refuse as repeats.
 fn floors_for(aims: [(Aim, Loss)], edit expected: Model) -> Floors {
+  kinds = copy expected.kinds
   var floors = Floors { kinds }, taken = Set<Text>()
   for id, (aim, loss) in aims {
     floor = Floor { id, loss: loss.percent }
@@ -58,7 +59,12 @@ fn floors_for(aims: [(Aim, Loss)], edit expected: Model) -> Floors {
 }
 
 // Ids are positions in the lists. The database returns rows in any order, so these are reversed.
-fn books_and_model(supplies: [Supply], moves: [Move], aims: [(Aim, Loss)]) -> (Books, Model) {
+fn books_and_model(
+  supplies: [Supply],
+  moves: [Move],
+  aims: [(Aim, Loss)],
+  kinds: Map<Int, Kind> = usual_kinds,
+) -> (Books, Model) {
   var certificates = Map<Int, Certificate>(), shipments = Map<Int, Shipment>()
   var expected = Model { kinds }
   for id, supply in reverse supplies {
@@ -105,6 +111,16 @@ test "ledgers agree with the model" (
 ) {
   (books, expected) = books_and_model(supplies, moves, aims)
   for site in 1..=3 { expect books.lines(site) == expected.lines(site) }
+}
+
+test "deliveries agree with the model" (
+  supplies: List<Supply>,
+  moves: List<Move>,
+  aims: List<(Aim, Loss)>,
+) {
+  kinds = Map.of_pairs([(1, each(Kind.all)), (2, Kind.sewing), (3, Kind.buyer)])
+  (books, expected) = books_and_model(supplies, moves, aims, kinds)
+  expect books.deliveries() == expected.deliveries()
 }
 
 test "shortfalls agree with the model" (

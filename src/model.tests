@@ -2,9 +2,10 @@
 // adds up, from scratch, what had reached the sender and what the sender had used. It takes only
 // types from the real code, so that a slip there can't be in both.
 import ./audit {
-  Affected, CertificateLine, Line, ReceiptLine, ShipmentLine, ShortSite, Shortfall, Totals,
+  Affected, CertificateLine, Delivery, Line, ReceiptLine, ShipmentLine, ShortSite, Shortfall, Totals,
 }
 import ./fiber
+import ./floors { Floor }
 import ./scenes
 import ./sites { Kind }
 
@@ -257,6 +258,21 @@ fn with_balance(line: Line, balance_grams: Int) -> Line {
     :receipt(rest) => :receipt(ReceiptLine { ..rest, balance_grams })
     :shipment(rest) => :shipment(ShipmentLine { ..rest, balance_grams })
   }
+}
+
+pub fn Model.deliveries(self) -> List<Delivery> {
+  @outcomes()
+    .filter(each => @kinds[each.move.from] == :sewing and @kinds[each.move.to] == :buyer)
+    .map(each => Delivery {
+      transfer_id: each.id,
+      sender_id: each.move.from,
+      receiver_id: each.move.to,
+      at: at(each.move.left()),
+      claimed_garments: if each.move.claimed().grams == 0 { 0 } else { each.move.claimed().garments },
+      supported_garments: each.garments,
+      floor: @understated_by(each.id).map(id => Floor { id, loss: @minimums[id].loss.percent }),
+      is_received: each.move.received is not none,
+    })
 }
 
 fn first_short(outcomes: [Outcome], site: Int) -> Shortfall? {
