@@ -2,7 +2,8 @@
 // adds up, from scratch, what had reached the sender and what the sender had used. It takes only
 // types from the real code, so that a slip there can't be in both.
 import ./audit {
-  Affected, CertificateLine, Delivery, Line, ReceiptLine, ShipmentLine, ShortSite, Shortfall, Totals,
+  Affected, CertificateLine, Delivery, Line, ReceiptLine, ShipmentLine, ShortSite, Shortfall,
+  Totals,
 }
 import ./fiber
 import ./floors { Floor }
@@ -268,7 +269,11 @@ pub fn Model.deliveries(self) -> List<Delivery> {
       sender_id: each.move.from,
       receiver_id: each.move.to,
       at: at(each.move.left()),
-      claimed_garments: if each.move.claimed().grams == 0 { 0 } else { each.move.claimed().garments },
+      claimed_garments: if each.move.claimed().grams == 0 {
+        0
+      } else {
+        each.move.claimed().garments
+      },
       supported_garments: each.garments,
       floor: @understated_by(each.id).map(id => Floor { id, loss: @minimums[id].loss.percent }),
       is_received: each.move.received is not none,

@@ -2,6 +2,7 @@
 import error
 import format
 import json { Json }
+import sql { Row }
 import server/db { Page }
 import server/http
 import server/rate
@@ -10,12 +11,14 @@ import server/verbs { Verbs }
 import ./access { Auditor, Login, Scope, Viewer }
 import ./audit { Affected, Line, ShortSite, Totals }
 import ./books
+import ./deliveries { Listing }
 import ./sites { Site }
 
 pub fn add_routes(edit router: http.Router<Login>) {
   router.with(http.Options { time_limit: 2m, cpu: 10s, memory: 2 << 30 }, group => {
     group.read("GET /balances", list_balances)
     group.read("GET /sites/:id/ledger", show_ledger)
+    group.read("GET /deliveries", list_deliveries)
     group.read("GET /shortfalls", list_shortfalls)
     group.read("GET /certificates/:id/impact", show_impact)
     group.read("GET /loss-floors/impact", show_floors_impact)
@@ -68,6 +71,45 @@ fn show_ledger(viewer: Viewer, request: http.Request, id: Int, window: Window) -
     _ = error.found(db.find<Site>(access.reported_sites(viewer), id))
     all = books.load()
     request.compute(() => window.page_of(all.lines(id)))
+  })
+}
+
+// A Bool would take other words too, such as 1.
+type TrueOrFalse = Text where it is "true" | "false", "must be true or false"
+
+data DeliveryFilter is http.Query { unsupported: TrueOrFalse = "false" }
+
+data DeliveryRow is Json { reference: Text, listing: format.Flat<Listing> }
+
+fn list_deliveries(
+  viewer: Viewer,
+  request: http.Request,
+  filter: DeliveryFilter,
+  window: Window,
+) -> Page<DeliveryRow> {
+  in_turn(viewer.scope, () => {
+    all = books.load()
+    page = request.compute(() => {
+      window.page_of(deliveries.list(all.deliveries(), viewer.scope, filter.unsupported == "true"))
+    })
+
+    Page { items: with_references(viewer, page.items), next: page.next }
+  })
+}
+
+data Reference is Row { id: Int, reference: Text }
+
+// Large books have no room for every reference. A transfer never changes, so a page's can be read
+// after the books.
+fn with_references(viewer: Viewer, listings: [Listing]) -> List<DeliveryRow> {
+  ids = listings.map(each => each.transfer_id)
+  found = db.all<Reference>(
+    "select id, reference from {access.visible_transfers(viewer)} where id = any({ids})"
+  )
+  references = Map.of(found, each => (each.id, each.reference))
+  listings.map(each => DeliveryRow {
+    reference: references[each.transfer_id],
+    listing: format.Flat(each),
   })
 }
 

@@ -1,0 +1,161 @@
+// One sewing factory delivers to two buyers. Each of the first test's cases goes on from the one
+// before.
+import keys
+import server/scenarios { TestClient, anonymous }
+import ./scenes {
+  Goods, Party, add_party, auditor, certify, day, faulty_field, floor_for_site, on, with_server,
+}
+
+with scenarios
+with Keys, keys.KeyChecks = scenes.test_keys()
+
+// Each row as its reference, and its supported and claimed garments.
+fn rows(client: TestClient, query: Str = "") -> List<Text> {
+  reply = client.get("/deliveries{query}")
+  List.filled_by(reply.int_at("items.size"), i => {
+    (supported, claimed) =
+      (reply.int_at("items.{i}.supported_garments"), reply.int_at("items.{i}.claimed_garments"))
+    "{reply.text_at("items.{i}.reference")} {supported}/{claimed}"
+  })
+}
+
+fn whole_list(client: TestClient) -> Text { copy client.get("/deliveries").body }
+
+data Trade { factory: Party, first: Party, second: Party, mill: Party }
+
+fn Trade.new() -> Trade {
+  factory = add_party("Factory", "sewing")
+  _ = certify("TC-1", factory.id, 300_000, day("01-01"))
+  Trade {
+    factory,
+    first: add_party("First", "buyer"),
+    second: add_party("Second", "buyer"),
+    mill: add_party("Mill", "mill"),
+  }
+}
+
+// It's received as declared, on the next day.
+fn Trade.deliver(self, to: Party, reference: Str, goods: Goods) {
+  expect @factory.ship(to, reference, goods, loss: 20).status() == 201
+  expect to.receive(@factory, reference, Goods { ..goods, day: goods.day + 1 }).status() == 201
+}
+
+fn Trade.two_deliveries(self) {
+  @deliver(@first, "P", Goods { day: day("01-10"), grams: 200_000, garments: 1000 })
+  @deliver(@second, "Q", Goods { day: day("01-20"), grams: 80_000, garments: 400 })
+  expect whole_list(auditor())
+    == `{"items":[{"reference":"P","transfer_id":1,"sender_id":1,"receiver_id":2,`
+      + `"at":"2026-01-10T00:00:00.000Z","claimed_garments":1000,"supported_garments":1000},`
+      + `{"reference":"Q","transfer_id":3,"sender_id":1,"receiver_id":3,`
+      + `"at":"2026-01-20T00:00:00.000Z","claimed_garments":400,"supported_garments":200}]}`
+  expect whole_list(@factory.client) == whole_list(auditor())
+  expect rows(@first.client) == ["P 1000/1000"] and rows(@second.client) == ["Q 200/400"]
+
+  expect rows(auditor(), "?unsupported=true") == ["Q 200/400"]
+  expect auditor().get("/deliveries?unsupported=true&limit=1").body == whole_list(@second.client)
+  expect rows(@first.client, "?unsupported=true").is_empty()
+  expect auditor().get("/deliveries?unsupported=false").body == whole_list(auditor())
+}
+
+fn Trade.other_transfers(self) {
+  @deliver(@first, "R", Goods { day: day("01-20"), grams: 10_000, percent: 0, garments: 50 })
+  @deliver(@mill, "offcuts", Goods { day: day("01-21"), grams: 1000, percent: 0 })
+  stray = Goods { day: day("01-22"), grams: 1000, garments: 5 }
+  expect @second.receive(@factory, "stray", stray).status() == 201
+
+  expect rows(auditor()) == ["P 1000/1000", "Q 200/400", "R 0/0"]
+  expect rows(auditor(), "?limit=2") == ["P 1000/1000", "Q 200/400"]
+  next = auditor().get("/deliveries?limit=2").text_at("next")
+  expect rows(auditor(), "?limit=2&after={next}") == ["R 0/0"]
+  expect rows(auditor(), "?unsupported=true") == ["Q 200/400"]
+  expect rows(@mill.client).is_empty()
+}
+
+fn Trade.a_dispute(self) {
+  _ = certify("TC-2", @factory.id, 100_000, day("01-25"))
+  s = Goods { day: day("02-01"), grams: 40_000, garments: 200 }
+  id = @factory.ship(@first, "S", s, loss: 20).int_at("id")
+  expect rows(auditor()).last() == "S 200/200" and rows(@factory.client) == rows(auditor())
+
+  _ = @first.receive(@factory, "S", Goods { ..s, day: day("02-02"), garments: 180 })
+  expect rows(@first.client) == ["P 1000/1000", "R 0/0", "S 180/200"]
+  expect scenes.rule(id, 38_000, 190).status() == 201
+  expect rows(@first.client).last() == "S 190/190"
+}
+
+fn Trade.a_floor(self) {
+  (before, buyers_before) = (whole_list(auditor()), whole_list(@first.client))
+  id = floor_for_site(@factory.id, 25, on("01-01"), on("01-10") + 1us).int_at("id")
+  for client in [auditor(), @factory.client] {
+    expect rows(client)[..2] == ["P 1000/1000", "Q 133/400"]
+    reply = client.get("/deliveries")
+    expect reply.int_at("items.0.floor_id") == id
+    expect reply.json_at("items.0.floor_percent") == "25.00"
+    expect not reply.json_at("items.1").contains("floor")
+  }
+
+  // The floor is the factory's business.
+  expect whole_list(@first.client) == buyers_before
+
+  expect scenes.withdraw_floor(id).status() == 200
+  expect whole_list(auditor()) == before and whole_list(@factory.client) == before
+}
+
+fn Trade.a_withdrawal_and_a_voiding(self) {
+  expect scenes.withdraw(1).status() == 200
+  expect rows(@factory.client) == ["P 0/1000", "Q 0/400", "R 0/0", "S 190/190"]
+  balance = @factory.client.get("/balances")
+  expect balance.int_at("items.0.claimed_garments") == 1590
+  expect balance.int_at("items.0.supported_garments") == 190
+
+  expect scenes.void(auditor().get("/transfers/3").int_at("shipment.id")).status() == 200
+  expect rows(auditor()) == ["P 0/1000", "R 0/0", "S 190/190"]
+  expect rows(@second.client).is_empty()
+}
+
+test "each delivery is listed with its garments, as the books change" {
+  with_server(() => {
+    trade = Trade()
+    trade.two_deliveries()
+    trade.other_transfers()
+    trade.a_dispute()
+    trade.a_floor()
+    trade.a_withdrawal_and_a_voiding()
+  })
+}
+
+test "a bad filter, a bad limit and a stranger are refused" {
+  with_server(() => {
+    for value in ["maybe", "", "1", "0", "on", "off", "yes", "TRUE", "null", "true%20"] {
+      expect faulty_field(auditor().get("/deliveries?unsupported={value}")) == "unsupported"
+    }
+
+    expect faulty_field(auditor().get("/deliveries?limit=0")) == "limit"
+    expect anonymous().get("/deliveries").status() == 401
+  })
+}
+
+test "a buyer sees only that a delivery is coming, until it has declared its own figures" {
+  with_server(() => {
+    trade = Trade()
+    Trade { factory, first, .. } = trade
+    shirts = Goods { day: day("01-20"), grams: 400_000, garments: 1000 }
+    _ = factory.ship(first, "A", shirts)
+    _ = factory.ship(first, "B", Goods { ..shirts, day: day("01-10") })
+    trade.deliver(first, "C", Goods { ..shirts, day: day("01-30") })
+    expect rows(factory.client) == ["B 750/1000", "A 0/1000", "C 0/1000"]
+
+    before = whole_list(first.client)
+    expect before.ends_with(
+      `"claimed_garments":1000,"supported_garments":0},`
+        + `{"reference":"A","transfer_id":1,"sender_id":1,"receiver_id":2},`
+        + `{"reference":"B","transfer_id":2,"sender_id":1,"receiver_id":2}]}`
+    )
+    expect rows(first.client, "?unsupported=true") == ["C 0/1000"]
+
+    receipt = first.receive(factory, "A", shirts).int_at("receipt.id")
+    expect rows(first.client, "?unsupported=true") == ["A 0/1000", "C 0/1000"]
+    expect scenes.void(receipt).status() == 200
+    expect whole_list(first.client) == before
+  })
+}
