@@ -118,3 +118,33 @@ test "a site can't tell the floors of its supplier, its supplier's kind or its s
     worlds.also_get(["/loss-floors?limit=1"])
   })
 }
+
+test "a buyer can't tell a factory's floors, or the figures of a delivery that it hasn't declared" {
+  set_time_limit(5m)
+  two_worlds.run(
+    with_server,
+    worlds => {
+      (sewing, brand) = (add_party("Sewing", "sewing"), add_party("Brand", "buyer"))
+      shirts = Goods { ..cloth, garments: 10 }
+      _ = certify("TC-1", sewing.id, 5000, 1)
+      _ = sewing.ship(brand, "A", shirts, loss: 10)
+      _ = brand.receive(sewing, "A", shirts)
+      _ = worlds.secretly_either(
+        owner: sewing.client,
+        outsiders: [brand.client],
+        () => {
+          _ = scenes.floor_for_site(sewing.id, 25, february(1))
+          _ = sewing.ship(brand, "B", Goods { ..shirts, day: 1 })
+          sewing.ship(brand, "C", Goods { ..shirts, day: 3 })
+        },
+        () => {
+          _ = scenes.floor_for_kind("sewing", 5, february(1))
+          _ = sewing.ship(brand, "B", Goods { day: 5, grams: 9000, garments: 70 })
+          sewing.ship(brand, "C", Goods { ..shirts, day: 4 })
+        },
+      )
+      worlds.also_get(["/deliveries?unsupported=true", "/deliveries?limit=1"])
+    },
+    except: ["POST /receipts"],
+  )
+}

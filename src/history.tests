@@ -2,8 +2,8 @@
 // was sent, so this covers all the way from a request to the JSON of each report.
 import json
 import keys
-import server/scenarios { Reply }
-import ./audit { Affected }
+import server/scenarios { Reply, TestClient }
+import ./audit { Affected, Delivery }
 import ./fiber
 import ./model {
   Amount, Decision, Loss, Minimum, Model, Move, Period, Site, Small, Supply, Time, Trip,
@@ -294,8 +294,50 @@ fn expect_impact(path: Str, affected: [Affected]) {
     == affected.sum(each => each.garments_losing_support)
 }
 
+// Only an auditor and the sender see a floor, and a buyer sees no figures before it gives its own.
+fn Told.row(self, delivery: Delivery, is_buyer: Bool) -> Text {
+  file = @files.first_where(each => each.id == delivery.transfer_id) else panic("it was declared")
+  var row = json.object()
+    .put("reference", file.lot.reference)
+    .put("transfer_id", delivery.transfer_id)
+    .put("sender_id", delivery.sender_id)
+    .put("receiver_id", delivery.receiver_id)
+  if is_buyer and not delivery.is_received { return row.finish() }
+
+  row = row
+    .put("at", delivery.at)
+    .put("claimed_garments", delivery.claimed_garments)
+    .put("supported_garments", delivery.supported_garments)
+  if not is_buyer and delivery.floor is some(floor) {
+    row = row.put("floor_id", floor.id).put("floor_percent", floor.loss)
+  }
+
+  row.finish()
+}
+
+fn Told.expect_rows(self, reply: Reply, expected: [Delivery], is_buyer: Bool = false) {
+  expect reply.json_at("items") == "[{expected.map(each => @row(each, is_buyer)).join(",")}]"
+}
+
+fn Told.expect_deliveries(self, all: [Delivery]) {
+  [mill, sewing, buyer] = @parties else panic("there are three sites")
+  @expect_rows(auditor().get("/deliveries"), all)
+  @expect_rows(sewing.client.get("/deliveries"), all)
+  @expect_rows(mill.client.get("/deliveries"), [])
+
+  received = all.filter(each => each.is_received)
+  awaited = all.filter(each => not each.is_received).sorted_by(each => each.transfer_id)
+  @expect_rows(buyer.client.get("/deliveries"), received + awaited, is_buyer: true)
+
+  path = "/deliveries?unsupported=true"
+  short = all.filter(each => each.supported_garments < each.claimed_garments)
+  @expect_rows(auditor().get(path), short)
+  @expect_rows(buyer.client.get(path), short.filter(each => each.is_received), is_buyer: true)
+}
+
 fn Told.expect_other_reports(self) {
   expected = @model()
+  @expect_deliveries(expected.deliveries())
   expect auditor().get("/shortfalls").json_at("items") == json.encode(expected.short_sites())
 
   for Party { id, client } in @parties {

@@ -49,6 +49,8 @@ fn set_up_supplier(name: Str) -> Customer {
     _ = mill.client.get("{path}?after={mill.client.get("{path}?limit=1").text_at("next")}")
   }
 
+  _ = sewing.client.get("/deliveries")
+
   other_auditor = scenes.sign_in("{name} auditor", scenes.add_auditor("{name} auditor"))
 
   Customer {

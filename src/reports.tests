@@ -112,6 +112,14 @@ test "a site sees only its own balance and ledger, and only so often" {
   })
 }
 
+test "lists of deliveries count toward a site's limit on reports" {
+  with_server(() => {
+    brand = add_party("Brand", "buyer").client
+    for _ in 0..120 { expect brand.get("/deliveries").status() == 200 }
+    expect brand.get("/deliveries").status() == 429 and brand.get("/balances").status() == 429
+  })
+}
+
 test "auditors see where claims first exceed supply, and whose fault it is" {
   with_server(() => {
     Chain { spinner, mill, sewing, brand } = honest_chain()
@@ -202,7 +210,7 @@ test "an auditor's report starts at once, however many sites are waiting" {
 
 test "each of an auditor's reports overtakes those of the sites that are waiting" {
   set_time_limit(5m)
-  sites_path = each("/balances", "/sites/:id/ledger")
+  sites_path = each("/balances", "/sites/:id/ledger", "/deliveries")
   with_server(() => {
     sites = List.filled_by(20, i => add_party("Mill {i}", "mill"))
     _ = certify("TC-1", sites[0].id, 1000, 1)
@@ -211,7 +219,7 @@ test "each of an auditor's reports overtakes those of the sites that are waiting
     set_peer("sql", :slow(1s))
     for path in [
       "/shortfalls", "/balances", "/sites/1/ledger", "/certificates/1/impact",
-      "/loss-floors/impact",
+      "/loss-floors/impact", "/deliveries",
     ] {
       answered_at = tasks.map_index(sites.size + 1, i => {
         wait(250ms * i)
