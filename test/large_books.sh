@@ -22,8 +22,10 @@ insert into certificate (id, number, site_id, grams, available_at, recorded_by)
 select lot + 1, lot, lot % 100 * 4 + 1, 1000000, '2020-01-01'::timestamptz + lot * interval '1m', 1
 from generate_series(0, :lots - 1) lot;
 
+-- The first page of deliveries has references of 100 characters, nearly all of four bytes.
 insert into transfer (id, sender_id, receiver_id, reference)
-select lot * 3 + step, lot % 100 * 4 + step, lot % 100 * 4 + step + 1, lot
+select lot * 3 + step, lot % 100 * 4 + step, lot % 100 * 4 + step + 1,
+  case when step = 3 and lot < 10000 then lpad(lot::text, 100, '🧵') else lot::text end
 from generate_series(0, :lots - 1) lot, generate_series(1, 3) step;
 
 insert into declaration
@@ -63,6 +65,9 @@ expect() {
 expect /balances "\"supported_garments\":$((lots / 100 * 3000))"
 expect /shortfalls '"items":[]'
 expect '/sites/2/ledger?limit=10000' '"supported_grams":810000'
+expect '/deliveries?limit=10000' '🧵9999","transfer_id":30000,'
+expect "/deliveries?after=$((lots - 1))" "\"items\":[{\"reference\":\"$((lots - 1))\","
+expect '/deliveries?unsupported=true' '"items":[]'
 expect /certificates/1/impact "\"garments_losing_support\":3000,"
 expect /loss-floors/impact '"shipments_losing_support":0,'
 expect '/loss-floors?limit=200' '"next":'
@@ -82,6 +87,7 @@ expect /balances "\"supported_grams\":$((lots / 100 * 800000)),\"claimed_garment
 garments=$(grep -o '"supported_garments":[0-9]*' reply.json | awk -F: '{ n += $2 } END { printf "%.0f", n }')
 expect '/loss-floors/impact?limit=10000' "\"garments_losing_support\":$((lots * 3000 - garments)),"
 expect '/sites/1/ledger?limit=10000' '"loss_percent":20.00,"declared_loss_percent":10.00,'
+expect '/deliveries?unsupported=true&limit=10000' '"claimed_garments":3000,"supported_garments":2666}'
 
 # The earliest time that there is puts the first lot's cloth ahead of its yarn.
 expect /transfers/2/rulings '"status":"decided"' '{"certified_grams": 810000, "reason": "Again",
