@@ -143,6 +143,4 @@ proof fn senders_garments_are_shown(all: [Delivery], scope: Scope, site: Int) {
 proof fn order_keeps_garments(site: Int, sorted: [Listing], rows: [Listing], all: [Delivery]) {
   require is_permutation(sorted, rows), has_garments_of(site, rows, all)
   claim has_garments_of(site, sorted, all)
-
-  permutation_filter(sorted, rows, row => row.sender_id == site)
 }

@@ -21,7 +21,6 @@ proof fn each_delivery_once(books: Books, entries: [Entry], found: [Delivery]) {
     any entry in entries { entry.event.action is :ship(_, _) and entry.event.id == id }
   } by {
     prove books.has(shipment.departure(books.floors.value))
-    prove events.has(shipment.departure(books.floors.value))
   }
 }
 
