@@ -55,12 +55,17 @@ select null, null, shipment_id, 5, null, 'Surveyed', 1 from ruling;
 analyze site, certificate, transfer, declaration, ruling, loss_floor;
 SQL
 
+token=$ADMIN_TOKEN
+
 # expect PATH TEXT [BODY]: the reply to a GET, or to a POST of that body, has that text.
 expect() {
-  curl -fsS -o reply.json -w "%{time_total} s  $1\n" -H "Authorization: Bearer $ADMIN_TOKEN" \
+  curl -fsS -o reply.json -w "%{time_total} s  $1\n" -H "Authorization: Bearer $token" \
     ${3:+--json "$3"} "$URL$1"
   grep -qF "$2" reply.json || { head -c 500 reply.json; exit 1; }
 }
+
+# total FIELD: the sum of that field in the last reply.
+total() { grep -o "\"$1\":[0-9]*" reply.json | awk -F: '{ n += $2 } END { printf "%.0f", n }'; }
 
 expect /balances "\"supported_garments\":$((lots / 100 * 3000))"
 expect /shortfalls '"items":[]'
@@ -84,10 +89,21 @@ SQL
 
 expect /balances "\"supported_grams\":$((lots / 100 * 800000)),\"claimed_garments\":0,\
 \"supported_garments\":0,\"understated_shipments\":$((lots / 100))}"
-garments=$(grep -o '"supported_garments":[0-9]*' reply.json | awk -F: '{ n += $2 } END { printf "%.0f", n }')
+garments=$(total supported_garments)
 expect '/loss-floors/impact?limit=10000' "\"garments_losing_support\":$((lots * 3000 - garments)),"
 expect '/sites/1/ledger?limit=10000' '"loss_percent":20.00,"declared_loss_percent":10.00,'
-expect '/deliveries?unsupported=true&limit=10000' '"claimed_garments":3000,"supported_garments":2666}'
+
+# A factory's deliveries add up to its balance, and the unsupported ones have all that it lacks.
+expect /accounts '"id":2,' '{"name": "sewing", "role": "site", "site_id": 3}'
+token=$(curl -fsS -X POST -H "Authorization: Bearer $token" "$URL/accounts/2/token" | cut -d'"' -f4)
+expect /balances '"site_id":3,'
+claimed=$(total claimed_garments) supported=$(total supported_garments)
+[ "$supported" -lt "$claimed" ]
+expect '/deliveries?limit=10000' '"sender_id":3,'
+[ "$(total claimed_garments) $(total supported_garments)" = "$claimed $supported" ]
+expect '/deliveries?limit=10000&unsupported=true' '"sender_id":3,'
+[ $(($(total claimed_garments) - $(total supported_garments))) = $((claimed - supported)) ]
+token=$ADMIN_TOKEN
 
 # The earliest time that there is puts the first lot's cloth ahead of its yarn.
 expect /transfers/2/rulings '"status":"decided"' '{"certified_grams": 810000, "reason": "Again",
