@@ -159,3 +159,17 @@ test "a buyer sees only that a delivery is coming, until it has declared its own
     expect whole_list(first.client) == before
   })
 }
+
+// A factory's rows couldn't add up to its balance otherwise.
+test "a factory's other shipments can't be given garments, by either side or by a ruling" {
+  with_server(() => {
+    Trade { factory, mill, .. } = Trade()
+    offcuts = Goods { day: day("01-10"), grams: 1000 }
+    expect faulty_field(factory.ship(mill, "A", Goods { ..offcuts, garments: 1 })) == "garments"
+    expect faulty_field(mill.receive(factory, "A", Goods { ..offcuts, garments: 1 })) == "garments"
+
+    id = factory.ship(mill, "A", offcuts).int_at("id")
+    _ = mill.receive(factory, "A", Goods { ..offcuts, grams: 900 })
+    expect faulty_field(scenes.rule(id, 900, garments: 1)) == "garments"
+  })
+}
