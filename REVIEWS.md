@@ -71,3 +71,67 @@ hurt a user.
     transfers, a site kept 60 requests for `/transfers?status=disputed` going, and an auditor's
     `/balances` took 73 s, and not 18 s. Where nearly all of the transfers were one factory's, 20 such
     requests made others' writes wait 17 to 23 s. None of those failed.
+
+## 2027-01-07, at ada34eb
+This looked where the review above didn't, and **found no new bug**. The code is the same, so that
+review's bug is still open. All of this was tried on the built server, with Postgres.
+- Upgrading books that the first version (0d52d22) saved, with its tokens, keys, `next` values, a
+  ruling, and text and times that are now refused. Also three copies starting at once on new books.
+- Two million transfers out of time order, over 4,000 sites, each with a ruling and a tenth with their
+  own floors. Reports took 10 to 12 s. Those tried on four million transfers took 15 to 18 s.
+- Sixty sites declaring at once; 13,000 declarations during three large reports; and 200 races between
+  a ruling, a voiding, a floor and a new declaration. No write was lost or counted twice.
+- Exactly 20,000 declarations and 120 reports, and 30 sites and three auditors queuing for reports.
+- Misspelled, repeated and escaped JSON fields, percentages with exponents, leap seconds, and one
+  idempotency key for two bodies or two sites.
+- An auditor's ordinary work on disputes, followed through to the reports. Most of the list is from that.
+
+**Not tried:** a database with a Turkish locale, since the development role can't create one. Under a
+Turkish collation, Postgres lowers `IDFL` to `ıdfl`, so `IDFL-1` and `idfl-1` might both be recorded.
+
+### For the owner to decide
+Each of these was seen, and could hurt a user, but an owner could have wanted it. The numbers go on
+from the list above. Dates are midnight UTC in January 2026, and goods are 100% certified with no
+loss unless it says otherwise.
+
+11. **Ruling against a factory can clear it.** One with 100,000 g shipped 200,000 g as 1,000 garments,
+    and the buyer found them only 50% certified. It was short, with 500 supported. The auditor ruled
+    for the buyer: 100,000 g and 1,000 garments. The factory then left `/shortfalls`, and the delivery
+    showed 1,000 of 1,000 supported, with nothing in its row to say that they can't be labeled 100%.
+    A ruling of 0 g also took it off `/shortfalls` and `unsupported=true`. Should a report keep the
+    claims that a ruling cut down?
+12. **Goods that come in two parts can support a shipment that left between them.** A mill sent
+    1,000 g. The factory received 600 g on the 11th, shipped 10 garments of 1,000 g in all on the 15th,
+    and got 409 for the other 400 g on the 20th. A ruling that all 1,000 g came can't give a date
+    (400), so it counts from the 11th, and all 10 garments were supported, and not 6. The auditor has
+    to know to void both sides and have them declare two transfers. Should any ruling be able to give
+    a later `received_at`?
+13. **Rounding can accuse an honest site, and then hide a real shortfall.** At a loss of 15%,
+    1,000,000 g makes exactly 850,000 g. A spinner shipped that as 250,000, 250,000 and 350,000 g, and
+    was listed as 1 g short, by its own fault, since each loss is rounded up. It then shipped ten tonnes
+    with no fiber, and `/shortfalls` didn't change at all. Should each row have the site's whole
+    shortfall too?
+14. **A sender can keep a receipt from matching.** A factory shipped 1,000 garments as `INV-7` with a
+    zero-width space after it. The buyer declared 500 as `INV-7`. That made two transfers which look
+    alike, neither was disputed, and all 1,000 were supported. Should references refuse characters
+    that can't be seen, as certificates' numbers do?
+15. **A withdrawn certificate comes back with no warning.** One was withdrawn as forged, and another
+    auditor recorded the same number and got 201, so its garments were supported again. A retry of the
+    first request does that too once its `idempotency-key` is a day old, and such a retry of a ruling
+    replaced a later one. (The keys were aged in the database to see this.) README.md promises the
+    first reply with no time limit. A repeat also gets 429 if the account has used up its declarations.
+16. **Voiding a receipt can support a delivery that never came.** A buyer declared that none of 10
+    garments arrived, so 0 were supported. Its receipt was voided for a wrong date, and all 10 were.
+    That lasts until it declares again, but it sees only `awaiting_receipt`, and never the reason.
+17. **Sites that give only dates are short after a same-day trip.** A factory received 1,000 g on the
+    10th, the day that it was sent, and shipped it on the 10th. It was short by its own fault, with
+    0 garments supported and 1,000 g left, and a ruling got 409. That's NOTES.md's rule for one
+    instant, but README.md doesn't warn that the time of day matters.
+18. **An older version ignores floors, with no warning.** The first version still starts on today's
+    database. Under a floor of 50%, it answered that 10 garments were supported, while today's copy
+    beside it said 5. Should going back to it be refused?
+19. **A ruling can land on figures that its auditor never saw.** A receipt of 900 g was voided and
+    declared again as 0 g. A ruling of 950 g that was meant for the first was accepted for the second,
+    since a ruling names only the transfer.
+20. **A revoked token still gets the reports that it had queued.** One showed a certificate that was
+    recorded after the token was revoked. Rule 8 covers only writes.
