@@ -1,0 +1,139 @@
+// An auditor has read the first page of a report when the books change.
+import keys
+import server/scenarios { Reply, TestClient, kill, start }
+import ./scenes { Goods, Party, add_party, auditor, certify, day, faulty_field, on, with_server }
+
+with scenarios
+with Keys, keys.KeyChecks = scenes.test_keys()
+
+fn shirts(date: Str) -> Goods { Goods { day: day(date), grams: 1000, garments: 10 } }
+
+// The factory has no fiber. `shipments` has the ids of its declarations of A, B, C and D.
+data Trade { factory: Party, buyer: Party, shipments: List<Int> }
+
+const dates: List<(Text, Text)> = [("A", "01-10"), ("B", "01-11"), ("C", "01-12"), ("D", "01-13")]
+
+fn Trade.new() -> Trade {
+  (factory, buyer) = (add_party("Factory", "sewing"), add_party("Buyer", "buyer"))
+  shipments = dates.map(((reference, date)) => {
+    factory.ship(buyer, reference, shirts(date)).int_at("shipment.id")
+  })
+
+  Trade { factory, buyer, shipments }
+}
+
+fn references(page: Reply) -> Text {
+  List.filled_by(page.int_at("items.size"), i => page.text_at("items.{i}.reference")).join("")
+}
+
+// The references on every page of deliveries, from the first.
+fn read_to_end(client: TestClient) -> Text {
+  var page = client.get("/deliveries?limit=2"), seen = references(page)
+  while page.contains(`"next"`) {
+    page = client.get("/deliveries?limit=2&after={page.text_at("next")}")
+    seen += references(page)
+  }
+
+  seen
+}
+
+fn expect_restart(reply: Reply) {
+  expect reply.status() == 409 and reply.text_at("code") == "list_changed"
+  expect reply.text_at("error").contains("Start again")
+}
+
+table Change    | whole_list: Str {
+  voiding       | "BCD"
+  late_shipment | "EABCD"
+  early_receipt | "DABC"
+  certificate   | "ABCD"
+}
+
+test "the next page of deliveries is refused if the list no longer begins with the rows given" {
+  change = each(Change.all)
+  filter = each("false", "true")
+  with_server(() => {
+    Trade { factory, buyer, shipments } = Trade()
+    path = "/deliveries?unsupported={filter}&limit=2"
+    first = auditor().get(path)
+    expect references(first) == "AB"
+
+    _ = match change {
+      :voiding => scenes.void(shipments[0])
+      :late_shipment => factory.ship(buyer, "E", shirts("01-09"))
+      :early_receipt => buyer.receive(factory, "D", shirts("01-08"))
+      :certificate => certify("TC-1", factory.id, 1000, day("01-01"))
+    }
+
+    expect_restart(auditor().get("{path}&after={first.text_at("next")}"))
+    expect read_to_end(auditor()) == change.whole_list
+  })
+}
+
+test "the next page of a ledger is refused if a line comes before those given" {
+  with_server(() => {
+    factory = Trade().factory
+    path = "/sites/{factory.id}/ledger?limit=2"
+    next = auditor().get(path).text_at("next")
+    _ = certify("TC-1", factory.id, 1000, day("01-01"))
+    expect_restart(auditor().get("{path}&after={next}"))
+  })
+}
+
+test "the next page of either impact is refused if a row that was given has gone" {
+  report = each("/certificates/1/impact", "/loss-floors/impact")
+  with_server(() => {
+    Trade { factory, shipments, .. } = Trade()
+    _ = certify("TC-1", factory.id, 4000, day("01-01"))
+    if report == "/loss-floors/impact" { _ = scenes.floor_for_site(factory.id, 90, on("01-01")) }
+
+    first = auditor().get("{report}?limit=2")
+    expect [0, 1].map(i => first.text_at("shipments.items.{i}.at"))
+      == ["{on("01-10")}", "{on("01-11")}"]
+    _ = scenes.void(shipments[0])
+    expect_restart(auditor().get("{report}?limit=2&after={first.text_at("shipments.next")}"))
+  })
+}
+
+test "the next page has the changes that come after the rows given, even after a restart" {
+  with_server(() => {
+    Trade { factory, buyer, shipments } = Trade()
+    next = auditor().get("/deliveries?limit=2").text_at("next")
+    _ = scenes.void(shipments[2])
+    last = factory.ship(buyer, "F", shirts("01-14")).int_at("shipment.id")
+    _ = certify("TC-1", scenes.add_site("Mill", "mill"), 1000, day("01-01"))
+    kill()
+    start([])
+    for limit in [2, 5] {
+      page = auditor().get("/deliveries?limit={limit}&after={next}")
+      expect references(page) == "DF" and not page.contains(`"next"`)
+    }
+
+    for id in [shipments[3], last] { _ = scenes.void(id) }
+    expect auditor().get("/deliveries?after={next}").body == `{"items":[]}`
+  })
+}
+
+test "a floor that only the auditor's rows show doesn't stop the buyer's reading" {
+  with_server(() => {
+    Trade { factory, buyer, .. } = Trade()
+    for (reference, date) in dates {
+      _ = buyer.receive(factory, reference, Goods { ..shirts(date), day: day(date) + 1 })
+    }
+
+    auditors = auditor().get("/deliveries?limit=2").text_at("next")
+    buyers = buyer.client.get("/deliveries?limit=2").text_at("next")
+    _ = scenes.floor_for_site(factory.id, 25, on("01-01"))
+    expect_restart(auditor().get("/deliveries?limit=2&after={auditors}"))
+    expect references(buyer.client.get("/deliveries?limit=2&after={buyers}")) == "CD"
+    expect buyer.client.get("/deliveries?limit=2").text_at("next") == buyers
+  })
+}
+
+test "an `after` that doesn't have the form of a `next` is refused" {
+  with_server(() => {
+    for after in ["zz", "", "-1"] {
+      expect faulty_field(auditor().get("/deliveries?after={after}")) == "after"
+    }
+  })
+}
