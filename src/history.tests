@@ -186,6 +186,13 @@ data Told {
   floors: Map<Int, Recorded> = Map(),
 }
 
+fn Told.new() -> Told {
+  Told {
+    parties: ["mill", "sewing", "buyer"].map(kind => add_party(kind, kind)),
+    files: Lot.all.map(lot => File { lot }),
+  }
+}
+
 fn site_of(is_mill: Bool) -> Site {
   if is_mill { 1 } else { 2 }
 }
@@ -366,15 +373,74 @@ fn Told.expect_other_reports(self) {
 test "the server agrees with the model, whatever is declared and decided" (history: History) {
   set_time_limit(5m)
   with_server(() => {
-    var told = Told {
-      parties: ["mill", "sewing", "buyer"].map(kind => add_party(kind, kind)),
-      files: Lot.all.map(lot => File { lot }),
-    }
-
+    var told = Told()
     for step, action in history {
       told.play(action)
       expect_balances(told.model())
       if (history.size - 1 - step) % 20 == 0 { told.expect_other_reports() }
+    }
+  })
+}
+
+// ## Reading in pages
+
+// Someone who goes through a list a page at a time, and starts again at its end or when told to.
+data Reader {
+  client: TestClient,
+  path: Text,
+  within: Text = "",  // the part of the reply that has the page
+  given: List<Text> = [],
+  next: Text? = none,
+}
+
+fn Reader.rows_in(self, reply: Reply) -> List<Text> {
+  List.filled_by(reply.int_at("{@within}items.size"), i => reply.json_at("{@within}items.{i}"))
+}
+
+fn Reader.turn_page(edit self, limit: Int) {
+  whole = @rows_in(@client.get(@path))
+  after = @next.take().map(next => "&after={next}") else ""
+  page = @client.get("{@path}&limit={limit}{after}")
+  if whole.first_items(@given.size) != @given {
+    expect page.status() == 409
+    @given.clear()
+    return
+  }
+
+  expect page.status() == 200 and @rows_in(page) == whole[@given.size..].first_items(limit)
+  @given.append(@rows_in(page))
+  if page.contains(`"next"`) {
+    expect @given.size < whole.size
+    @next = page.text_at("{@within}next")
+  } else {
+    expect @given == whole
+    @given.clear()
+  }
+}
+
+test "pages make up the whole list, and get 409 just if the rows given have changed" (
+  history: History,
+) {
+  set_time_limit(5m)
+  with_server(() => {
+    var told = Told()
+    told.play(:certify(is_at_mill: false, time: 0, grams: 40))
+    [_, sewing, buyer] = copy told.parties else panic("there are three sites")
+    var readers: List<Reader> = [
+      Reader { client: auditor(), path: "/deliveries?unsupported=false" },
+      Reader { client: auditor(), path: "/deliveries?unsupported=true" },
+      Reader { client: buyer.client, path: "/deliveries?unsupported=false" },
+      Reader { client: sewing.client, path: "/sites/2/ledger?" },
+      Reader { client: auditor(), path: "/certificates/1/impact?", within: "shipments." },
+      Reader { client: auditor(), path: "/loss-floors/impact?", within: "shipments." },
+    ]
+
+    for step, action in history {
+      told.play(action)
+      if step % 4 != 3 { continue }
+      for edit reader in readers {
+        reader.turn_page(limit: if step % 3 == 0 { 2 } else { 1 })
+      }
     }
   })
 }
