@@ -1,12 +1,7 @@
 # Notes
 
 ## Open questions about the spec
-- **Should a buyer see a delivery's floor?** The ticket for `GET /deliveries` puts it in every
-  understated row. But that floor is for the factory, its kind or its shipment, and is the loss that
-  the factory was charged. So rules 6 and 13 win, and a buyer's rows never have one.
-- **Should a buyer see a delivery's figures before it declares its receipt?** That ticket gives
-  every row a time and its garments, received or not. But a buyer could then copy the factory's
-  word, and rule 3 would have nothing to compare. So the row is listed, without those figures.
+None.
 
 ## Rules that must always hold
 1. A shipment is never supported by fiber that arrived after it left, by the ruled times where it
@@ -28,6 +23,8 @@
 13. A site never sees a floor whose target is another site, another kind or another site's shipment.
 14. In an auditor's list of deliveries, every delivery appears exactly once.
 15. A sewing factory's deliveries add up to the claimed and supported garments in its balance.
+16. A report's pages, read to the end, are exactly the whole list as it stood at the last one. Neither
+    `next` nor a 409 tells a site anything that it may not see.
 
 ## Other rules that a user would notice
 - Certified grams are weight times percentage, rounded down. A production loss is rounded up.
@@ -88,11 +85,14 @@
 - The floors' impact compares today's books with the same books with no floors.
 - A delivery is a standing shipment from a sewing factory to a buyer, received or not. They're listed
   by when they left, and then by their transfers' ids.
+- A buyer never sees a delivery's floor, which is the loss that its supplier was charged.
 - While a buyer has no standing receipt for a delivery, its row has only the transfer's id, the two
   sites and the reference. Such rows come last, by id, and `unsupported=true` leaves them out, since
   their place or their presence would give the figures away.
 - A delivery of which the buyer declared fewer garments than were claimed is listed as unsupported,
   even if its factory had the fiber.
+- A report's page is empty if every row after those given has gone. An impact's totals aren't rows,
+  so they may change from one page to the next.
 - A certificate's number has to be in ASCII, and is compared without regard to case. References have
   to match exactly. No name, number or reference may have any kind of space at either end.
 - No time may be outside the years 0 to 9999 in UTC, and only a floor's may be more than five minutes

@@ -71,9 +71,12 @@ fn Chain.floors_for_kinds(self) {
   expect auditor().get("/certificates/1/impact").int_at("garments_losing_support") == 3128
 
   // The totals are of every page.
-  page = auditor().get("/loss-floors/impact?after=1&limit=1")
+  next = auditor().get("/loss-floors/impact?limit=1").text_at("shipments.next")
+  page = auditor().get("/loss-floors/impact?after={next}&limit=1")
   expect page.json_at("shipments.items.0") == impact.json_at("shipments.items.1")
-  expect page.text_at("shipments.next") == "2" and page.int_at("garments_losing_support") == 1872
+  expect page.text_at("shipments.next")
+    == auditor().get("/loss-floors/impact?limit=2").text_at("shipments.next")
+  expect page.int_at("garments_losing_support") == 1872
 }
 
 fn Chain.floors_for_a_site(self) {

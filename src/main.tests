@@ -39,6 +39,7 @@ fn set_up_supplier(name: Str) -> Customer {
     _ = brand.receive(sewing, reference, shirts)
   }
 
+  for site in [mill.id, sewing.id] { _ = scenes.certify("{name} {site}", site, 1000, 1) }
   _ = scenes.floor_for_site(sewing.id, 20, scenes.february(1))
 
   // A kind's floor is shown to every site of that kind, so this is for one that no supplier has.
@@ -49,7 +50,14 @@ fn set_up_supplier(name: Str) -> Customer {
     _ = mill.client.get("{path}?after={mill.client.get("{path}?limit=1").text_at("next")}")
   }
 
-  _ = sewing.client.get("/deliveries")
+  for path in ["/deliveries", "/sites/{sewing.id}/ledger"] {
+    _ = sewing.client.get("{path}?after={sewing.client.get("{path}?limit=1").text_at("next")}")
+  }
+
+  certificate = mill.client.get("/certificates").int_at("items.0.id")
+  for path in ["/certificates/{certificate}/impact", "/loss-floors/impact"] {
+    _ = auditor().get("{path}?after={auditor().get("{path}?limit=1").text_at("shipments.next")}")
+  }
 
   other_auditor = scenes.sign_in("{name} auditor", scenes.add_auditor("{name} auditor"))
 

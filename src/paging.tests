@@ -132,7 +132,8 @@ test "a floor that only the auditor's rows show doesn't stop the buyer's reading
 
 test "an `after` that doesn't have the form of a `next` is refused" {
   with_server(() => {
-    for after in ["zz", "", "-1"] {
+    digest = "ab".repeat(32)
+    for after in ["zz", "", "-1", "2", "2-", "2-ab", "-{digest}", "{"9".repeat(18)}-{digest}"] {
       expect faulty_field(auditor().get("/deliveries?after={after}")) == "after"
     }
   })

@@ -12,6 +12,7 @@ import ./access { Auditor, Login, Scope, Viewer }
 import ./audit { Affected, Line, ShortSite, Totals }
 import ./books
 import ./deliveries { Listing }
+import ./paging { Window }
 import ./sites { Site }
 
 pub fn add_routes(edit router: http.Router<Login>) {
@@ -55,17 +56,6 @@ fn list_balances(viewer: Viewer, request: http.Request) -> Listed<Totals> {
   })
 }
 
-type PageSize = Int where 1 <= it <= 10_000
-
-// A report's rows aren't stored, so its `after` is a count of them.
-data Window is http.Query { after: Size = 0, limit: PageSize = 1000 }
-
-fn Window.page_of<T: Copy>(self, all: [T]) -> Page<T> {
-  rest = all[min(@after, all.size)..]
-  next: Text? = if rest.size > @limit { "{@after + @limit}" } else { none }
-  Page { items: copy rest.first_items(@limit), next }
-}
-
 fn show_ledger(viewer: Viewer, request: http.Request, id: Int, window: Window) -> Page<Line> {
   in_turn(viewer.scope, () => {
     _ = error.found(db.find<Site>(access.reported_sites(viewer), id))
@@ -100,7 +90,7 @@ fn list_deliveries(
 data Reference is Row { id: Int, reference: Text }
 
 // Large books have no room for every reference. A transfer never changes, so a page's can be read
-// after the books.
+// after the books, and its `next` needn't cover them.
 fn with_references(viewer: Viewer, listings: [Listing]) -> List<DeliveryRow> {
   ids = listings.map(each => each.transfer_id)
   found = db.all<Reference>(

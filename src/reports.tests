@@ -93,7 +93,7 @@ test "a ledger has a line for each event, a page at a time" {
       and first.int_at("items.1.added_grams") == 0
     rest = auditor().get("{path}?limit=1&after={first.text_at("next")}")
     expect rest.text_at("items.0.type") == "shipment" and not rest.contains(`"next"`)
-    expect auditor().get("{path}?after=99").int_at("items.size") == 0
+    expect auditor().get("{path}?after=9{first.text_at("next")}").status() == 409
     expect auditor().get("/sites/99/ledger").status() == 404
   })
 }

@@ -71,7 +71,14 @@ def check():
     assert [site["balance_grams"] for site in balances] == [0, 0, 0, LOTS * GRAMS], balances
     assert balances[2]["supported_garments"] == LOTS * GARMENTS, balances
     assert call(ADMIN, "GET", "/shortfalls")["items"] == []
-    assert len(call(ADMIN, "GET", f"/sites/{chain[1][0]}/ledger?limit=10000")["items"]) == 2 * LOTS
+    ledger = f"/sites/{chain[1][0]}/ledger"
+    lines = call(ADMIN, "GET", f"{ledger}?limit=10000")["items"]
+    assert len(lines) == 2 * LOTS
+
+    # One copy goes on from the other's page.
+    first = call(ADMIN, "GET", f"{ledger}?limit=7")
+    rest = call(ADMIN, "GET", f"{ledger}?after={first['next']}", copy=1)
+    assert first["items"] + rest["items"] == lines and "next" not in rest
 
     path = f"/certificates/{certificate['id']}"
     call(ADMIN, "POST", f"{path}/withdrawal", {"reason": "é" * 1000})

@@ -67,11 +67,19 @@ expect() {
 # total FIELD: the sum of that field in the last reply.
 total() { grep -o "\"$1\":[0-9]*" reply.json | awk -F: '{ n += $2 } END { printf "%.0f", n }'; }
 
+# next: the `next` of the last reply.
+next() { grep -o '"next":"[^"]*' reply.json | cut -d'"' -f4; }
+
 expect /balances "\"supported_garments\":$((lots / 100 * 3000))"
 expect /shortfalls '"items":[]'
 expect '/sites/2/ledger?limit=10000' '"supported_grams":810000'
 expect '/deliveries?limit=10000' '🧵9999","transfer_id":30000,'
-expect "/deliveries?after=$((lots - 1))" "\"items\":[{\"reference\":\"$((lots - 1))\","
+expect "/deliveries?limit=10000&after=$(next)" '"items":[{"reference":"10000",'
+expect "/deliveries?limit=10000&after=$(next)" '"reference":"29999",'
+
+# To check a count that's beyond the end, the server has to go through every row.
+[ "$(curl -sS -o reply.json -w '%{http_code}' -H "Authorization: Bearer $token" \
+  "$URL/deliveries?after=$((lots + 1))-$(printf %064d 0)")" = 409 ]
 expect '/deliveries?unsupported=true' '"items":[]'
 expect /certificates/1/impact "\"garments_losing_support\":3000,"
 expect /loss-floors/impact '"shipments_losing_support":0,'
