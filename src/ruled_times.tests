@@ -139,6 +139,38 @@ test "a ruling on any other dispute can't give times" {
   })
 }
 
+test "goods that came in two parts can be ruled to have arrived with the last" {
+  with_server(() => {
+    (mill, factory) = (add_party("Mill", "mill"), add_party("Factory", "sewing"))
+    buyer = add_party("Buyer", "buyer")
+    _ = scenes.certify("TC-1", mill.id, 1000, day("01-01"))
+    _ = mill.ship(factory, "A", Goods { day: day("01-10"), grams: 1000 })
+    id = factory.receive(mill, "A", Goods { day: day("01-11"), grams: 600 }).int_at("id")
+    _ = factory.ship(buyer, "B", Goods { day: day("01-15"), grams: 1000, garments: 10 })
+    expect column("supported_garments")[1] == 6
+
+    expect rule(id, 1000, shipped_at: on("01-10"), received_at: on("01-20")).status() == 201
+    expect column("supported_garments")[1] == 0 and column("balance_grams")[1] == 1000
+    expect earliest_shortfall().0 == factory.id
+
+    expect rule(id, 600).status() == 201 and column("supported_garments")[1] == 6
+
+    for (shipped, received, field) in [
+      ("01-11", "01-20", "shipped_at"),
+      ("01-10", "01-10", "received_at"),
+    ] {
+      reply = rule(id, 1000, shipped_at: on(shipped), received_at: on(received))
+      expect faulty_field(reply) == field
+    }
+
+    expect faulty_field(rule(id, 1000, received_at: on("01-20"))) == "shipped_at"
+    expect faulty_field(rule(id, 1000, shipped_at: on("01-10"))) == "received_at"
+
+    confirmed = deliver(mill, factory, "C", "01-21", "01-22")
+    expect rule(confirmed, 1000, shipped_at: on("01-21"), received_at: on("01-23")).status() == 409
+  })
+}
+
 // No route saves such a ruling now, but the database may have some.
 const old_ruling: Sql = """
   insert into ruling (shipment_id, receipt_id, certified_grams, garments, reason, decided_by)
