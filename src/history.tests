@@ -41,10 +41,10 @@ type Action =
   | withdraw(which: Small)
   | ship(Lot, Figures, Loss)
   | receive(Lot, Figures)
-  | agree(Lot, Time)                                // The receiver declares the sender's figures.
-  | rule(Lot, grams: Share, garments: Share, Trip)  // Shares are of the larger declaration's.
+  | agree(Lot, Time)                                 // The receiver declares the sender's figures.
+  | rule(Lot, grams: Share, garments: Share, Trip?)  // Shares are of the larger declaration's.
   | void(Lot, is_shipment: Bool)
-  | backdate_and_rule(Lot, Figures, Trip)  // The other steps seldom lead to a ruling with times.
+  | backdate_and_rule(Lot, Figures, Trip)  // The other steps seldom lead to such a ruling.
   | floor(Aim, Loss)
   | withdraw_floor(which: Small)
 
@@ -125,14 +125,15 @@ fn File.receive(edit self, parties: [Party], figures: Figures) {
   @note("receipt", reply, figures)
 }
 
-// The nearest times to those that a ruling may give, if it needs any.
-fn File.allowed_trip(self, wanted: Trip) -> Trip? {
+// The nearest times to those that a ruling may give. A backdated receipt needs some.
+fn File.allowed_trip(self, asked: Trip?) -> Trip? {
   (sent, received) = (try @shipment?.figures.time, try @receipt?.figures.time)
-  if received >= sent { return none }
+  if asked is none and received >= sent { return none }
+  wanted = asked else Trip { left: sent, arrived: sent }
   Trip { left: min(wanted.left, sent), arrived: max(wanted.arrived, received) }
 }
 
-fn File.rule(edit self, grams_share: Share, garments_share: Share, wanted: Trip) {
+fn File.rule(edit self, grams_share: Share, garments_share: Share, wanted: Trip?) {
   id = @id else return
   amounts = [@shipment, @receipt].filter_map(side => @lot.amount(try side?.figures))
   most_grams = amounts.map(each => Int(each.grams)).max() else 0

@@ -125,14 +125,14 @@ test "a ruling's times are replaced, and lapse, along with it" {
   })
 }
 
-test "a ruling on any other dispute can't give times" {
+test "a ruling on any other dispute gives both times or neither" {
   with_server(() => {
     Chain { spinner, one, .. } = backdated_chain()
     _ = spinner.ship(one, "D", Goods { day: day("03-01"), grams: 500 })
     d = one.receive(spinner, "D", Goods { day: day("03-02"), grams: 400 }).int_at("id")
     timed = rule(d, 450, shipped_at: on("03-01"), received_at: on("03-02"))
-    expect faulty_field(timed) == "shipped_at"
-    expect faulty_field(rule(d, 450, received_at: on("03-02"))) == "received_at"
+    expect_times(timed, "ruling", "03-01", "03-02")
+    expect faulty_field(rule(d, 450, received_at: on("03-02"))) == "shipped_at"
 
     decided = rule(d, 450)
     expect decided.status() == 201 and not decided.contains("shipped_at")
@@ -231,9 +231,8 @@ table Sent | json: Str?                       | date: Str? {
 
 // The ticket's rules, for goods that were declared as shipped on 4 January.
 fn expected_fault(receipt: Str, shipped: Sent, received: Sent) -> Str? {
-  if receipt >= "01-04" {
-    if shipped is not :missing | :null { return "shipped_at" }
-    return if received is :missing | :null { none } else { "received_at" }
+  if receipt >= "01-04" and shipped is :missing | :null and received is :missing | :null {
+    return none
   }
 
   left = shipped.date else return "shipped_at"
