@@ -49,14 +49,15 @@ None.
 - A receipt dated before its shipment is a dispute too. Until a ruling gives the times, the goods are
   taken to have left at the earlier time and arrived at the later. That also goes for a saved ruling
   that has none, and an auditor may rule again.
-- A ruling on such a dispute has to give `shipped_at` and `received_at`, and no other ruling may give
-  either. A null is the same as leaving one out.
+- A ruling on such a dispute has to give `shipped_at` and `received_at`. Any other gives both or
+  neither, and one alone gets 400 for the other. A null is the same as leaving one out.
 - A ruling gives neither side a better time than it declared. `shipped_at` is no later than the
   sender's, and `received_at` is no earlier than the receiver's, or than `shipped_at`.
 - The 400 for a ruling's times names `shipped_at` if both are at fault, and `received_at` if they're
   only out of order. A fault in the quantities is named before either.
 - A ruling sets the quantity for both sides. It may be below both declarations, but not above both.
-  The latest ruling applies, with its times, and it lapses if either declaration is voided.
+  The latest ruling applies, with its times or else the declared ones, and it lapses if either
+  declaration is voided.
 - `garments` is required from a sewing factory to a buyer, and refused anywhere else. A buyer can't
   ship or hold a certificate, so each garment is counted once.
 - A garment is supported only if there's fiber for all that was claimed of it, so a shipment with

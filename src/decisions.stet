@@ -27,29 +27,37 @@ data NewRuling is Json {
   received_at: json.RawJson?,
 }
 
-// A ruling gives times just if the receipt is dated before its shipment.
+// A ruling gives both times or neither, and has to give them if the receipt is dated before its
+// shipment.
 fn NewRuling.times(self, shipment: Declaration, receipt: Declaration) -> Times? {
+  // A time that's sent is never ignored.
   claim if succeeds {
-    (result is not none) == (receipt.happened_at < shipment.happened_at)
+    (result is none) == (given(@shipped_at) is none)
+      and (result is none) == (given(@received_at) is none)
   }
+
+  claim if succeeds and receipt.happened_at < shipment.happened_at { result is not none }
 
   // Neither side gets a better time than it declared.
   claim if succeeds and result is some(ruled) {
     ruled.shipped_at <= shipment.happened_at and ruled.received_at >= receipt.happened_at
   }
 
-  if receipt.happened_at >= shipment.happened_at {
-    refuse_time("shipped_at", @shipped_at)
-    refuse_time("received_at", @received_at)
-    return none
+  is_backdated = receipt.happened_at < shipment.happened_at
+  if not is_backdated and given(@shipped_at) is none and given(@received_at) is none { return none }
+
+  why_needed: Literal = if is_backdated {
+    "is needed when a receipt is dated before its shipment"
+  } else {
+    "is needed when a ruling gives the other time"
   }
 
-  shipped_at = needed_time("shipped_at", @shipped_at)
+  shipped_at = needed_time("shipped_at", @shipped_at, why_needed)
   if shipped_at > shipment.happened_at {
     fail fields.invalid("shipped_at", "is later than the sender declared")
   }
 
-  received_at = needed_time("received_at", @received_at)
+  received_at = needed_time("received_at", @received_at, why_needed)
   if received_at < receipt.happened_at {
     fail fields.invalid("received_at", "is earlier than the receiver declared")
   }
@@ -61,21 +69,16 @@ fn NewRuling.times(self, shipment: Declaration, receipt: Declaration) -> Times? 
   Times { shipped_at, received_at }
 }
 
-fn needed_time(field: Str, sent: json.RawJson?) -> Moment {
-  time = read_time(field, sent)
-    else fail fields.invalid(field, "is needed when a receipt is dated before its shipment")
+// A null is the same as leaving a time out.
+fn given(sent: json.RawJson?) -> json.RawJson? {
+  if sent?.text() == "null" { none } else { sent }
+}
+
+fn needed_time(field: Str, sent: json.RawJson?, why_needed: Literal) -> Moment {
+  value = given(sent) else fail fields.invalid(field, why_needed)
+  time = value.decode<Moment>() catch _ { fail fields.invalid(field, "must be an RFC 3339 time") }
   fields.require_past(field, time)
   time
-}
-
-fn refuse_time(field: Str, sent: json.RawJson?) {
-  if read_time(field, sent) is not none {
-    fail fields.invalid(field, "is only allowed when a receipt is dated before its shipment")
-  }
-}
-
-fn read_time(field: Str, sent: json.RawJson?) -> Moment? {
-  (try sent).decode<Moment?>() catch _ { fail fields.invalid(field, "must be an RFC 3339 time") }
 }
 
 // A later ruling replaces an earlier one, which stays on record.

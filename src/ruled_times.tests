@@ -1,5 +1,5 @@
-// A receipt that's dated before its shipment makes an honest sender look short, until a ruling says
-// when the goods left and arrived.
+// A ruling can say when goods left and arrived. Until one does, a receipt that's dated before its
+// shipment makes an honest sender look short.
 import keys
 import sql
 import tasks
@@ -216,7 +216,7 @@ test "of two rulings that are made at once, both times come from the one that ap
 // What a ruling may send as a time, and whether that's one. The clock is at 09:00 on 1 March 2027.
 table Sent | json: Str?                       | date: Str? {
   missing  | none                             | none
-  null     | "null"                           | none
+  null     | " null "                         | none
   word     | `"yesterday"`                    | none
   number   | "20260102"                       | none
   zoneless | `"2026-01-02T00:00:00"`          | none
