@@ -20,3 +20,45 @@ test "a certificate that's under a microsecond late can't support a shipment" {
     expect column("supported_grams")[0] == 0
   })
 }
+
+// Every time that a request can have. Site 1 is a mill, and its transfer 1 to site 2 is in dispute.
+table TimeField | name: Str      | path: Str              | saved_as: Str          | others: Str {
+  certificate   | "available_at" | "/certificates"        | "available_at"         | `"number":"A","site_id":1,"grams":1`
+  shipment      | "shipped_at"   | "/shipments"           | "shipment.happened_at" | `"receiver_id":2,"reference":"B","grams":1,"certified_percent":1,"loss_percent":0`
+  receipt       | "received_at"  | "/receipts"            | "receipt.happened_at"  | `"sender_id":2,"reference":"B","grams":1,"certified_percent":1`
+  ruled_start   | "shipped_at"   | "/transfers/1/rulings" | "ruling.shipped_at"    | `"certified_grams":1,"reason":"R","received_at":"2026-02-01T00:00:00Z"`
+  ruled_end     | "received_at"  | "/transfers/1/rulings" | "ruling.received_at"   | `"certified_grams":1,"reason":"R","shipped_at":"2026-01-01T00:00:00Z"`
+  floor_start   | "starts_at"    | "/loss-floors"         | "starts_at"            | `"site_id":1,"loss_percent":5,"reason":"R"`
+  floor_end     | "ends_at"      | "/loss-floors"         | "ends_at"              | `"site_id":1,"loss_percent":5,"reason":"R","starts_at":"2026-01-01T00:00:00Z"`
+}
+
+// A fraction of a second has six digits, then some zeros, and then a last digit.
+type Micros = Int where 0 <= it <= 999_999
+type Zeros = Int where 0 <= it <= 30
+type Digit = Int where 1 <= it <= 9
+
+test "each time is saved exactly as it was sent, or else refused" (
+  micros: Micros,
+  zeros: Zeros,
+  last: Digit,
+  has_offset: Bool,
+) {
+  set_time_limit(5m)
+  exact = "{micros.zero_pad(6)}{"0".repeat(zeros)}"
+  (second, zone) = if has_offset { ("05:30:00", "+05:30") } else { ("00:00:00", "Z") }
+  with_server(() => {
+    (mill, sewing) = (add_party("Mill", "mill"), add_party("Sewing", "sewing"))
+    _ = mill.ship(sewing, "A", Goods { day: day("01-20"), grams: 1000 })
+    _ = sewing.receive(mill, "A", Goods { day: day("01-05"), grams: 1000 })
+
+    for field in TimeField.all {
+      client = if field is :shipment | :receipt { mill.client } else { auditor() }
+      body = "\{{field.others},\"{field.name}\":\"2026-01-10T{second}.FRACTION{zone}\"}"
+      finer = client.post(field.path, body.replace("FRACTION", "{exact}{last}"))
+      expect faulty_field(finer) == field.name
+
+      saved = client.post(field.path, body.replace("FRACTION", exact))
+      expect saved.text_at(field.saved_as) == "{scenes.on("01-10") + 1us * micros}"
+    }
+  })
+}
