@@ -1,7 +1,8 @@
 # Notes
 
 ## Open questions about the spec
-None.
+- **Should a leap second be refused?** `2016-12-31T23:59:60Z` is saved and shown as the next second,
+  so fiber from that next second can support a shipment that was dated in it. No ticket names that.
 
 ## Rules that must always hold
 1. A shipment is never supported by fiber that arrived after it left, by the ruled times where it
@@ -97,7 +98,8 @@ None.
 - A certificate's number has to be in ASCII, and is compared without regard to case. References have
   to match exactly. No name, number or reference may have any kind of space at either end.
 - No time may be outside the years 0 to 9999 in UTC, and only a floor's may be more than five minutes
-  ahead of the server's clock. Times are kept to the microsecond, and anything finer is dropped.
+  ahead of the server's clock. A time that's finer than a microsecond gets 400, but zeros at the end
+  don't make it so.
 - Everyone who's signed in sees every site's name and kind.
 - A site sees the other side's figures once it has declared its own, and never a supplier's loss.
 - A receiver may learn how much of its own delivery was supported, though that follows from its

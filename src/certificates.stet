@@ -9,7 +9,7 @@ import server/row
 import server/row_ids { Id }
 import server/verbs { Verbs }
 import ./access { Auditor, Certificates, Login, Viewer }
-import ./fields { Name, Paging, Reason, Weight }
+import ./fields { Name, Paging, Reason, SentTime, Weight }
 import ./sites
 
 pub fn add_routes(edit router: http.Router<Login>) {
@@ -36,17 +36,17 @@ type Number = Name
   where it.bytes.all(byte => byte is ' '..='~'),
     "must have only ASCII letters, digits, punctuation and spaces"
 
-data NewCertificate is Json { number: Number, site_id: Int, grams: Weight, available_at: Moment }
+data NewCertificate is Json { number: Number, site_id: Int, grams: Weight, available_at: SentTime }
 
 fn add_certificate(auditor: Auditor, edit tx: Tx, new: NewCertificate) -> Created<Certificate> {
-  fields.require_past("available_at", new.available_at)
+  available_at = new.available_at.past("available_at")
   if sites.named_by(edit tx, "site_id", new.site_id).kind == :buyer {
     fail fields.invalid("site_id", "can't be a buyer")
   }
 
   added = tx.execute_one<Certificate>("""
     insert into {access.all_certificates(auditor)} (number, site_id, grams, available_at, recorded_by)
-    values ({new.number}, {new.site_id}, {new.grams}, {new.available_at}, {auditor.account})
+    values ({new.number}, {new.site_id}, {new.grams}, {available_at}, {auditor.account})
     on conflict do nothing returning *
     """)
   Created(

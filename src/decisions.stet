@@ -8,7 +8,7 @@ import server/verbs { Verbs }
 import ./access { Auditor, Login }
 import ./counting { Garments, Times }
 import ./fiber { Grams }
-import ./fields { Reason }
+import ./fields { Reason, SentTime }
 import ./transfers { Declaration, Ruling, Transfer }
 
 pub fn add_routes(edit router: http.Router<Login>) {
@@ -76,9 +76,8 @@ fn given(sent: json.RawJson?) -> json.RawJson? {
 
 fn needed_time(field: Str, sent: json.RawJson?, why_needed: Literal) -> Moment {
   value = given(sent) else fail fields.invalid(field, why_needed)
-  time = value.decode<Moment>() catch _ { fail fields.invalid(field, "must be an RFC 3339 time") }
-  fields.require_past(field, time)
-  time
+  time = value.decode<SentTime>() catch _ { fail fields.invalid(field, "must be an RFC 3339 time") }
+  time.past(field)
 }
 
 // A later ruling replaces an earlier one, which stays on record.

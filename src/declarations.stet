@@ -9,7 +9,7 @@ import server/verbs { Verbs }
 import ./access { Declarer, Login }
 import ./counting { Garments }
 import ./fiber { Grams, LossPercent, Percent }
-import ./fields { Name, Weight }
+import ./fields { Name, SentTime, Weight }
 import ./sites
 import ./transfers { Side, Transfer }
 
@@ -32,7 +32,7 @@ data Figures {
 data NewShipment is Json {
   receiver_id: Int,
   reference: Name,
-  shipped_at: Moment,
+  shipped_at: SentTime,
   grams: Weight,
   certified_percent: Percent,
   loss_percent: LossPercent,
@@ -40,7 +40,7 @@ data NewShipment is Json {
 }
 
 fn declare_shipment(declarer: Declarer, edit tx: Tx, new: NewShipment) -> Created<Transfer> {
-  fields.require_past("shipped_at", new.shipped_at)
+  happened_at = new.shipped_at.past("shipped_at")
   (sender, receiver) = own_and_other_site(edit tx, declarer, "receiver_id", new.receiver_id)
   if sender.kind == :buyer {
     fail error.forbidden("A buyer is the end of the chain, and can't ship.")
@@ -53,7 +53,7 @@ fn declare_shipment(declarer: Declarer, edit tx: Tx, new: NewShipment) -> Create
 
   Created(declare(edit tx, declarer, parties, Figures {
     side: :shipment,
-    happened_at: new.shipped_at,
+    happened_at,
     grams: new.grams,
     certified_percent: new.certified_percent,
     loss_percent: new.loss_percent,
@@ -64,14 +64,14 @@ fn declare_shipment(declarer: Declarer, edit tx: Tx, new: NewShipment) -> Create
 data NewReceipt is Json {
   sender_id: Int,
   reference: Name,
-  received_at: Moment,
+  received_at: SentTime,
   grams: Grams,  // With 0, the receiver says that nothing came.
   certified_percent: Percent,
   garments: Garments?,
 }
 
 fn declare_receipt(declarer: Declarer, edit tx: Tx, new: NewReceipt) -> Created<Transfer> {
-  fields.require_past("received_at", new.received_at)
+  happened_at = new.received_at.past("received_at")
   (receiver, sender) = own_and_other_site(edit tx, declarer, "sender_id", new.sender_id)
   if sender.kind == :buyer { fail fields.invalid("sender_id", "can't be a buyer") }
 
@@ -82,7 +82,7 @@ fn declare_receipt(declarer: Declarer, edit tx: Tx, new: NewReceipt) -> Created<
 
   Created(declare(edit tx, declarer, parties, Figures {
     side: :receipt,
-    happened_at: new.received_at,
+    happened_at,
     grams: new.grams,
     certified_percent: new.certified_percent,
     loss_percent: none,

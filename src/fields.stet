@@ -1,5 +1,6 @@
 // Fields that several kinds of request share.
 import error
+import json
 import unicode
 import server/owned
 import ./fiber { Grams }
@@ -30,13 +31,39 @@ const clock_skew = 5m
 const earliest_time = Moment.from_seconds(-62_167_219_200)
 const end_of_time = Moment.from_seconds(253_402_300_800)
 
-pub fn require_writable(field: Str, time: Moment) {
-  if time < earliest_time { fail invalid(field, "can't be before the year 0") }
-  if time >= end_of_time { fail invalid(field, "can't be after the year 9999") }
+// A time in a request. A Moment would silently drop what's finer than a microsecond, so fiber could
+// seem to come sooner than it did. The only way to get one from this is to have it checked.
+pub type SentTime { written: Text, moment: Moment }
+
+pub SentTime is Shown {
+  fn text(self) -> Text { @written }
+}
+
+pub SentTime is FromText {
+  misfit = "must be a date and time, such as 2026-01-02T03:04:05Z"
+
+  // `time.parse` would call a time malformed just for being outside the years that it can write.
+  fn read(text: Str) -> SentTime? {
+    SentTime { written: text, moment: try json.try_decode<Moment>(json.quote(text)) }
+  }
+}
+
+// This goes by the text, since a fraction may have any number of digits.
+fn SentTime.is_finer_than_microsecond(self) -> Bool {
+  fraction = @written.cut('.').1 else return false
+  (digits, _) = unicode.split_prefix_where(fraction, c => c.is_digit())
+  digits.bytes.find_last_where(digit => digit != '0') is some(last) and last >= 6
+}
+
+pub fn SentTime.writable(self, field: Str) -> Moment {
+  if @moment < earliest_time { fail invalid(field, "can't be before the year 0") }
+  if @moment >= end_of_time { fail invalid(field, "can't be after the year 9999") }
+  if @is_finer_than_microsecond() { fail invalid(field, "can't be finer than a microsecond") }
+  @moment
 }
 
 // The books record what has happened, and not what's planned.
-pub fn require_past(field: Str, time: Moment) {
-  if time > Clock.now() + clock_skew { fail invalid(field, "can't be in the future") }
-  require_writable(field, time)
+pub fn SentTime.past(self, field: Str) -> Moment {
+  if @moment > Clock.now() + clock_skew { fail invalid(field, "can't be in the future") }
+  @writable(field)
 }

@@ -9,7 +9,7 @@ import server/row_ids { Id }
 import server/verbs { Verbs }
 import ./access { Auditor, Login, LossFloors, Viewer }
 import ./fiber { LossPercent }
-import ./fields { Paging, Reason }
+import ./fields { Paging, Reason, SentTime }
 import ./sites { Kind }
 
 pub fn add_routes(edit router: http.Router<Login>) {
@@ -42,8 +42,8 @@ data NewFloor is Json {
   site_id: Int?,
   shipment_id: Int?,  // a declaration's, and not its transfer's
   loss_percent: LossPercent,
-  starts_at: Moment?,
-  ends_at: Moment?,
+  starts_at: SentTime?,
+  ends_at: SentTime?,
   reason: SavedReason,
 }
 
@@ -57,13 +57,13 @@ fn add_floor(
   require_one_target(sent.read())
   new = body.read()
   new.check_target(auditor, edit tx)
-  new.check_times()
+  (starts_at, ends_at) = new.period()
 
   added = tx.execute_one<LossFloor>("""
     insert into {access.all_floors(auditor)}
       (kind, site_id, shipment_id, loss_percent, starts_at, ends_at, reason, recorded_by)
-    values ({new.kind}, {new.site_id}, {new.shipment_id}, {new.loss_percent}, {new.starts_at},
-      {new.ends_at}, {new.reason}, {auditor.account})
+    values ({new.kind}, {new.site_id}, {new.shipment_id}, {new.loss_percent}, {starts_at},
+      {ends_at}, {new.reason}, {auditor.account})
     on conflict do nothing returning *
     """)
   Created(
@@ -92,7 +92,7 @@ fn NewFloor.check_target(self, auditor: Auditor, edit tx: Tx) {
   }
 }
 
-fn NewFloor.check_times(self) {
+fn NewFloor.period(self) -> (Moment?, Moment?) {
   if @shipment_id is not none {
     if @starts_at is not none {
       fail fields.invalid("starts_at", "isn't allowed for a shipment")
@@ -102,16 +102,18 @@ fn NewFloor.check_times(self) {
       fail fields.invalid("ends_at", "isn't allowed for a shipment")
     }
 
-    return
+    return (none, none)
   }
 
-  starts_at = @starts_at else fail fields.invalid("starts_at", "is needed for a kind or a site")
-  fields.require_writable("starts_at", starts_at)
-  ends_at = @ends_at else return
-  fields.require_writable("ends_at", ends_at)
+  start = @starts_at else fail fields.invalid("starts_at", "is needed for a kind or a site")
+  starts_at = start.writable("starts_at")
+  end = @ends_at else return (starts_at, none)
+  ends_at = end.writable("ends_at")
   if ends_at <= starts_at {
     fail fields.invalid("ends_at", "must be later than starts_at")
   }
+
+  (starts_at, ends_at)
 }
 
 fn list_floors(viewer: Viewer, edit tx: Tx, paging: Paging) -> Page<LossFloor> {

@@ -17,7 +17,7 @@ test "a floor shows what was sent, and who recorded it and when" {
     added = eve.post(
       "/loss-floors",
       `{"kind":"gin","site_id":null,"loss_percent":12.5,"reason":"Survey",`
-        + `"starts_at":"2040-01-01T01:00:00+01:00","ends_at":"2040-01-01T00:00:00.0000019Z"}`,
+        + `"starts_at":"2040-01-01T01:00:00+01:00","ends_at":"2040-01-01T00:00:00.0000010Z"}`,
     )
     expect added.status() == 201
     expect added.body.starts_with(

@@ -225,7 +225,8 @@ table Sent | json: Str?                       | date: Str? {
   first    | `"2026-01-01T00:00:00Z"`         | "01-01"
   second   | `"2026-01-01T19:00:00-05:00"`    | "01-02"
   third    | `"2026-01-03T00:00:00Z"`         | "01-03"
-  fourth   | `"2026-01-04T00:00:00.0000009Z"` | "01-04"
+  too_fine | `"2026-01-04T00:00:00.0000009Z"` | none
+  fourth   | `"2026-01-04T00:00:00.0000000Z"` | "01-04"
   fifth    | `"2026-01-05T00:00:00Z"`         | "01-05"
 }
 
