@@ -21,6 +21,47 @@ test "a certificate counts once, and can be recorded again only after it's withd
   })
 }
 
+test "a number with other spaces or punctuation doesn't count again, at any site" {
+  with_server(() => {
+    (gin, spinner) = (scenes.add_site("Gin", "gin"), scenes.add_site("Spinner", "spinner"))
+    id = certify("TC 77", gin, 1000, 1).int_at("id")
+    for number in ["TC77", "tc-77", "TC/7.7"] {
+      for site in [gin, spinner] {
+        reply = certify(number, site, 1000, 1)
+        expect reply.status() == 409 and reply.text_at("code") == "already_recorded"
+      }
+    }
+
+    expect scenes.column("balance_grams") == [1000, 0]
+    expect certify("TC 077", gin, 1000, 1).status() == 201
+    expect scenes.faulty_field(certify("--", gin, 1000, 1)) == "number"
+
+    _ = withdraw(id)
+    expect certify("tc-77", gin, 1000, 1).status() == 201
+    expect auditor().get("/certificates").text_at("items.2.number") == "tc-77"
+  })
+}
+
+const saved_gin: Sql = "insert into site (name, kind) values ('Gin', 'gin')"
+
+const clashing: Sql = """
+  insert into certificate (number, site_id, grams, available_at, recorded_by)
+  values ('TC 77', 1, 1000, now(), 1), ('TC77', 1, 1000, now(), 1)
+  """
+
+test "saved certificates that now clash both count, and hold their number until both are withdrawn" {
+  first = each(1, 2)
+  scenes.with_saved_books([saved_gin, clashing], () => {
+    expect scenes.column("balance_grams") == [2000]
+    for id in [first, 3 - first] {
+      expect certify("TC-77", 1, 1000, 1).status() == 409
+      expect withdraw(id).status() == 200
+    }
+
+    expect certify("TC-77", 1, 1000, 1).status() == 201
+  })
+}
+
 test "a number that's pasted with a character that can't be seen doesn't count again" {
   with_server(() => {
     gin = scenes.add_site("Gin", "gin")

@@ -20,6 +20,11 @@ pub fn test_keys() -> FakeKeys {
 
 pub fn with_server(scene: fn()) { test_db.run(main.main, database.Migrations.steps, scene) }
 
+// The server starts on rows that were saved when certificates' numbers ignored only case.
+pub fn with_saved_books(inserts: [Sql], scene: fn()) {
+  test_db.run(main.main, database.Migrations.steps[..22], inserts: inserts, scene)
+}
+
 pub fn with_token(name: Str, token: Str) -> TestClient {
   as_user(name).with_header("authorization", "Bearer {token}")
 }
