@@ -114,6 +114,23 @@ test "a certificate that several auditors record or withdraw at once counts once
   })
 }
 
+test "spellings of one number that are recorded at once count once" {
+  with_server(() => {
+    gin = scenes.add_site("Gin", "gin")
+    numbers = ["TC 77", "TC77", "tc-77"]
+    added =
+      simulate(only: [], () => tasks.map_index(3, i => certify(numbers[i], gin, 1000, 1).status()))
+    expect added.sorted() == [201, 409, 409] and scenes.column("balance_grams") == [1000]
+  })
+}
+
+test "the database won't add a second spelling of a number that stands" {
+  with_server(() => {
+    expect not scenes.is_refused(saved_gin)
+    expect scenes.is_refused(clashing)
+  })
+}
+
 test "a certificate needs a weight, a past time, and a site that isn't a buyer" {
   with_server(() => {
     (gin, brand) = (scenes.add_site("Gin", "gin"), scenes.add_site("Brand", "buyer"))
@@ -156,5 +173,59 @@ test "the database won't change or delete a certificate, or undo its withdrawal"
     expect scenes.is_refused(
       "update certificate set withdrawn_by = null, withdrawn_at = null, withdrawal_reason = null"
     )
+  })
+}
+
+// ## Generated numbers
+
+// With so few, the same number often comes up twice.
+const cores: List<Text> = ["", "i", "7", "i7", "7i", "i07", "iz9"]
+
+// What may come before, between and after a number's letters and digits.
+const marks = " !\"#$%&'()*+,-./:;<=>?@[\\]^_`\{|}~"
+
+data Spelling { core: u8, is_upper: Bool, gaps: [u8?; 4] }
+
+fn Spelling.plain(self) -> Str { cores[@core % cores.size] }
+
+fn Spelling.typed(self) -> Text {
+  letters = if @is_upper { @plain().upper_ascii() } else { @plain().text() }
+  var typed = ""
+  for i, gap in @gaps {
+    if gap is some(mark) { typed.push(marks[mark % marks.size]) }
+    if letters.get(i) is some(letter) { typed.push(letter) }
+  }
+
+  typed.trim()
+}
+
+type Step = record(Spelling) | withdraw(which: u8)
+
+test "a number is recorded just if none with its letters and digits stands" (steps: List<Step>) {
+  set_time_limit(5m)
+  with_server(() => {
+    gin = scenes.add_site("Gin", "gin")
+    var standing = Map<Text, Int>()
+    for step in steps {
+      match step {
+        :record(spelling) => {
+          reply = certify(spelling.typed(), gin, 1, 1)
+          if spelling.plain().is_empty() {
+            expect scenes.faulty_field(reply) == "number"
+          } else if standing.has(spelling.plain()) {
+            expect reply.status() == 409
+          } else {
+            expect reply.text_at("number") == spelling.typed()
+            standing[spelling.plain()] = reply.int_at("id")
+          }
+        }
+        :withdraw(which) => if standing.keys().get(which % 4) is some(plain) {
+          expect withdraw(standing[plain]).status() == 200
+          _ = standing.swap_remove(plain)
+        }
+      }
+    }
+
+    expect scenes.column("balance_grams") == [standing.size]
   })
 }
