@@ -26,6 +26,7 @@
 15. A sewing factory's deliveries add up to the claimed and supported garments in its balance.
 16. A report's pages, read to the end, are exactly the whole list as it stood at the last one. Neither
     `next` nor a 409 tells a site anything that it may not see.
+17. No certificate is recorded while one with the same letters and digits stands.
 
 ## Other rules that a user would notice
 - Certified grams are weight times percentage, rounded down. A production loss is rounded up.
@@ -95,8 +96,10 @@
   even if its factory had the fiber.
 - A report's page is empty if every row after those given has gone. An impact's totals aren't rows,
   so they may change from one page to the next.
-- A certificate's number has to be in ASCII, and is compared without regard to case. References have
-  to match exactly. No name, number or reference may have any kind of space at either end.
+- A certificate's number has to be in ASCII, with a letter or a digit. Saved certificates whose
+  numbers clash all count, and hold that number until all of them are withdrawn.
+- References have to match exactly. No name, number or reference may have any kind of space at either
+  end.
 - No time may be outside the years 0 to 9999 in UTC, and only a floor's may be more than five minutes
   ahead of the server's clock. A time that's finer than a microsecond gets 400, but zeros at the end
   don't make it so.

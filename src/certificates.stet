@@ -3,6 +3,7 @@
 import error
 import json { Json }
 import sql { Row }
+import unicode
 import server/db { Page, Tx }
 import server/http { Created }
 import server/row
@@ -32,9 +33,37 @@ pub data Certificate is Json, Row {
 
 // A second spelling of a number would count its fiber again. Outside ASCII, some characters can't
 // be seen, and many look alike.
-type Number = Name
+type AsciiName = Name
   where it.bytes.all(byte => byte is ' '..='~'),
     "must have only ASCII letters, digits, punctuation and spaces"
+
+type Number = AsciiName where not letters_and_digits(it).is_empty(), "must have a letter or a digit"
+
+// Numbers are compared by these alone, in one case.
+fn letters_and_digits(number: Str) -> Text {
+  var kept = ""
+  for c in number.chars {
+    if unicode.is_letter(c) or unicode.is_digit(c) { kept.push_char(unicode.fold_char(c)) }
+  }
+
+  kept
+}
+
+// The index knows only ASCII's letters. An early version saved numbers that have others, so what
+// the index finds is compared again.
+fn is_standing(auditor: Auditor, edit tx: Tx, number: Number) -> Bool {
+  key = letters_and_digits(number)
+  alike = tx.all<Text>("""
+    select number from {access.all_certificates(auditor)}
+    where withdrawn_at is null
+      and lower(regexp_replace(number collate "C", '[^0-9A-Za-z]', '', 'g')) = {key}
+    """)
+  alike.any(each => letters_and_digits(each) == key)
+}
+
+fn already_recorded() -> error.Error {
+  error.conflict("That certificate is already recorded.", code: "already_recorded")
+}
 
 data NewCertificate is Json { number: Number, site_id: Int, grams: Weight, available_at: SentTime }
 
@@ -44,15 +73,13 @@ fn add_certificate(auditor: Auditor, edit tx: Tx, new: NewCertificate) -> Create
     fail fields.invalid("site_id", "can't be a buyer")
   }
 
+  if is_standing(auditor, edit tx, new.number) { fail already_recorded() }
   added = tx.execute_one<Certificate>("""
     insert into {access.all_certificates(auditor)} (number, site_id, grams, available_at, recorded_by)
     values ({new.number}, {new.site_id}, {new.grams}, {available_at}, {auditor.account})
     on conflict do nothing returning *
     """)
-  Created(
-    added
-      else fail error.conflict("That certificate is already recorded.", code: "already_recorded")
-  )
+  Created(added else fail already_recorded())
 }
 
 fn list_certificates(viewer: Viewer, edit tx: Tx, paging: Paging) -> Page<Certificate> {

@@ -62,6 +62,18 @@ test "saved certificates that now clash both count, and hold their number until 
   })
 }
 
+const not_in_ascii: Sql = """
+  insert into certificate (number, site_id, grams, available_at, recorded_by)
+  values ('TC' || chr(8209) || '77', 1, 1000, now(), 1), ('ÄB-5', 1, 1000, now(), 1)
+  """
+
+test "a saved number that isn't in ASCII is compared by all of its letters and digits" {
+  scenes.with_saved_books([saved_gin, not_in_ascii], () => {
+    expect certify("TC77", 1, 1000, 1).status() == 409
+    expect certify("B-5", 1, 1000, 1).status() == 201
+  })
+}
+
 test "a number that's pasted with a character that can't be seen doesn't count again" {
   with_server(() => {
     gin = scenes.add_site("Gin", "gin")

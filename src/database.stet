@@ -193,5 +193,28 @@ pub Migrations is db.Schema {
         """,
     ),
     db_rules.on_delete("loss_floor_is_kept", "loss_floor", "false"),
+
+    // This can't be unique, since certificates that were saved earlier may clash. Under the
+    // collation "C", `lower` doesn't depend on the database's locale.
+    db.step(
+      "index_certificate_numbers",
+      """
+        create index concurrently if not exists certificate_by_number
+          on certificate (lower(regexp_replace(number collate "C", '[^0-9A-Za-z]', '', 'g')))
+          where withdrawn_at is null
+        """,
+    ),
+    db_rules.on_insert(
+      "certificate_number_is_new",
+      "certificate",
+      """
+        not exists (
+          select 1 from certificate other
+          where other.id <> new.id and other.withdrawn_at is null and other.number ~ '^[ -~]*$'
+            and lower(regexp_replace(other.number collate "C", '[^0-9A-Za-z]', '', 'g'))
+              = lower(regexp_replace(new.number collate "C", '[^0-9A-Za-z]', '', 'g')))
+        """,
+      message: "That certificate is already recorded.",
+    ),
   ]
 }
