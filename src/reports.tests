@@ -148,6 +148,31 @@ test "auditors see where claims first exceed supply, and whose fault it is" {
   })
 }
 
+// The first short site's `unsupported_grams`, and the transfers of its `first` and `first_own`.
+fn whole_shortfall() -> List<Int> {
+  reply = auditor().get("/shortfalls")
+  ["unsupported_grams", "first.transfer_id", "first_own.transfer_id"].map(field => {
+    reply.int_at("items.0.{field}")
+  })
+}
+
+test "a gram that's lost to rounding doesn't hide a later shortfall" {
+  with_server(() => {
+    (spinner, mill) = (add_party("Spinner", "spinner"), add_party("Mill", "mill"))
+    _ = certify("TC-1", spinner.id, 1_000_000, scenes.day("01-01"))
+    _ = spinner.ship(mill, "A", Goods { day: scenes.day("01-10"), grams: 250_000 }, loss: 15)
+    _ = spinner.ship(mill, "B", Goods { day: scenes.day("01-11"), grams: 250_000 }, loss: 15)
+    c = spinner.ship(mill, "C", Goods { day: scenes.day("01-12"), grams: 350_000 }, loss: 15)
+    expect whole_shortfall() == [1, c.int_at("id"), c.int_at("id")]
+
+    d = spinner.ship(mill, "D", Goods { day: scenes.day("01-20"), grams: 10_000_000 }, loss: 15)
+    expect whole_shortfall() == [10_000_001, c.int_at("id"), c.int_at("id")]
+
+    _ = scenes.void(c.int_at("shipment.id"))
+    expect whole_shortfall() == [9_650_001, d.int_at("id"), d.int_at("id")]
+  })
+}
+
 test "auditors see how many garments rest on a certificate, before and after it's withdrawn" {
   with_server(() => {
     chain = honest_chain()
