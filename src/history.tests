@@ -294,6 +294,18 @@ fn expect_balances(expected: Model) {
     == json.encode([1, 2, 3].map(site => expected.totals(site)))
 }
 
+// No gram that a balance leaves unsupported is missing from the shortfalls.
+fn expect_whole_shortfalls() {
+  reply = auditor().get("/shortfalls")
+  var listed = [0, 0, 0]
+  for i in 0..reply.int_at("items.size") {
+    listed[reply.int_at("items.{i}.site_id") - 1] += reply.int_at("items.{i}.unsupported_grams")
+  }
+
+  (claimed, supported) = (scenes.column("claimed_grams"), scenes.column("supported_grams"))
+  for i, grams in listed { expect grams == claimed[i] - supported[i] }
+}
+
 fn expect_impact(path: Str, affected: [Affected]) {
   impact = auditor().get(path)
   expect impact.json_at("shipments.items") == json.encode(affected)
@@ -347,6 +359,7 @@ fn Told.expect_other_reports(self) {
   expected = @model()
   @expect_deliveries(expected.deliveries())
   expect auditor().get("/shortfalls").json_at("items") == json.encode(expected.short_sites())
+  expect_whole_shortfalls()
 
   for Party { id, client } in @parties {
     expect client.get("/balances").json_at("items") == json.encode([expected.totals(id)])
