@@ -461,6 +461,7 @@ pub data Shortfall is Json {
 
 pub data ShortSite is Json {
   site_id: Int,
+  unsupported_grams: Int,  // of all of its shipments, since the first may be the least of them
   first: Shortfall,
 
   // The first that there would be even if every supplier had supported all that counts. Without
@@ -551,6 +552,32 @@ fn first_in(entries: [Entry]) -> Map<Int, Shortfall> {
   firsts
 }
 
+// The claimed grams in the site's totals, less the supported.
+spec fn left_unsupported(entries: [Entry], site: Int) -> Int {
+  own = entries.filter(entry => entry.event.site == site)
+  own.sum(grams_claimed) - own.sum(entry => entry.supported)
+}
+
+// For each site that has shipped anything.
+fn unsupported_in(entries: [Entry]) -> Map<Int, Int> {
+  proved require ledger.adds_up(entries)
+  claim every site: Int { (result.get(site) else 0) == left_unsupported(entries, site) }
+
+  var grams = Map<Int, Int>()
+  for done, entry in entries {
+    invariant every site: Int {
+      (grams.get(site) else 0) == left_unsupported(entries[..done], site)
+    }
+
+    proof ledger.each_is_right(entries, done)
+    if entry.event.action is :ship(claimed, _) {
+      grams.get_or_insert(entry.event.site, 0) += claimed - entry.supported
+    }
+  }
+
+  grams
+}
+
 // Treats a receipt as if it came with a certificate of its own.
 fn at_face_value(event: Event) -> Event {
   :receive(counted) = event.action else return event
@@ -575,9 +602,22 @@ pub fn Books.short_sites(self) -> List<ShortSite> {
     }
   }
 
+  // Its row has all that it couldn't support, however small its first shortfall was.
+  claim if @ledger() returns whole {
+    every short in result {
+      short.unsupported_grams == left_unsupported(whole.entries, short.site_id)
+    }
+  }
+
   own = first_in(ledger.replay(@events().map(at_face_value)).entries)
-  first_in(@ledger().entries)
-    .map((site_id, first) => ShortSite { site_id, first, first_own: own.get(site_id) })
+  entries = @ledger().entries
+  unsupported = unsupported_in(entries)
+  first_in(entries).map((site_id, first) => ShortSite {
+    site_id,
+    unsupported_grams: unsupported[site_id],
+    first,
+    first_own: own.get(site_id),
+  })
 }
 
 // ## What rests on a certificate, and what the floors take away

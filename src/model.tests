@@ -296,6 +296,7 @@ fn first_short(outcomes: [Outcome], site: Int) -> Shortfall? {
 pub fn Model.short_sites(self) -> List<ShortSite> {
   short = [1, 2, 3].filter_map(site_id => ShortSite {
     site_id,
+    unsupported_grams: @totals(site_id).claimed_grams - @totals(site_id).supported_grams,
     first: try first_short(@outcomes(), site_id),
     first_own: first_short(@outcomes(trusting: true), site_id),
   })

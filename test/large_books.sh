@@ -97,7 +97,9 @@ SQL
 
 expect /balances "\"supported_grams\":$((lots / 100 * 800000)),\"claimed_garments\":0,\
 \"supported_garments\":0,\"understated_shipments\":$((lots / 100))}"
-garments=$(total supported_garments)
+garments=$(total supported_garments) lacking=$(($(total claimed_grams) - $(total supported_grams)))
+expect /shortfalls '"first_own":'
+[ "$(total unsupported_grams)" = "$lacking" ]
 expect '/loss-floors/impact?limit=10000' "\"garments_losing_support\":$((lots * 3000 - garments)),"
 expect '/sites/1/ledger?limit=10000' '"loss_percent":20.00,"declared_loss_percent":10.00,'
 
