@@ -1,4 +1,5 @@
 import keys
+import sql
 import tasks
 import server/scenarios
 import ./scenes { Goods, add_party, auditor, with_server }
@@ -66,6 +67,46 @@ test "declarations that make no sense are refused" {
     earliest = good.replace("2027-02", "0000-01").replace(`"A"`, `"B"`)
     expect mill.client.post("/shipments", earliest).text_at("shipment.happened_at")
       == "0000-01-01T00:00:00.000Z"
+  })
+}
+
+test "a reference can be in any script, but can't have a character that can't be seen" {
+  with_server(() => {
+    (sewing, brand) = (add_party("Sewing", "sewing"), add_party("Brand", "buyer"))
+    shirts = Goods { ..yarn, garments: 1000 }
+    for unseen in "\u{200b}\u{ad}\u{feff}\u{fe0f}\u{3164}\t\n\r\u{85}\u{2028}\u{2029}\u{0}".chars {
+      for reference in ["INV-7{unseen}", "INV{unseen}-7", "{unseen}INV-7"] {
+        expect scenes.faulty_field(sewing.ship(brand, reference, shirts)) == "reference"
+        expect scenes.faulty_field(brand.receive(sewing, reference, shirts)) == "reference"
+      }
+    }
+
+    for reference in ["发票-7", "INV 7", "চালান-৭", "فاتورة ٧"] {
+      expect sewing.ship(brand, reference, shirts).status() == 201
+      expect brand.receive(sewing, reference, shirts).text_at("status") == "confirmed"
+    }
+  })
+}
+
+const unseen_reference: List<Sql> = [
+  "insert into site (name, kind) values ('Sewing', 'sewing'), ('Brand', 'buyer')",
+  "insert into transfer (sender_id, receiver_id, reference) values (1, 2, 'INV-7' || chr(8203))",
+  """
+    insert into declaration
+      (transfer_id, side, happened_at, grams, certified_percent, loss_percent, garments, declared_by)
+    values (1, 'shipment', now(), 1000, 100, 0, 10, 1)
+    """,
+]
+
+test "a shipment that was saved with such a character is listed and counted, and can be voided" {
+  scenes.with_saved_books(unseen_reference, () => {
+    for path in ["/transfers", "/deliveries"] {
+      expect auditor().get(path).text_at("items.0.reference") == "INV-7\u{200b}"
+    }
+
+    expect scenes.column("claimed_garments") == [10, 0]
+    expect scenes.void(1).text_at("status") == "void"
+    expect scenes.column("claimed_garments") == [0, 0]
   })
 }
 
