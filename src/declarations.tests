@@ -141,3 +141,25 @@ test "a retry doesn't declare twice, even if a reply is lost" {
     expect auditor().get("/transfers").int_at("items.size") == 1
   })
 }
+
+// The control characters, the separators of lines and paragraphs, and Unicode's list of
+// Default_Ignorable_Code_Point.
+fn is_listed_as_unseen(code: Int) -> Bool {
+  code is 0..=0x1f | 0x7f..=0x9f | 0x2028 | 0x2029
+    or code is 0xad | 0x34f | 0x61c | 0x115f | 0x1160 | 0x17b4 | 0x17b5 | 0x180b..=0x180f
+    or code is 0x200b..=0x200f | 0x202a..=0x202e | 0x2060..=0x206f | 0x3164 | 0xfe00..=0xfe0f
+    or code is 0xfeff | 0xffa0 | 0xfff0..=0xfff8 | 0x1bca0..=0x1bca3 | 0x1d173..=0x1d17a
+    or code is 0xe0000..=0xe0fff
+}
+
+test "of every character, a reference is refused for just those that can't be seen" {
+  set_time_limit(5m)
+  shipment = `,"receiver_id":2,"shipped_at":"2027-02-01T00:00:00Z","loss_percent":0}`
+  receipt = `,"sender_id":1,"received_at":"2027-02-01T00:00:00Z"}`
+  for code in 0..=0x10ffff {
+    reference = json.quote("A{Char.of(u32(code)) else continue}7")
+    start = `{"grams":1,"certified_percent":1,"reference":` + reference
+    expect (json.try_decode<NewShipment>(start + shipment) is none) == is_listed_as_unseen(code)
+    expect (json.try_decode<NewReceipt>(start + receipt) is none) == is_listed_as_unseen(code)
+  }
+}
