@@ -100,6 +100,10 @@
   numbers clash all count, and hold that number until all of them are withdrawn.
 - References have to match exactly. No name, number or reference may have any kind of space at either
   end.
+- A reference can't have a control character, a line or paragraph separator, or anything that Unicode
+  lists as default-ignorable, which includes the joiners of Persian, Indic scripts and emoji.
+- A saved reference that has one still counts, but neither side can declare with it again. To match
+  such a shipment with its receipt, an auditor voids it, and its site declares it afresh.
 - No time may be outside the years 0 to 9999 in UTC, and only a floor's may be more than five minutes
   ahead of the server's clock. A time that's finer than a microsecond gets 400, but zeros at the end
   don't make it so.

@@ -2,6 +2,7 @@
 // meet in the transfer that has their sender, receiver and reference.
 import error
 import json { Json }
+import unicode
 import server/db { Tx }
 import server/http { Created }
 import server/row
@@ -18,6 +19,16 @@ pub fn add_routes(edit router: http.Router<Login>) {
   router.change("POST /receipts", declare_receipt)
 }
 
+// Two references that look the same have to match, or a sender could keep the receiver's smaller
+// figure from counting.
+type Reference = Name
+  where not it.chars.any(is_unseen), "can't have a control character, or one that's invisible"
+
+fn is_unseen(c: Char) -> Bool {
+  unicode.category(c) is :control | :line_separator | :paragraph_separator
+    or unicode.is_default_ignorable(c)
+}
+
 data Parties { sender: sites.Site, receiver: sites.Site, reference: Text }
 
 data Figures {
@@ -31,7 +42,7 @@ data Figures {
 
 data NewShipment is Json {
   receiver_id: Int,
-  reference: Name,
+  reference: Reference,
   shipped_at: SentTime,
   grams: Weight,
   certified_percent: Percent,
@@ -63,7 +74,7 @@ fn declare_shipment(declarer: Declarer, edit tx: Tx, new: NewShipment) -> Create
 
 data NewReceipt is Json {
   sender_id: Int,
-  reference: Name,
+  reference: Reference,
   received_at: SentTime,
   grams: Grams,  // With 0, the receiver says that nothing came.
   certified_percent: Percent,
