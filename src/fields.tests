@@ -62,3 +62,26 @@ test "each time is saved exactly as it was sent, or else refused" (
     }
   })
 }
+
+// ## Reasons
+
+test "a reason with a null character is refused by name, and one with a line break is not" {
+  with_server(() => {
+    (mill, sewing) = (add_party("Mill", "mill"), add_party("Sewing", "sewing"))
+    _ = scenes.certify("TC-1", mill.id, 1000, 1)
+    _ = mill.ship(sewing, "A", Goods { day: 2, grams: 1000 })
+    _ = sewing.receive(mill, "A", Goods { day: 3, grams: 900 })
+
+    for (path, others, status) in [
+      ("/certificates/1/withdrawal", "", 200),
+      ("/transfers/1/rulings", `,"certified_grams":950`, 201),
+      ("/loss-floors", `,"shipment_id":1,"loss_percent":5`, 201),
+      ("/loss-floors/1/withdrawal", "", 200),
+      ("/declarations/1/void", "", 200),
+    ] {
+      body = `{"reason":"a\u0000b"` + others + "}"
+      expect faulty_field(auditor().post(path, body)) == "reason"
+      expect auditor().post(path, body.replace("u0000", "n")).status() == status
+    }
+  })
+}
