@@ -3,6 +3,8 @@
 ## Open questions about the spec
 - **Should a leap second be refused?** `2016-12-31T23:59:60Z` is saved and shown as the next second,
   so fiber from that next second can support a shipment that was dated in it. No ticket names that.
+- **Should a null character in a site's or an account's `name` get a 400 that names the field,** as one
+  in a `reason` does? Its 400 names none, and the ticket says that every other answer stays.
 
 ## Rules that must always hold
 1. A shipment is never supported by fiber that arrived after it left, by the ruled times where it

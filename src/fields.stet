@@ -10,8 +10,11 @@ pub type Name = Text
   where 1 <= it.char_count() <= 100 and it == unicode.trim(it),
     "must have 1 to 100 characters, and no space at either end"
 
-pub type Reason = Text
+type Prose = Text
   where not it.is_blank() and it.char_count() <= 1000, "must have 1 to 1,000 characters"
+
+// Postgres can't save a null character, and its refusal names no field.
+pub type Reason = Prose where not it.contains("\u{0}"), "can't have a null character"
 
 pub type Weight = Grams where it >= 1
 

@@ -34,9 +34,6 @@ data LossFloor is Json, Row {
   withdrawal_reason: Text?,
 }
 
-// Postgres can't save a null character, and its refusal names no field.
-type SavedReason = Reason where not it.contains("\u{0}"), "can't have a null character"
-
 data NewFloor is Json {
   kind: Kind?,
   site_id: Int?,
@@ -44,7 +41,7 @@ data NewFloor is Json {
   loss_percent: LossPercent,
   starts_at: SentTime?,
   ends_at: SentTime?,
-  reason: SavedReason,
+  reason: Reason,
 }
 
 fn add_floor(
@@ -120,7 +117,7 @@ fn list_floors(viewer: Viewer, edit tx: Tx, paging: Paging) -> Page<LossFloor> {
   tx.page<LossFloor>(access.visible_floors(viewer), "id", paging.page())
 }
 
-data Withdrawal is Json { reason: SavedReason }
+data Withdrawal is Json { reason: Reason }
 
 fn withdraw_floor(auditor: Auditor, edit tx: Tx, id: Int, withdrawal: Withdrawal) -> LossFloor {
   floors = access.all_floors(auditor)
