@@ -36,7 +36,6 @@ proof fn same_events_in_same_order(
   prove every event in emptied { after.has(event) }
   prove every event in ledger.events_in(now) { emptied.has(event) } by {
     if event.action is :certify(_) and before.certificates.get(event.id) is some(standing) {
-      prove before.has(standing.event())
       prove events.has(standing.event())
     }
   }
