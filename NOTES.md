@@ -2,9 +2,9 @@
 
 ## Open questions about the spec
 - **Should a leap second be refused?** `2016-12-31T23:59:60Z` is saved and shown as the next second,
-  so fiber from that next second can support a shipment that was dated in it. No ticket names that.
+  so fiber from that next second can support a shipment that was dated in it.
 - **Should a null character in a site's or an account's `name` get a 400 that names the field,** as one
-  in a `reason` does? Its 400 names none, and the ticket says that every other answer stays.
+  in a `reason` does? Today its 400 names none.
 
 ## Rules that must always hold
 1. A shipment is never supported by fiber that arrived after it left, by the ruled times where it
@@ -98,6 +98,8 @@
   even if its factory had the fiber.
 - A report's page is empty if every row after those given has gone. An impact's totals aren't rows,
   so they may change from one page to the next.
+- Sites, accounts, certificates, transfers and floors are paged by id, with no 409. Each of their
+  pages is right for its own moment, so a row that has been given may since have changed.
 - A certificate's number has to be in ASCII, with a letter or a digit. Saved certificates whose
   numbers clash all count, and hold that number until all of them are withdrawn.
 - References have to match exactly. No name, number or reference may have any kind of space at either
