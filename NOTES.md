@@ -1,11 +1,5 @@
 # Notes
 
-## Open questions about the spec
-- **Should a leap second be refused?** `2016-12-31T23:59:60Z` is saved and shown as the next second,
-  so fiber from that next second can support a shipment that was dated in it.
-- **Should a null character in a site's or an account's `name` get a 400 that names the field,** as one
-  in a `reason` does? Today its 400 names none.
-
 ## Rules that must always hold
 1. A shipment is never supported by fiber that arrived after it left, by the ruled times where it
    has them.
@@ -104,6 +98,7 @@
   numbers clash all count, and hold that number until all of them are withdrawn.
 - References have to match exactly. No name, number or reference may have any kind of space at either
   end.
+- A null character in a site's or an account's `name` gets a 400 with no `field`.
 - A reference can't have a control character, a line or paragraph separator, or anything that Unicode
   lists as default-ignorable, which includes the joiners of Persian, Indic scripts and emoji.
 - A saved reference that has one still counts, but neither side can declare with it again. To match
