@@ -2,7 +2,9 @@
 // these scenes the two sides and the auditor all give different ones.
 import keys
 import server/scenarios
-import ./scenes { Goods, Party, add_party, auditor, certify, column, february, rule, with_server }
+import ./scenes {
+  Goods, Party, add_party, auditor, certify, column, day, february, on, rule, with_server,
+}
 
 with scenarios
 with Keys, keys.KeyChecks = scenes.test_keys()
@@ -137,5 +139,27 @@ test "each target's floor counts until it's withdrawn, even for what was declare
       _ = scenes.withdraw_floor(id)
       expect column("lost_grams")[0] == lost
     }
+  })
+}
+
+test "a site, a certificate, a transfer and a floor that have the same id are kept apart" {
+  with_server(() => {
+    (factory, buyer) = (add_party("Factory", "sewing"), add_party("Buyer", "buyer"))
+    certificate = certify("TC-1", factory.id, 1000, day("01-01"))
+    transfer = factory.ship(buyer, "A", Goods { day: day("01-10"), grams: 1000, garments: 100 })
+    floor = scenes.floor_for_site(factory.id, 20, on("01-01"))
+    expect factory.id == 1 and [certificate, transfer, floor].all(each => each.int_at("id") == 1)
+
+    delivered = auditor().get("/deliveries")
+    expect delivered.int_at("items.0.supported_garments") == 80
+    expect delivered.int_at("items.0.floor_id") == 1
+    expect auditor().get("/shortfalls").int_at("items.0.unsupported_grams") == 200
+    expect auditor().get("/loss-floors/impact").int_at("garments_losing_support") == 20
+    expect auditor().get("/certificates/1/impact").int_at("garments_losing_support") == 80
+
+    _ = scenes.withdraw_floor(1)
+    expect auditor().get("/deliveries").int_at("items.0.supported_garments") == 100
+    _ = scenes.withdraw(1)
+    expect auditor().get("/deliveries").int_at("items.0.supported_garments") == 0
   })
 }

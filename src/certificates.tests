@@ -161,6 +161,23 @@ test "a certificate needs a weight, a past time, and a site that isn't a buyer" 
   })
 }
 
+test "a certificate is checked for its time, then for its site, and then for its number" {
+  with_server(() => {
+    (factory, buyer) = (scenes.add_site("Factory", "sewing"), scenes.add_site("Buyer", "buyer"))
+    _ = certify("TC-2", factory, 500, scenes.day("01-01"))
+    again = certify("tc 2", factory, 500, scenes.day("01-01"))
+    expect again.status() == 409 and again.text_at("code") == "already_recorded"
+    expect scenes.faulty_field(certify("tc 2", buyer, 500, scenes.day("01-01"))) == "site_id"
+
+    future = json.object()
+      .put("number", "tc 2")
+      .put("site_id", buyer)
+      .put("grams", 500)
+      .put("available_at", "2999-01-01T00:00:00Z")
+    expect scenes.faulty_field(auditor().post("/certificates", future.finish())) == "available_at"
+  })
+}
+
 test "a site sees its own certificates, and can't add or withdraw any" {
   with_server(() => {
     (gin, mill) = (scenes.add_party("Gin", "gin"), scenes.add_party("Mill", "mill"))

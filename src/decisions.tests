@@ -1,7 +1,7 @@
 import keys
 import tasks
 import server/scenarios
-import ./scenes { Goods, Party, add_party, auditor, rule, with_server }
+import ./scenes { Goods, Party, add_party, auditor, day, faulty_field, rule, with_server }
 
 with scenarios
 with Keys, keys.KeyChecks = scenes.test_keys()
@@ -41,6 +41,26 @@ test "a ruling can't exceed both declarations, or leave out the garments" {
     partial =
       auditor().post("/transfers/{id}/rulings", `{"certified_grams":900,"reason":"Weighed"}`)
     expect partial.text_at("field") == "garments"
+  })
+}
+
+fn rule_with_bad_time(id: Int, grams: Int, garments: Int) -> scenarios.Reply {
+  body = json.object().put("certified_grams", grams).put("garments", garments).put("reason", "R")
+  auditor().post("/transfers/{id}/rulings", body.put("shipped_at", "soon").finish())
+}
+
+test "a ruling is checked for a dispute, then for its grams, its garments and its times" {
+  with_server(() => {
+    (factory, buyer) = (add_party("Factory", "sewing"), add_party("Buyer", "buyer"))
+    shirts = Goods { day: day("01-10"), grams: 1000, garments: 100 }
+    id = factory.ship(buyer, "A", shirts).int_at("id")
+    early = rule_with_bad_time(id, 1, 1)
+    expect early.status() == 409 and early.text_at("code") == "not_disputed"
+
+    _ = buyer.receive(factory, "A", Goods { day: day("01-11"), grams: 900, garments: 90 })
+    expect faulty_field(rule_with_bad_time(id, 1001, 101)) == "certified_grams"
+    expect faulty_field(rule_with_bad_time(id, 1000, 101)) == "garments"
+    expect faulty_field(rule_with_bad_time(id, 1000, 100)) == "shipped_at"
   })
 }
 

@@ -21,6 +21,15 @@ test "a certificate that's under a microsecond late can't support a shipment" {
   })
 }
 
+test "a leap second is read as the next second" {
+  with_server(() => {
+    _ = scenes.add_site("Factory", "sewing")
+    body = `{"number":"TC-1","site_id":1,"grams":1,"available_at":"2016-12-31T23:59:60Z"}`
+    reply = auditor().post("/certificates", body)
+    expect reply.status() == 201 and reply.text_at("available_at") == "2017-01-01T00:00:00.000Z"
+  })
+}
+
 // Every time that a request can have. Site 1 is a mill, and its transfer 1 to site 2 is in dispute.
 table TimeField | name: Str      | path: Str              | saved_as: Str          | others: Str {
   certificate   | "available_at" | "/certificates"        | "available_at"         | `"number":"A","site_id":1,"grams":1`
@@ -59,6 +68,20 @@ test "each time is saved exactly as it was sent, or else refused" (
 
       saved = client.post(field.path, body.replace("FRACTION", exact))
       expect saved.text_at(field.saved_as) == "{scenes.on("01-10") + 1us * micros}"
+    }
+  })
+}
+
+// ## Names
+
+test "a name with a null character is refused, though no field is named" {
+  with_server(() => {
+    for (path, body) in [
+      ("/sites", `{"name":"a\u0000b","kind":"mill"}`),
+      ("/accounts", `{"name":"a\u0000b","role":"auditor"}`),
+    ] {
+      reply = auditor().post(path, body)
+      expect reply.status() == 400 and not reply.contains(`"field"`)
     }
   })
 }

@@ -130,6 +130,23 @@ test "a floor that only the auditor's rows show doesn't stop the buyer's reading
   })
 }
 
+// A reader may be between two pages when the server is upgraded.
+test "the same rows have the same `next` in every version" {
+  with_server(() => {
+    (factory, buyer) = (add_party("Factory", "sewing"), add_party("Buyer", "buyer"))
+    _ = scenes.withdraw(certify("TC-1", factory.id, 1000, day("01-01")).int_at("id"))
+    _ = factory.ship(buyer, "A", shirts("01-10"))
+    _ = certify("TC-2", factory.id, 500, day("01-01"))
+
+    path = "/sites/{factory.id}/ledger?limit=2"
+    first = auditor().get(path)
+    expect [0, 1].map(i => first.int_at("items.{i}.added_grams")) == [0, 500]
+    next = "2-a95f4e966b0770cdf50a9666001bd5e49e329a8f2d0683a975c82083f87d6970"
+    expect first.text_at("next") == next
+    expect auditor().get("{path}&after={next}").text_at("items.0.type") == "shipment"
+  })
+}
+
 test "an `after` that doesn't have the form of a `next` is refused" {
   with_server(() => {
     digest = "ab".repeat(32)

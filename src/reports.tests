@@ -38,6 +38,28 @@ fn honest_chain() -> Chain {
   chain
 }
 
+test "new books have empty reports, and a new site has a balance of nothing" {
+  with_server(() => {
+    for path in ["/balances", "/shortfalls", "/deliveries"] {
+      expect auditor().get(path).body == `{"items":[]}`
+    }
+
+    expect auditor().get("/loss-floors/impact").body
+      == `{"garments_losing_support":0,"shipments_losing_support":0,"shipments":{"items":[]}}`
+
+    (factory, buyer) = (scenes.add_site("Factory", "sewing"), scenes.add_site("Buyer", "buyer"))
+    for i, site in [factory, buyer] {
+      expect auditor().get("/balances").json_at("items.{i}")
+        == "\{\"site_id\":{site},"
+          + `"balance_grams":0,"received_grams":0,"lost_grams":0,"claimed_grams":0,`
+          + `"supported_grams":0,"claimed_garments":0,"supported_garments":0,`
+          + `"understated_shipments":0}`
+    }
+
+    expect auditor().get("/sites/{factory}/ledger").body == `{"items":[]}`
+  })
+}
+
 test "fiber flows down the chain, less each site's loss, and outlasts a restart" {
   with_server(() => {
     _ = honest_chain()
