@@ -7,9 +7,9 @@ limits src/main.stet
 
   // One file says which rows a statement can reach. Plain SQL can reach any (stet doc POSTGRES).
   only src/access may use server/tables
-  only src/books may use src/access.every_certificate, src/access.every_transfer
-  only src/books may use src/access.standing_floors
-  only src/books, src/transfers may use src/access.standing_declarations, src/access.current_rulings
+  only src/loading may use src/access.every_certificate, src/access.every_transfer
+  only src/loading may use src/access.standing_floors
+  only src/loading, src/transfers may use src/access.standing_declarations, src/access.current_rulings
   nobody may use db.unchecked
 
   // These callers don't check that their token still works. A route takes one of src/access.stet's.

@@ -1,168 +1,738 @@
-// Reads the books from the database. Balances aren't stored, since a late declaration, a ruling or
-// a withdrawal can change every one that follows it, at every site down the chain.
-import sql { Row }
-import server/db
-import ./access
-import ./audit { Books }
-import ./counting { Certificate, Garments, Quantity, Receipt, Ruling, Shipment, Times }
-import ./fiber { Grams, LossPercent, Percent }
-import ./floors { Floor, Floors, Schedule, Term }
-import ./sites { Kind }
+// What the books show: each site's totals and ledger, the deliveries of garments, where claims
+// first exceed supply, what rests on a certificate, and what the floors take away.
+part proofs/deliveries, proofs/floors, proofs/ruled_times, proofs/sums, proofs/withdrawal
 
-// A shipment, a certificate, a floor or a site. One statement reads them all, so that they're from
-// the same moment.
-data BooksRow is Row {
-  id: Int,
-  site_id: Int?,         // the sender, the certificate's holder, or the floor's target
-  happened_at: Moment?,  // or the floor's start
-  grams: Grams?,
-  is_withdrawn: Bool?,  // Only a certificate has this.
+import json { Json }
+import ./counting { Certificate, Garments, Shipment }
+import ./fiber { Grams, LossPercent }
+import ./floors { Floor, Floors }
+import ./ledger { Entry, Event, Ledger }
 
-  // Only a shipment has these.
-  receiver_id: Int?,
-  certified_percent: Percent?,
-  loss_percent: LossPercent?,
-  garments: Garments?,
-  received_at: Moment?,
-  received_grams: Grams?,
-  received_percent: Percent?,
-  received_garments: Garments?,
-  ruled_grams: Grams?,
-  ruled_garments: Garments?,
-  ruled_shipped_at: Moment?,
-  ruled_received_at: Moment?,
-
-  kind: Kind?,  // the site's, or the floor's target
-
-  // Only a floor has these.
-  floor_percent: LossPercent?,
-  floor_transfer_id: Int?,
-  floor_ends_at: Moment?,
-}
-
-fn BooksRow.certificate(self) -> Certificate? {
-  Certificate {
-    id: @id,
-    site: try @site_id,
-    available_at: try @happened_at,
-    grams: try @grams,
-    is_withdrawn: try @is_withdrawn,
-  }
-}
-
-fn BooksRow.shipment(self) -> Shipment? {
-  Shipment {
-    id: @id,
-    sender: try @site_id,
-    receiver: try @receiver_id,
-    left_at: try @happened_at,
-    sent: Quantity {
-      certified_grams: fiber.certified_grams(try @grams, try @certified_percent),
-      garments: try @garments,
-    },
-    loss: try @loss_percent,
-    receipt: @receipt(),
-    ruling: @ruling(),
-  }
-}
-
-fn BooksRow.receipt(self) -> Receipt? {
-  certified_grams = fiber.certified_grams(try @received_grams, try @received_percent)
-  Receipt {
-    at: try @received_at,
-    quantity: Quantity { certified_grams, garments: try @received_garments },
-  }
-}
-
-fn BooksRow.ruling(self) -> Ruling? {
-  quantity = Quantity { certified_grams: try @ruled_grams, garments: try @ruled_garments }
-  Ruling { quantity, times: @ruled_times() }
-}
-
-fn BooksRow.ruled_times(self) -> Times? {
-  Times { shipped_at: try @ruled_shipped_at, received_at: try @ruled_received_at }
-}
-
-// A receipt that has no shipment is left out, since it counts for nothing. So is a floor whose
-// shipment was voided, or it would pass to the transfer's next one.
-fn all_rows() -> sql.Rows<BooksRow> {
-  declarations = access.standing_declarations()
-  """
-    select t.id, t.sender_id as site_id, s.happened_at, s.grams, null as is_withdrawn,
-      t.receiver_id, s.certified_percent, s.loss_percent, s.garments,
-      r.happened_at as received_at, r.grams as received_grams,
-      r.certified_percent as received_percent, r.garments as received_garments,
-      g.certified_grams as ruled_grams, g.garments as ruled_garments,
-      g.shipped_at as ruled_shipped_at, g.received_at as ruled_received_at,
-      null as kind, null::numeric(4, 2) as floor_percent, null::bigint as floor_transfer_id,
-      null::timestamptz as floor_ends_at
-    from {access.every_transfer()} t
-    join {declarations} s on s.transfer_id = t.id and s.side = 'shipment'
-    left join {declarations} r on r.transfer_id = t.id and r.side = 'receipt'
-    left join {access.current_rulings()} g on g.shipment_id = s.id and g.receipt_id = r.id
-    union all
-    select id, site_id, available_at, grams, withdrawn_at is not null,
-      null, null, null, null, null, null, null, null, null, null, null, null, null, null, null, null
-    from {access.every_certificate()}
-    union all
-    select f.id, f.site_id, f.starts_at, null, null,
-      null, null, null, null, null, null, null, null, null, null, null, null,
-      f.kind, f.loss_percent, s.transfer_id, f.ends_at
-    from {access.standing_floors()} f
-    left join {declarations} s on s.id = f.shipment_id
-    where f.shipment_id is null or s.id is not null
-    union all
-    select id, null, null, null, null,
-      null, null, null, null, null, null, null, null, null, null, null, null, kind, null, null, null
-    from {access.sites()}
-    """
-}
-
-// The rows that have been read so far.
-type Gathered {
-  certificates: Map<Int, Certificate> = Map(),
-  shipments: Map<Int, Shipment> = Map(),
-  floors: Floors = Floors {},
+// Each by its id.
+pub type Books {
+  pub readonly certificates: Map<Int, Certificate>,
+  shipments: Frozen<Map<Int, Shipment>>,  // so that `supposing` needn't copy them
+  floors: Frozen<Floors>,
 }
   claim every id, certificate in @certificates { certificate.id == id }
-  claim every id, shipment in @shipments { shipment.id == id }
+  claim every id, shipment in @shipments.value { shipment.id == id }
 
-fn Gathered.add(edit self, row: BooksRow) {
-  if row.certificate() is some(certificate) {
-    @certificates[certificate.id] = certificate
-  } else if row.floor_percent is some(loss) {
-    add_floor(edit @floors, Floor { id: row.id, loss }, row)
-  } else if row.kind is some(kind) {
-    @floors.kinds[row.id] = kind
-  } else {
-    shipment = row.shipment() else panic("the tables give a shipment all of its figures")
-    @shipments[shipment.id] = shipment
+pub fn Books.new(
+  take certificates: Map<Int, Certificate>,
+  take shipments: Map<Int, Shipment>,
+  take floors: Floors,
+) -> Books {
+  proved require every id, certificate in certificates { certificate.id == id }
+  proved require every id, shipment in shipments { shipment.id == id }
+  claim result.certificates == old certificates and result.shipments.value == old shipments
+  claim identical(result.floors.value, old floors)
+
+  Books { certificates, shipments: Frozen.of(shipments), floors: Frozen.of(floors) }
+}
+
+// ## From the books to their ledger
+
+// Whether that's one of the books' certificates, departures or arrivals.
+spec fn Books.has(self, event: Event) -> Bool {
+  match event.action {
+    :certify(_) => @certificates.get(event.id) is some(certificate) and certificate.event() == event
+    :ship(_, _) => @shipments.value.get(event.id) is some(shipment)
+      and shipment.departure(@floors.value) == event
+    :receive(_) =>
+      @shipments.value.get(event.id) is some(shipment) and shipment.arrival() == some(event)
   }
 }
 
-fn add_floor(edit floors: Floors, floor: Floor, row: BooksRow) {
-  if row.floor_transfer_id is some(transfer) {
-    floors.of_shipment[transfer] = floor
-    return
+// Whether those entries have each of the books' events exactly once, in order, and nothing else.
+spec fn Books.are_kept_in(self, entries: [Entry]) -> Bool {
+  events = ledger.events_in(entries)
+  ledger.adds_up(entries)
+    and ledger.is_strictly_ordered(events)
+    and every event: Event { events.has(event) == @has(event) }
+}
+
+spec fn Books.standing_grams(self) -> Int {
+  @certificates.values().sum(each => if each.is_withdrawn { 0 } else { each.grams })
+}
+
+fn Books.events(self) -> List<Event> {
+  claim result.sum(ledger.certified) == @standing_grams()
+  claim every event: Event { result.has(event) == @has(event) }
+  claim result.all_distinct(event => event.place())
+
+  var events = List<Event>()
+  for _, certificate in @certificates {
+    invariant every event: Event {
+      events.has(event) == (@has(event) and event.action is :certify(_) and not _rest.has(event.id))
+    }
+
+    invariant events.all_distinct(event => event.place())
+
+    events.push(certificate.event())
   }
 
-  starts_at = row.happened_at else panic("the table gives any other floor a start")
-  term = Term { floor, starts_at, ends_at: row.floor_ends_at }
-  if row.kind is some(kind) {
-    floors.of_kind.get_or_insert(kind, Schedule()).add(term)
-  } else {
-    site = row.site_id else panic("the table gives a floor a target")
-    floors.of_site.get_or_insert(site, Schedule()).add(term)
+  for _, shipment in @shipments.value {
+    invariant every event: Event {
+      events.has(event)
+        == (@has(event) and (event.action is :certify(_) or not _rest.has(event.id)))
+    }
+
+    invariant events.all_distinct(event => event.place())
+
+    events.push(shipment.departure(@floors.value))
+    if shipment.arrival() is some(arrival) { events.push(arrival) }
+  }
+
+  events
+}
+
+// Whether an event is in time to bear on a departure. This is NOTES.md's rule, so it doesn't look
+// at the turns that the events were given.
+spec fn Books.comes_before(self, event: Event, departure: Event) -> Bool {
+  if event.at != departure.at { return event.at < departure.at }
+  match event.action {
+    :certify(_) => true
+    :ship(_, _) => event.id < departure.id
+    :receive(_) =>
+      @shipments.value.get(event.id) is some(goods) and goods.shipped_at() < departure.at
   }
 }
 
-// The rows come in batches, and the core serves other requests between those.
-pub fn load() -> Books {
-  var gathered = Gathered {}
-  db.each_batch<BooksRow>("select * from {all_rows()} books", rows => {
-    for row in rows { gathered.add(row) }
+// Every report starts from this.
+fn Books.ledger(self) -> Ledger {
+  claim @are_kept_in(result.entries)
+  claim ledger.is_in_order(result.entries)
+
+  // A shipment draws on all that came in time for it, and on nothing else.
+  claim every j, departure in result.entries {
+    every i, entry in result.entries {
+      if departure.event.action is :ship(_, _) {
+        (i < j) == @comes_before(entry.event, departure.event)
+      }
+    }
+  }
+
+  // The sites together hold no more than is on the certificates that still stand.
+  claim result.entries.sum(entry => entry.added - entry.drawn) <= @standing_grams()
+
+  ledger.replay(@events())
+}
+
+// ## Totals
+
+// What came in is what's left, plus what was lost in production, plus what supported shipments.
+pub data Totals is Json {
+  site_id: Int,
+  balance_grams: Int = 0,
+  received_grams: Int = 0,
+  lost_grams: Int = 0,
+  claimed_grams: Int = 0,
+  supported_grams: Int = 0,
+  claimed_garments: Int = 0,
+  supported_garments: Int = 0,
+  understated_shipments: Int = 0,
+}
+
+// What one entry adds to the claims of its site, in grams and in garments.
+spec fn grams_claimed(entry: Entry) -> Int {
+  if entry.event.action is :ship(claimed, _) { claimed } else { 0 }
+}
+
+spec fn Books.garments_claimed(self, entry: Entry) -> Int {
+  shipment = @shipments.value.get(entry.event.id) else return 0
+  if grams_claimed(entry) > 0 { shipment.claimed().garments } else { 0 }
+}
+
+spec fn Books.garments_supported(self, entry: Entry) -> Int {
+  shipment = @shipments.value.get(entry.event.id) else return 0
+  if entry.event.action is :ship(_, _) { shipment.supported_garments(entry.supported) } else { 0 }
+}
+
+// The floor of that entry's shipment, if it's above the declared loss.
+spec fn Books.understated_by(self, entry: Entry) -> Floor? {
+  if entry.event.action is not :ship(_, _) { return none }
+  (try @shipments.value.get(entry.event.id)).higher_floor(@floors.value)
+}
+
+// Whether those are the sums of the site's own entries.
+spec fn Books.are_totals(self, totals: Totals, entries: [Entry]) -> Bool {
+  own = entries.filter(entry => entry.event.site == totals.site_id)
+  totals.balance_grams == ledger.held(entries, totals.site_id)
+    and totals.received_grams == own.sum(entry => entry.added)
+    and totals.claimed_grams == own.sum(grams_claimed)
+    and totals.supported_grams == own.sum(entry => entry.supported)
+    and totals.claimed_garments == own.sum(entry => @garments_claimed(entry))
+    and totals.supported_garments == own.sum(entry => @garments_supported(entry))
+    and totals.understated_shipments == own.count(entry => @understated_by(entry) is not none)
+    and totals.received_grams == totals.balance_grams + totals.lost_grams + totals.supported_grams
+}
+
+pub fn Books.totals(self, sites: [Int]) -> List<Totals> {
+  claim every site: Int {
+    result.any(totals => totals.site_id == site) == sites.has(site)
+  }
+
+  claim if @ledger() returns whole {
+    every totals in result { @are_totals(totals, whole.entries) }
+  }
+
+  var by_site = Map.of(sites, site_id => (site_id, Totals { site_id }))
+  whole = @ledger()
+  for done, entry in whole.entries {
+    invariant every site: Int { by_site.has(site) == sites.has(site) }
+    invariant every site, totals in by_site {
+      totals.site_id == site and @are_totals(totals, whole.entries[..done])
+    }
+
+    spec so_far = whole.entries[..done + 1]
+    prove every site, totals in by_site {
+      if site != entry.event.site { @are_totals(totals, so_far) }
+    } by {
+      others_totals_stay(self, totals, whole.entries[..done], entry)
+    }
+
+    edit totals = by_site.get(entry.event.site) else continue
+    totals.balance_grams = entry.balance
+    totals.received_grams += entry.added
+
+    if entry.event.action is :ship(claimed, charged) {
+      totals.lost_grams += entry.drawn - entry.supported
+      totals.claimed_grams += claimed
+      totals.supported_grams += entry.supported
+
+      // Garments with no certified fiber in them aren't claimed as certified.
+      shipment = @shipments.value[entry.event.id]
+      if claimed > 0 { totals.claimed_garments += shipment.claimed().garments }
+      totals.supported_garments += shipment.supported_garments(entry.supported)
+      prove (charged > shipment.loss) == (@understated_by(entry) is not none) by {
+        prove @has(entry.event)
+      }
+
+      if charged > shipment.loss { totals.understated_shipments += 1 }
+    }
+
+    prove @are_totals(totals, so_far) by { ledger.each_is_right(whole.entries, done) }
+  }
+
+  by_site.values()
+}
+
+// ## One site's ledger
+
+pub data CertificateLine { certificate_id: Int, at: Moment, added_grams: Int, balance_grams: Int }
+
+pub data ReceiptLine {
+  transfer_id: Int,
+  at: Moment,
+  counted_grams: Int,
+  added_grams: Int,  // less than counted, if the sender couldn't support it
+  balance_grams: Int,
+}
+
+pub data ShipmentLine {
+  transfer_id: Int,
+  at: Moment,
+  claimed_grams: Int,
+  supported_grams: Int,
+  lost_grams: Int,
+  balance_grams: Int,
+  loss_percent: LossPercent,  // as charged
+
+  // Only an understated shipment has these.
+  declared_loss_percent: LossPercent?,
+  floor_id: Int?,
+}
+
+pub type Line = certificate(CertificateLine) | receipt(ReceiptLine) | shipment(ShipmentLine)
+pub Line is Json { tag = :member("type") }
+
+// Whether the line has that entry's figures.
+spec fn Line.shows(self, entry: Entry) -> Bool {
+  event = entry.event
+  @balance() == entry.balance and match self {
+    :certificate(line) => event.action is :certify(_)
+      and (line.certificate_id, line.at) == (event.id, event.at)
+      and line.added_grams == entry.added
+    :receipt(line) => event.action is :receive(counted)
+      and (line.transfer_id, line.at) == (event.id, event.at)
+      and line.counted_grams == counted
+      and line.added_grams == entry.added
+    :shipment(line) => event.action is :ship(claimed, charged)
+      and (line.transfer_id, line.at) == (event.id, event.at)
+      and line.claimed_grams == claimed
+      and line.loss_percent == charged
+      and line.supported_grams == entry.supported
+      and line.supported_grams + line.lost_grams == entry.drawn
+  }
+}
+
+spec fn Line.balance(self) -> Int {
+  match self {
+    :certificate(line) => line.balance_grams
+    :receipt(line) => line.balance_grams
+    :shipment(line) => line.balance_grams
+  }
+}
+
+// What a reader would add to the last line's balance.
+spec fn Line.change(self) -> Int {
+  match self {
+    :certificate(line) => line.added_grams
+    :receipt(line) => line.added_grams
+    :shipment(line) => -(line.supported_grams + line.lost_grams)
+  }
+}
+
+// Whether a shipment's line names its floor and its declared loss just if it's understated.
+spec fn Books.is_explained_in(self, entry: Entry, line: Line) -> Bool {
+  :shipment(shown) = line else return true
+  floor = @understated_by(entry)
+  shown.floor_id == floor?.id
+    and shown.declared_loss_percent
+      == if floor is none { none } else { @shipments.value.get(entry.event.id)?.loss }
+}
+
+fn Books.line_of(self, entry: Entry) -> Line {
+  claim result.shows(entry) and @is_explained_in(entry, result)
+
+  (id, at, balance_grams) = (entry.event.id, entry.event.at, entry.balance)
+  match entry.event.action {
+    :certify(_) => :certificate(CertificateLine {
+      certificate_id: id,
+      at,
+      added_grams: entry.added,
+      balance_grams,
+    })
+    :receive(counted_grams) => :receipt(ReceiptLine {
+      transfer_id: id,
+      at,
+      counted_grams,
+      added_grams: entry.added,
+      balance_grams,
+    })
+    :ship(claimed_grams, loss_percent) => {
+      shipment = @shipments.value[id]
+      floor = shipment.higher_floor(@floors.value)
+      :shipment(ShipmentLine {
+        transfer_id: id,
+        at,
+        claimed_grams,
+        supported_grams: entry.supported,
+        lost_grams: entry.drawn - entry.supported,
+        balance_grams,
+        loss_percent,
+        declared_loss_percent: floor.map(_ => shipment.loss),
+        floor_id: floor?.id,
+      })
+    }
+  }
+}
+
+pub fn Books.lines(self, site: Int) -> List<Line> {
+  // There's a line for each of the site's own entries, in order.
+  claim if @ledger() returns whole {
+    own = whole.entries.filter(entry => entry.event.site == site)
+    result.size == own.size
+      and every i, line in result { line.shows(own[i]) and @is_explained_in(own[i], line) }
+  }
+
+  // An auditor who adds up the lines gets each balance that's shown.
+  claim every i, line in result { line.balance() == result[..i + 1].sum(each => each.change()) }
+
+  entries = @ledger().entries
+  lines = entries.filter(entry => entry.event.site == site).map(entry => @line_of(entry))
+  proof lines_add_up(entries, site, lines)
+  lines
+}
+
+// ## Deliveries of garments
+
+pub data Delivery {
+  transfer_id: Int,
+  sender_id: Int,
+  receiver_id: Int,
+  at: Moment,
+  claimed_garments: Garments,
+  supported_garments: Garments,
+  floor: Floor?,  // if it's understated
+  is_received: Bool,
+}
+
+// Whether that transfer has a standing shipment from a sewing factory to a buyer.
+spec fn Books.has_delivery(self, transfer: Int) -> Bool {
+  @shipments.value.get(transfer) is some(shipment)
+    and @floors.value.kinds.get(shipment.sender) == some(:sewing)
+    and @floors.value.kinds.get(shipment.receiver) == some(:buyer)
+}
+
+// Whether the delivery is that entry's shipment, with the garments that it adds to a balance.
+spec fn Books.is_shown_by(self, entry: Entry, delivery: Delivery) -> Bool {
+  event = entry.event
+  event.action is :ship(_, _)
+    and @shipments.value.get(event.id) is some(shipment)
+    and (delivery.transfer_id, delivery.at) == (event.id, event.at)
+    and (delivery.sender_id, delivery.receiver_id) == (shipment.sender, shipment.receiver)
+    and delivery.claimed_garments == @garments_claimed(entry)
+    and delivery.supported_garments == @garments_supported(entry)
+    and delivery.floor == @understated_by(entry)
+    and delivery.is_received == (shipment.receipt is not none)
+}
+
+// The floors know every site's kind, whether or not it has any.
+fn Books.is_delivery(self, shipment: Shipment) -> Bool {
+  kinds = @floors.value.kinds
+  kinds.get(shipment.sender) is some(:sewing) and kinds.get(shipment.receiver) is some(:buyer)
+}
+
+fn Books.delivery_in(self, entry: Entry) -> Delivery? {
+  claim (result is not none)
+    == (entry.event.action is :ship(_, _) and @has_delivery(entry.event.id))
+  claim if result is some(delivery) { @is_shown_by(entry, delivery) }
+
+  :ship(claimed_grams, _) = entry.event.action else return none
+  shipment = @shipments.value[entry.event.id]
+  if not @is_delivery(shipment) { return none }
+  Delivery {
+    transfer_id: shipment.id,
+    sender_id: shipment.sender,
+    receiver_id: shipment.receiver,
+    at: entry.event.at,
+    claimed_garments: if claimed_grams > 0 { shipment.claimed().garments } else { 0 },
+    supported_garments: shipment.supported_garments(entry.supported),
+    floor: shipment.higher_floor(@floors.value),
+    is_received: shipment.receipt is not none,
+  }
+}
+
+// Declarations and rulings are refused otherwise.
+spec fn Books.only_deliveries_have_garments(self) -> Bool {
+  every id, shipment in @shipments.value { @has_delivery(id) or shipment.claimed().garments == 0 }
+}
+
+// Whether those that the site sent have all of the garments in its own entries, as its totals do.
+spec fn Books.add_up_for(self, site: Int, deliveries: [Delivery], entries: [Entry]) -> Bool {
+  sent = deliveries.filter(each => each.sender_id == site)
+  own = entries.filter(entry => entry.event.site == site)
+  sent.sum(each => each.claimed_garments) == own.sum(entry => @garments_claimed(entry))
+    and sent.sum(each => each.supported_garments) == own.sum(entry => @garments_supported(entry))
+}
+
+pub fn Books.deliveries(self) -> List<Delivery> {
+  // Each delivery is there exactly once, and nothing else is.
+  claim result.all_distinct(each => each.transfer_id)
+  claim every transfer: Int {
+    result.any(each => each.transfer_id == transfer) == @has_delivery(transfer)
+  }
+
+  claim if @ledger() returns whole {
+    every delivery in result {
+      any entry in whole.entries { @is_shown_by(entry, delivery) }
+    }
+  }
+
+  claim if @ledger() returns whole and @only_deliveries_have_garments() {
+    every site: Int { @add_up_for(site, result, whole.entries) }
+  }
+
+  // Nobody is told to label more garments than were claimed.
+  claim every delivery in result { delivery.supported_garments <= delivery.claimed_garments }
+
+  entries = @ledger().entries
+  found = entries.filter_map(entry => @delivery_in(entry))
+  proof each_delivery_once(self, entries, found)
+  prove if @only_deliveries_have_garments() {
+    every site: Int { @add_up_for(site, found, entries) }
+  } by {
+    deliveries_add_up(self, entries, found)
+  }
+
+  found
+}
+
+// ## Where claims first exceed supply
+
+pub data Shortfall is Json {
+  transfer_id: Int,
+  at: Moment,
+  available_grams: Int,  // the site's balance as the shipment left, before its production loss
+  claimed_grams: Int,
+  supported_grams: Int,
+}
+
+pub data ShortSite is Json {
+  site_id: Int,
+  unsupported_grams: Int,  // of all of its shipments, since the first may be the least of them
+  first: Shortfall,
+
+  // The first that there would be even if every supplier had supported all that counts. Without
+  // one, the site's own books add up, and the fault is further up the chain.
+  first_own: Shortfall?,
+}
+
+fn shortfall_in(entry: Entry) -> Shortfall? {
+  claim (result is not none) == is_short(entry)
+  claim if result is some(found) {
+    found.transfer_id == entry.event.id and found.at == entry.event.at
+  }
+
+  :ship(claimed, _) = entry.event.action else return none
+  if entry.supported >= claimed { return none }
+  Shortfall {
+    transfer_id: entry.event.id,
+    at: entry.event.at,
+    available_grams: entry.balance + entry.drawn,
+    claimed_grams: claimed,
+    supported_grams: entry.supported,
+  }
+}
+
+spec fn is_short(entry: Entry) -> Bool {
+  entry.event.action is :ship(claimed, _) and entry.supported < claimed
+}
+
+// Whether that entry is a shipment which needed more than its sender then had.
+spec fn lacked_fiber(entries: [Entry], at: Int) -> Bool {
+  entry = entries.get(at) else return false
+  entry.event.action is :ship(claimed, loss)
+    and not fiber.can_make(ledger.held(entries[..at], entry.event.site), claimed, loss)
+}
+
+// Whether that's the site's first such shipment, with what it had, claimed and could support.
+spec fn Shortfall.is_first(self, site: Int, entries: [Entry], at: Int) -> Bool {
+  entry = entries.get(at) else return false
+  event = entry.event
+  event.site == site
+    and lacked_fiber(entries, at)
+    and (every i in 0..at {
+      if entries[i].event.site == site { not lacked_fiber(entries, i) }
+    })
+    and (@transfer_id, @at) == (event.id, event.at)
+    and @available_grams == ledger.held(entries[..at], site)
+    and event.action is :ship(claimed, loss)
+    and @claimed_grams == claimed
+    and fiber.can_make(@available_grams, @supported_grams, loss)
+    and not fiber.can_make(@available_grams, @supported_grams + 1, loss)
+}
+
+// By site, and earliest first.
+fn first_in(entries: [Entry]) -> Map<Int, Shortfall> {
+  proved require ledger.is_in_order(entries), ledger.adds_up(entries)
+  claim every at, entry in entries {
+    if lacked_fiber(entries, at) { result.has(entry.event.site) }
+  }
+
+  claim every site, first in result {
+    any at in 0..entries.size { first.is_first(site, entries, at) }
+  }
+
+  // No site that was short is missed, and none was short any earlier.
+  claim every entry in entries {
+    if is_short(entry) {
+      result.get(entry.event.site) is some(first) and first.at <= entry.event.at
+    }
+  }
+
+  // No site is accused unless that shipment of its own was short.
+  claim every site, first in result {
+    any entry in entries {
+      is_short(entry)
+        and entry.event.site == site
+        and entry.event.id == first.transfer_id
+        and entry.event.at == first.at
+    }
+  }
+
+  var firsts = Map<Int, Shortfall>()
+  for at, entry in entries {
+    proof ledger.each_is_right(entries, at)
+    if firsts.has(entry.event.site) { continue }
+    if shortfall_in(entry) is some(found) { firsts[entry.event.site] = found }
+  }
+
+  firsts
+}
+
+// The claimed grams in the site's totals, less the supported.
+spec fn left_unsupported(entries: [Entry], site: Int) -> Int {
+  own = entries.filter(entry => entry.event.site == site)
+  own.sum(grams_claimed) - own.sum(entry => entry.supported)
+}
+
+// For each site that has shipped anything.
+fn unsupported_in(entries: [Entry]) -> Map<Int, Int> {
+  proved require ledger.adds_up(entries)
+  claim every site: Int { (result.get(site) else 0) == left_unsupported(entries, site) }
+
+  var grams = Map<Int, Int>()
+  for done, entry in entries {
+    invariant every site: Int {
+      (grams.get(site) else 0) == left_unsupported(entries[..done], site)
+    }
+
+    proof ledger.each_is_right(entries, done)
+    if entry.event.action is :ship(claimed, _) {
+      grams.get_or_insert(entry.event.site, 0) += claimed - entry.supported
+    }
+  }
+
+  grams
+}
+
+// Treats a receipt as if it came with a certificate of its own.
+fn at_face_value(event: Event) -> Event {
+  :receive(counted) = event.action else return event
+  Event { ..event, action: :certify(counted) }
+}
+
+// Earliest first.
+pub fn Books.short_sites(self) -> List<ShortSite> {
+  // A site that didn't have enough is always listed.
+  claim if @ledger() returns whole {
+    every at, entry in whole.entries {
+      if lacked_fiber(whole.entries, at) {
+        any short in result { short.site_id == entry.event.site }
+      }
+    }
+  }
+
+  // One that had enough never is.
+  claim if @ledger() returns whole {
+    every short in result {
+      any at in 0..whole.entries.size { short.first.is_first(short.site_id, whole.entries, at) }
+    }
+  }
+
+  // Its row has all that it couldn't support, however small its first shortfall was.
+  claim if @ledger() returns whole {
+    every short in result {
+      short.unsupported_grams == left_unsupported(whole.entries, short.site_id)
+    }
+  }
+
+  own = first_in(ledger.replay(@events().map(at_face_value)).entries)
+  entries = @ledger().entries
+  unsupported = unsupported_in(entries)
+  first_in(entries).map((site_id, first) => ShortSite {
+    site_id,
+    unsupported_grams: unsupported[site_id],
+    first,
+    first_own: own.get(site_id),
   })
+}
 
-  Gathered { certificates, shipments, floors } = take gathered
-  Books(certificates, shipments, floors)
+// ## What rests on a certificate, and what the floors take away
+
+pub data Affected is Json {
+  transfer_id: Int,
+  sender_id: Int,
+  receiver_id: Int,
+  at: Moment,
+  grams_losing_support: Int,
+  garments_losing_support: Int,
+}
+
+// Whether these are the `other` books, with that certificate standing or withdrawn as it says.
+spec fn Books.differ_only_in(self, other: Books, certificate: Int, is_withdrawn: Bool) -> Bool {
+  @shipments.value == other.shipments.value
+    and identical(@floors.value, other.floors.value)
+    and every id: Int {
+      @certificates.get(id) == other.certificates.get(id)
+        .map(each => if id == certificate { Certificate { ..each, is_withdrawn } } else { each })
+    }
+}
+
+// The books as they would be if that certificate stood, or if it were withdrawn.
+fn Books.supposing(self, certificate: Int, is_withdrawn: Bool) -> Books {
+  claim result.differ_only_in(self, certificate, is_withdrawn)
+
+  var certificates = copy @certificates
+  if edit certificates.get(certificate) is some(found) { found.is_withdrawn = is_withdrawn }
+  Books { certificates, shipments: @shipments, floors: @floors }
+}
+
+spec fn Books.garments_in(self, entries: [Entry]) -> Int {
+  entries.sum(entry => @garments_supported(entry))
+}
+
+// Whether the rows add up to the shipments and the garments that lose support between two ledgers.
+spec fn Books.is_lost_between(self, rows: [Affected], was: [Entry], now: [Entry]) -> Bool {
+  now.size == was.size
+    and rows.size == range_list(0, was.size).count(i => now[i].supported < was[i].supported)
+    and rows.sum(each => each.garments_losing_support) == @garments_in(was) - @garments_in(now)
+}
+
+// The shipments that have less support without the certificate than with it, earliest first. The
+// answer is the same before and after it's withdrawn.
+pub fn Books.resting_on(self, certificate: Int) -> List<Affected> {
+  // These are the report's two totals. `withdrawal_only_takes_away` shows that `without` is right.
+  claim if @supposing(certificate, is_withdrawn: false).ledger() returns was
+      and was.without(certificate) returns now {
+    @is_lost_between(result, was.entries, now.entries)
+  }
+
+  standing = @supposing(certificate, is_withdrawn: false).ledger()
+  left = Support(standing.without(certificate).entries)
+  @losing_support(standing.entries, left)
+}
+
+fn Books.without_floors(self) -> Books {
+  claim result.lack_floors_of(self)
+
+  Books { certificates: @certificates, shipments: @shipments, floors: Frozen.of(Floors {}) }
+}
+
+// The shipments that have less support than they would with no floors, earliest first.
+pub fn Books.lost_to_floors(self) -> List<Affected> {
+  claim if @without_floors().ledger() returns was and @ledger() returns now {
+    @is_lost_between(result, was.entries, now.entries)
+  }
+
+  left = Support(@ledger().entries)
+  bare = @without_floors()
+  unfloored = bare.ledger()
+  proof floors_only_take_away(self, bare)
+  @losing_support(unfloored.entries, left)
+}
+
+// All that a comparison needs of a ledger. Large books have no room to replay beside a whole one.
+type Support { grams: List<Grams>, entries: ProofOnly<List<Entry>> }
+  claim @grams == @entries.map(entry => entry.supported)
+
+fn Support.new(entries: [Entry]) -> Support {
+  claim result.entries == entries
+
+  Support { grams: entries.map(entry => entry.supported), entries: proof_only(entries) }
+}
+
+fn Books.losing_support(self, was: [Entry], now: Support) -> List<Affected> {
+  proved require ledger.adds_up(was),
+    ledger.adds_up(now.entries),
+    ledger.is_no_better(now.entries, was)
+  claim @is_lost_between(result, was, now.entries)
+
+  proof ledger.worse_gives_less(now.entries, was)
+  var affected = List<Affected>()
+  for i, entry in was {
+    invariant affected.size
+      == range_list(0, i).count(k => now.entries[k].supported < was[k].supported)
+    invariant affected.sum(each => each.garments_losing_support)
+      == @garments_in(was[..i]) - @garments_in(now.entries[..i])
+
+    proof ledger.each_is_right(was, i)
+    proof ledger.each_is_right(now.entries, i)
+    (before, after) = (entry.supported, now.grams[i])
+    if before == after { continue }
+    shipment = @shipments.value[entry.event.id]
+    affected.push(Affected {
+      transfer_id: shipment.id,
+      sender_id: shipment.sender,
+      receiver_id: shipment.receiver,
+      at: entry.event.at,
+      grams_losing_support: before - after,
+      garments_losing_support: shipment.supported_garments(before)
+        - shipment.supported_garments(after),
+    })
+  }
+
+  affected
 }

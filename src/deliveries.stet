@@ -1,7 +1,7 @@
 // The list of deliveries, as each reader may see it.
 import json { Json }
 import ./access { Scope }
-import ./audit { Delivery }
+import ./books { Delivery }
 import ./counting { Garments }
 import ./fiber { LossPercent }
 

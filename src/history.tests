@@ -3,7 +3,7 @@
 import json
 import keys
 import server/scenarios { Reply, TestClient }
-import ./audit { Affected, Delivery }
+import ./books { Affected, Delivery }
 import ./fiber
 import ./model {
   Amount, Decision, Loss, Minimum, Model, Move, Period, Site, Small, Supply, Time, Trip,

@@ -1,7 +1,7 @@
 // A slow model of the reports, which has no events and no running balance. For each shipment it
 // adds up, from scratch, what had reached the sender and what the sender had used. It takes only
 // types from the real code, so that a slip there can't be in both.
-import ./audit {
+import ./books {
   Affected, CertificateLine, Delivery, Line, ReceiptLine, ShipmentLine, ShortSite, Shortfall,
   Totals,
 }

@@ -9,8 +9,8 @@ import server/rate
 import server/slots
 import server/verbs { Verbs }
 import ./access { Auditor, Login, Scope, Viewer }
-import ./audit { Affected, Line, ShortSite, Totals }
-import ./books
+import ./books { Affected, Line, ShortSite, Totals }
+import ./loading
 import ./deliveries { Listing }
 import ./paging { Window }
 import ./sites { Site }
@@ -51,7 +51,7 @@ Listed<T: Json> is Json
 fn list_balances(viewer: Viewer, request: http.Request) -> Listed<Totals> {
   in_turn(viewer.scope, () => {
     site_ids = db.all<Int>("select id from {access.reported_sites(viewer)} order by id")
-    all = books.load()
+    all = loading.load()
     Listed { items: request.compute(() => all.totals(site_ids)) }
   })
 }
@@ -59,7 +59,7 @@ fn list_balances(viewer: Viewer, request: http.Request) -> Listed<Totals> {
 fn show_ledger(viewer: Viewer, request: http.Request, id: Int, window: Window) -> Page<Line> {
   in_turn(viewer.scope, () => {
     _ = error.found(db.find<Site>(access.reported_sites(viewer), id))
-    all = books.load()
+    all = loading.load()
     request.compute(() => window.page_of(all.lines(id)))
   })
 }
@@ -78,7 +78,7 @@ fn list_deliveries(
   window: Window,
 ) -> Page<DeliveryRow> {
   in_turn(viewer.scope, () => {
-    all = books.load()
+    all = loading.load()
     page = request.compute(() => {
       window.page_of(deliveries.list(all.deliveries(), viewer.scope, filter.unsupported == "true"))
     })
@@ -105,7 +105,7 @@ fn with_references(viewer: Viewer, listings: [Listing]) -> List<DeliveryRow> {
 
 fn list_shortfalls(_: Auditor, request: http.Request) -> Listed<ShortSite> {
   in_turn(:every_site, () => {
-    all = books.load()
+    all = loading.load()
     Listed { items: request.compute(() => all.short_sites()) }
   })
 }
@@ -133,7 +133,7 @@ data CertificateImpact is Json {
 // For a certificate that still stands, this is what would happen.
 fn show_impact(_: Auditor, request: http.Request, id: Int, window: Window) -> CertificateImpact {
   in_turn(:every_site, () => {
-    all = books.load()
+    all = loading.load()
     is_withdrawn = error.found(all.certificates.get(id)).is_withdrawn
     impact = request.compute(() => Impact(all.resting_on(id), window))
     CertificateImpact { certificate_id: id, is_withdrawn, impact: format.Flat(impact) }
@@ -142,7 +142,7 @@ fn show_impact(_: Auditor, request: http.Request, id: Int, window: Window) -> Ce
 
 fn show_floors_impact(_: Auditor, request: http.Request, window: Window) -> Impact {
   in_turn(:every_site, () => {
-    all = books.load()
+    all = loading.load()
     request.compute(() => Impact(all.lost_to_floors(), window))
   })
 }

@@ -1,5 +1,5 @@
 // Lemmas for the list of deliveries.
-part of audit
+part of books
 
 // Whether there's a delivery for each entry that ships one, in order.
 spec fn Books.are_listed_in(self, entries: [Entry], found: [Delivery]) -> Bool {

@@ -1,5 +1,5 @@
 // What floors do to the ledger that every report starts from, and what they never do.
-part of audit
+part of books
 
 // No shipment is charged less than its sender declared, or than the floor that applies to it. So
 // what it drew is enough to make what it's supported for, at either of those losses.

@@ -1,5 +1,5 @@
 // Once a ruling has given a transfer's times, those that its two sides declared make no difference.
-part of audit
+part of books
 
 // The same shipment, as if its sender and its receiver had declared those times.
 spec fn redated(shipment: Shipment, left_at: Moment, received_at: Moment) -> Shipment {

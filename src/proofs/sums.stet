@@ -1,5 +1,5 @@
 // Lemmas for the sums in a site's totals and ledger.
-part of audit
+part of books
 
 proof fn others_totals_stay(books: Books, totals: Totals, entries: [Entry], entry: Entry) {
   require books.are_totals(totals, entries), totals.site_id != entry.event.site

@@ -1,5 +1,5 @@
 // Ties what the impact report foretells to what the other reports show after a real withdrawal.
-part of audit
+part of books
 
 // After a real withdrawal, every report starts from just the ledger that `Ledger.without` foretold.
 // No shipment has more support in it, and no receiver is credited with more.

@@ -1,151 +1,0 @@
-// Compares every field of every report with the slow model, on generated books.
-import ./counting { Quantity, Receipt, Ruling, Times }
-import ./floors { Floor, Schedule, Term }
-import ./model { Amount, Decision, Loss, Minimum, Model, Move, Period, Site, Small, Supply }
-import ./sites { Kind }
-
-fn quantity(amount: Amount) -> Quantity {
-  Quantity { certified_grams: amount.grams, garments: amount.garments }
-}
-
-fn ruling(decision: Decision) -> Ruling {
-  Ruling {
-    quantity: quantity(decision.amount),
-    times: decision.trip.map(trip => Times {
-      shipped_at: model.at(trip.left),
-      received_at: model.at(trip.arrived),
-    }),
-  }
-}
-
-// Two sites share a kind, and one doesn't.
-const usual_kinds: Map<Int, Kind> = Map.of_pairs([(1, Kind.mill), (2, Kind.sewing), (3, Kind.mill)])
-
-type Aim = kind_of(Site, Period) | site(Site, Period) | shipment(Small)
-
-fn term(floor: Floor, period: Period) -> Term {
-  Term { floor, starts_at: model.at(period.starts), ends_at: period.ends.map(model.at) }
-}
-
-// Gives the model the same floors, and leaves out those that the database would refuse as repeats.
-fn floors_for(aims: [(Aim, Loss)], edit expected: Model) -> Floors {
-  kinds = copy expected.kinds
-  var floors = Floors { kinds }, taken = Set<Text>()
-  for id, (aim, loss) in aims {
-    floor = Floor { id, loss: loss.percent }
-    target: model.Target = match aim {
-      :kind_of(site, period) => {
-        if not taken.add("{kinds[site]} {period.starts}") { continue }
-        floors.of_kind.get_or_insert(kinds[site], Schedule()).add(term(floor, period))
-        :kind(kinds[site], period)
-      }
-      :site(site, period) => {
-        if not taken.add("{site} {period.starts}") { continue }
-        floors.of_site.get_or_insert(site, Schedule()).add(term(floor, period))
-        :site(site, period)
-      }
-      :shipment(which) => {
-        transfer = which % 8
-        if not taken.add("{transfer}") { continue }
-        floors.of_shipment[transfer] = floor
-        :shipment(transfer)
-      }
-    }
-
-    expected.minimums[id] = Minimum { target, loss }
-  }
-
-  floors
-}
-
-// Ids are positions in the lists. The database returns rows in any order, so these are reversed.
-fn books_and_model(
-  supplies: [Supply],
-  moves: [Move],
-  aims: [(Aim, Loss)],
-  kinds: Map<Int, Kind> = usual_kinds,
-) -> (Books, Model) {
-  var certificates = Map<Int, Certificate>(), shipments = Map<Int, Shipment>()
-  var expected = Model { kinds }
-  for id, supply in reverse supplies {
-    Supply { site, time, grams, is_withdrawn } = supply
-    expected.supplies[id] = supply
-    certificates[id] = Certificate { id, site, available_at: model.at(time), grams, is_withdrawn }
-  }
-
-  for id, move in reverse moves {
-    expected.moves[id] = move
-    shipments[id] = Shipment {
-      id,
-      sender: move.from,
-      receiver: move.to,
-      left_at: model.at(move.time),
-      sent: quantity(move.sent),
-      loss: move.loss.percent,
-      receipt: move.received.map(((time, amount)) => Receipt {
-        at: model.at(time),
-        quantity: quantity(amount),
-      }),
-      ruling: move.ruling().map(ruling),
-    }
-  }
-
-  floors = floors_for(aims, edit expected)
-  (Books(certificates, shipments, floors), expected)
-}
-
-test "totals agree with the model" (
-  supplies: List<Supply>,
-  moves: List<Move>,
-  aims: List<(Aim, Loss)>,
-) {
-  (books, expected) = books_and_model(supplies, moves, aims)
-  expect books.totals([1, 2, 3]) == [1, 2, 3].map(site => expected.totals(site))
-  expect books.totals([2]) == [expected.totals(2)]
-}
-
-test "ledgers agree with the model" (
-  supplies: List<Supply>,
-  moves: List<Move>,
-  aims: List<(Aim, Loss)>,
-) {
-  (books, expected) = books_and_model(supplies, moves, aims)
-  for site in 1..=3 { expect books.lines(site) == expected.lines(site) }
-}
-
-test "deliveries agree with the model" (
-  supplies: List<Supply>,
-  moves: List<Move>,
-  aims: List<(Aim, Loss)>,
-) {
-  kinds = Map.of_pairs([(1, each(Kind.all)), (2, Kind.sewing), (3, Kind.buyer)])
-  (books, expected) = books_and_model(supplies, moves, aims, kinds)
-  expect books.deliveries() == expected.deliveries()
-}
-
-test "shortfalls agree with the model" (
-  supplies: List<Supply>,
-  moves: List<Move>,
-  aims: List<(Aim, Loss)>,
-) {
-  (books, expected) = books_and_model(supplies, moves, aims)
-  expect books.short_sites() == expected.short_sites()
-}
-
-test "a withdrawal's impact agrees with the model" (
-  supplies: List<Supply>,
-  moves: List<Move>,
-  aims: List<(Aim, Loss)>,
-) {
-  (books, expected) = books_and_model(supplies, moves, aims)
-  for id in 0..supplies.size { expect books.resting_on(id) == expected.resting_on(id) }
-}
-
-test "the floors' impact agrees with the model" (
-  supplies: List<Supply>,
-  moves: List<Move>,
-  aims: List<(Aim, Loss)>,
-) {
-  (books, expected) = books_and_model(supplies, moves, aims)
-  expect books.lost_to_floors() == expected.lost_to_floors()
-}
