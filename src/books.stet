@@ -1,6 +1,6 @@
 // What the books show: each site's totals and ledger, the deliveries of garments, where claims
 // first exceed supply, what rests on a certificate, and what the floors take away.
-part proofs/deliveries, proofs/floors, proofs/ruled_times, proofs/sums, proofs/withdrawal
+part proofs/deliveries, proofs/floors, proofs/ruled_times, proofs/withdrawal
 
 import json { Json }
 import ./counting { Certificate, Garments, Shipment }
@@ -11,8 +11,8 @@ import ./ledger { Entry, Event, Ledger }
 // Each by its id.
 pub type Books {
   pub readonly certificates: Map<Int, Certificate>,
-  shipments: Frozen<Map<Int, Shipment>>,  // so that `supposing` needn't copy them
-  floors: Frozen<Floors>,
+  pub readonly shipments: Frozen<Map<Int, Shipment>>,  // so that `supposing` needn't copy them
+  pub readonly floors: Frozen<Floors>,
 }
   claim every id, certificate in @certificates { certificate.id == id }
   claim every id, shipment in @shipments.value { shipment.id == id }
@@ -33,7 +33,7 @@ pub fn Books.new(
 // ## From the books to their ledger
 
 // Whether that's one of the books' certificates, departures or arrivals.
-spec fn Books.has(self, event: Event) -> Bool {
+pub spec fn Books.has(self, event: Event) -> Bool {
   match event.action {
     :certify(_) => @certificates.get(event.id) is some(certificate) and certificate.event() == event
     :ship(_, _) => @shipments.value.get(event.id) is some(shipment)
@@ -44,7 +44,7 @@ spec fn Books.has(self, event: Event) -> Bool {
 }
 
 // Whether those entries have each of the books' events exactly once, in order, and nothing else.
-spec fn Books.are_kept_in(self, entries: [Entry]) -> Bool {
+pub spec fn Books.are_kept_in(self, entries: [Entry]) -> Bool {
   events = ledger.events_in(entries)
   ledger.adds_up(entries)
     and ledger.is_strictly_ordered(events)
@@ -99,7 +99,7 @@ spec fn Books.comes_before(self, event: Event, departure: Event) -> Bool {
 }
 
 // Every report starts from this.
-fn Books.ledger(self) -> Ledger {
+pub fn Books.ledger(self) -> Ledger {
   claim @are_kept_in(result.entries)
   claim ledger.is_in_order(result.entries)
 
@@ -118,231 +118,22 @@ fn Books.ledger(self) -> Ledger {
   ledger.replay(@events())
 }
 
-// ## Totals
+// ## What an entry's shipment adds to its sender's totals
 
-// What came in is what's left, plus what was lost in production, plus what supported shipments.
-pub data Totals is Json {
-  site_id: Int,
-  balance_grams: Int = 0,
-  received_grams: Int = 0,
-  lost_grams: Int = 0,
-  claimed_grams: Int = 0,
-  supported_grams: Int = 0,
-  claimed_garments: Int = 0,
-  supported_garments: Int = 0,
-  understated_shipments: Int = 0,
-}
-
-// What one entry adds to the claims of its site, in grams and in garments.
-spec fn grams_claimed(entry: Entry) -> Int {
-  if entry.event.action is :ship(claimed, _) { claimed } else { 0 }
-}
-
-spec fn Books.garments_claimed(self, entry: Entry) -> Int {
+pub spec fn Books.garments_claimed(self, entry: Entry) -> Int {
   shipment = @shipments.value.get(entry.event.id) else return 0
-  if grams_claimed(entry) > 0 { shipment.claimed().garments } else { 0 }
+  if ledger.grams_claimed(entry) > 0 { shipment.claimed().garments } else { 0 }
 }
 
-spec fn Books.garments_supported(self, entry: Entry) -> Int {
+pub spec fn Books.garments_supported(self, entry: Entry) -> Int {
   shipment = @shipments.value.get(entry.event.id) else return 0
   if entry.event.action is :ship(_, _) { shipment.supported_garments(entry.supported) } else { 0 }
 }
 
 // The floor of that entry's shipment, if it's above the declared loss.
-spec fn Books.understated_by(self, entry: Entry) -> Floor? {
+pub spec fn Books.understated_by(self, entry: Entry) -> Floor? {
   if entry.event.action is not :ship(_, _) { return none }
   (try @shipments.value.get(entry.event.id)).higher_floor(@floors.value)
-}
-
-// Whether those are the sums of the site's own entries.
-spec fn Books.are_totals(self, totals: Totals, entries: [Entry]) -> Bool {
-  own = entries.filter(entry => entry.event.site == totals.site_id)
-  totals.balance_grams == ledger.held(entries, totals.site_id)
-    and totals.received_grams == own.sum(entry => entry.added)
-    and totals.claimed_grams == own.sum(grams_claimed)
-    and totals.supported_grams == own.sum(entry => entry.supported)
-    and totals.claimed_garments == own.sum(entry => @garments_claimed(entry))
-    and totals.supported_garments == own.sum(entry => @garments_supported(entry))
-    and totals.understated_shipments == own.count(entry => @understated_by(entry) is not none)
-    and totals.received_grams == totals.balance_grams + totals.lost_grams + totals.supported_grams
-}
-
-pub fn Books.totals(self, sites: [Int]) -> List<Totals> {
-  claim every site: Int {
-    result.any(totals => totals.site_id == site) == sites.has(site)
-  }
-
-  claim if @ledger() returns whole {
-    every totals in result { @are_totals(totals, whole.entries) }
-  }
-
-  var by_site = Map.of(sites, site_id => (site_id, Totals { site_id }))
-  whole = @ledger()
-  for done, entry in whole.entries {
-    invariant every site: Int { by_site.has(site) == sites.has(site) }
-    invariant every site, totals in by_site {
-      totals.site_id == site and @are_totals(totals, whole.entries[..done])
-    }
-
-    spec so_far = whole.entries[..done + 1]
-    prove every site, totals in by_site {
-      if site != entry.event.site { @are_totals(totals, so_far) }
-    } by {
-      others_totals_stay(self, totals, whole.entries[..done], entry)
-    }
-
-    edit totals = by_site.get(entry.event.site) else continue
-    totals.balance_grams = entry.balance
-    totals.received_grams += entry.added
-
-    if entry.event.action is :ship(claimed, charged) {
-      totals.lost_grams += entry.drawn - entry.supported
-      totals.claimed_grams += claimed
-      totals.supported_grams += entry.supported
-
-      // Garments with no certified fiber in them aren't claimed as certified.
-      shipment = @shipments.value[entry.event.id]
-      if claimed > 0 { totals.claimed_garments += shipment.claimed().garments }
-      totals.supported_garments += shipment.supported_garments(entry.supported)
-      prove (charged > shipment.loss) == (@understated_by(entry) is not none) by {
-        prove @has(entry.event)
-      }
-
-      if charged > shipment.loss { totals.understated_shipments += 1 }
-    }
-
-    prove @are_totals(totals, so_far) by { ledger.each_is_right(whole.entries, done) }
-  }
-
-  by_site.values()
-}
-
-// ## One site's ledger
-
-pub data CertificateLine { certificate_id: Int, at: Moment, added_grams: Int, balance_grams: Int }
-
-pub data ReceiptLine {
-  transfer_id: Int,
-  at: Moment,
-  counted_grams: Int,
-  added_grams: Int,  // less than counted, if the sender couldn't support it
-  balance_grams: Int,
-}
-
-pub data ShipmentLine {
-  transfer_id: Int,
-  at: Moment,
-  claimed_grams: Int,
-  supported_grams: Int,
-  lost_grams: Int,
-  balance_grams: Int,
-  loss_percent: LossPercent,  // as charged
-
-  // Only an understated shipment has these.
-  declared_loss_percent: LossPercent?,
-  floor_id: Int?,
-}
-
-pub type Line = certificate(CertificateLine) | receipt(ReceiptLine) | shipment(ShipmentLine)
-pub Line is Json { tag = :member("type") }
-
-// Whether the line has that entry's figures.
-spec fn Line.shows(self, entry: Entry) -> Bool {
-  event = entry.event
-  @balance() == entry.balance and match self {
-    :certificate(line) => event.action is :certify(_)
-      and (line.certificate_id, line.at) == (event.id, event.at)
-      and line.added_grams == entry.added
-    :receipt(line) => event.action is :receive(counted)
-      and (line.transfer_id, line.at) == (event.id, event.at)
-      and line.counted_grams == counted
-      and line.added_grams == entry.added
-    :shipment(line) => event.action is :ship(claimed, charged)
-      and (line.transfer_id, line.at) == (event.id, event.at)
-      and line.claimed_grams == claimed
-      and line.loss_percent == charged
-      and line.supported_grams == entry.supported
-      and line.supported_grams + line.lost_grams == entry.drawn
-  }
-}
-
-spec fn Line.balance(self) -> Int {
-  match self {
-    :certificate(line) => line.balance_grams
-    :receipt(line) => line.balance_grams
-    :shipment(line) => line.balance_grams
-  }
-}
-
-// What a reader would add to the last line's balance.
-spec fn Line.change(self) -> Int {
-  match self {
-    :certificate(line) => line.added_grams
-    :receipt(line) => line.added_grams
-    :shipment(line) => -(line.supported_grams + line.lost_grams)
-  }
-}
-
-// Whether a shipment's line names its floor and its declared loss just if it's understated.
-spec fn Books.is_explained_in(self, entry: Entry, line: Line) -> Bool {
-  :shipment(shown) = line else return true
-  floor = @understated_by(entry)
-  shown.floor_id == floor?.id
-    and shown.declared_loss_percent
-      == if floor is none { none } else { @shipments.value.get(entry.event.id)?.loss }
-}
-
-fn Books.line_of(self, entry: Entry) -> Line {
-  claim result.shows(entry) and @is_explained_in(entry, result)
-
-  (id, at, balance_grams) = (entry.event.id, entry.event.at, entry.balance)
-  match entry.event.action {
-    :certify(_) => :certificate(CertificateLine {
-      certificate_id: id,
-      at,
-      added_grams: entry.added,
-      balance_grams,
-    })
-    :receive(counted_grams) => :receipt(ReceiptLine {
-      transfer_id: id,
-      at,
-      counted_grams,
-      added_grams: entry.added,
-      balance_grams,
-    })
-    :ship(claimed_grams, loss_percent) => {
-      shipment = @shipments.value[id]
-      floor = shipment.higher_floor(@floors.value)
-      :shipment(ShipmentLine {
-        transfer_id: id,
-        at,
-        claimed_grams,
-        supported_grams: entry.supported,
-        lost_grams: entry.drawn - entry.supported,
-        balance_grams,
-        loss_percent,
-        declared_loss_percent: floor.map(_ => shipment.loss),
-        floor_id: floor?.id,
-      })
-    }
-  }
-}
-
-pub fn Books.lines(self, site: Int) -> List<Line> {
-  // There's a line for each of the site's own entries, in order.
-  claim if @ledger() returns whole {
-    own = whole.entries.filter(entry => entry.event.site == site)
-    result.size == own.size
-      and every i, line in result { line.shows(own[i]) and @is_explained_in(own[i], line) }
-  }
-
-  // An auditor who adds up the lines gets each balance that's shown.
-  claim every i, line in result { line.balance() == result[..i + 1].sum(each => each.change()) }
-
-  entries = @ledger().entries
-  lines = entries.filter(entry => entry.event.site == site).map(entry => @line_of(entry))
-  proof lines_add_up(entries, site, lines)
-  lines
 }
 
 // ## Deliveries of garments
@@ -555,7 +346,7 @@ fn first_in(entries: [Entry]) -> Map<Int, Shortfall> {
 // The claimed grams in the site's totals, less the supported.
 spec fn left_unsupported(entries: [Entry], site: Int) -> Int {
   own = entries.filter(entry => entry.event.site == site)
-  own.sum(grams_claimed) - own.sum(entry => entry.supported)
+  own.sum(ledger.grams_claimed) - own.sum(entry => entry.supported)
 }
 
 // For each site that has shipped anything.

@@ -2,6 +2,8 @@
 import ./counting { Quantity, Receipt, Ruling, Times }
 import ./floors { Floor, Schedule, Term }
 import ./model { Amount, Decision, Loss, Minimum, Model, Move, Period, Site, Small, Supply }
+import ./reports/balances
+import ./reports/site_ledger
 import ./sites { Kind }
 
 fn quantity(amount: Amount) -> Quantity {
@@ -100,8 +102,8 @@ test "totals agree with the model" (
   aims: List<(Aim, Loss)>,
 ) {
   (books, expected) = books_and_model(supplies, moves, aims)
-  expect books.totals([1, 2, 3]) == [1, 2, 3].map(site => expected.totals(site))
-  expect books.totals([2]) == [expected.totals(2)]
+  expect balances.totals(books, [1, 2, 3]) == [1, 2, 3].map(site => expected.totals(site))
+  expect balances.totals(books, [2]) == [expected.totals(2)]
 }
 
 test "ledgers agree with the model" (
@@ -110,7 +112,9 @@ test "ledgers agree with the model" (
   aims: List<(Aim, Loss)>,
 ) {
   (books, expected) = books_and_model(supplies, moves, aims)
-  for site in 1..=3 { expect books.lines(site) == expected.lines(site) }
+  for site in 1..=3 {
+    expect site_ledger.lines(books, site) == expected.lines(site)
+  }
 }
 
 test "deliveries agree with the model" (

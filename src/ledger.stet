@@ -47,6 +47,10 @@ pub spec fn certified(event: Event) -> Int {
   if event.action is :certify(grams) { grams } else { 0 }
 }
 
+pub spec fn grams_claimed(entry: Entry) -> Int {
+  if entry.event.action is :ship(claimed, _) { claimed } else { 0 }
+}
+
 // The supported fiber that a transfer's sender has shipped, and its receiver hasn't been credited.
 pub spec fn in_transit(entries: [Entry], transfer: Int) -> Int {
   entries.sum(entry => if entry.event.id == transfer {

@@ -9,10 +9,12 @@ import server/rate
 import server/slots
 import server/verbs { Verbs }
 import ./access { Auditor, Login, Scope, Viewer }
-import ./books { Affected, Line, ShortSite, Totals }
-import ./loading
+import ./books { Affected, ShortSite }
 import ./deliveries { Listing }
+import ./loading
 import ./paging { Window }
+import ./reports/balances { Totals }
+import ./reports/site_ledger { Line }
 import ./sites { Site }
 
 pub fn add_routes(edit router: http.Router<Login>) {
@@ -52,7 +54,7 @@ fn list_balances(viewer: Viewer, request: http.Request) -> Listed<Totals> {
   in_turn(viewer.scope, () => {
     site_ids = db.all<Int>("select id from {access.reported_sites(viewer)} order by id")
     all = loading.load()
-    Listed { items: request.compute(() => all.totals(site_ids)) }
+    Listed { items: request.compute(() => balances.totals(all, site_ids)) }
   })
 }
 
@@ -60,7 +62,7 @@ fn show_ledger(viewer: Viewer, request: http.Request, id: Int, window: Window) -
   in_turn(viewer.scope, () => {
     _ = error.found(db.find<Site>(access.reported_sites(viewer), id))
     all = loading.load()
-    request.compute(() => window.page_of(all.lines(id)))
+    request.compute(() => window.page_of(site_ledger.lines(all, id)))
   })
 }
 
