@@ -1,6 +1,6 @@
 // What the books show: each site's totals and ledger, the deliveries of garments, where claims
 // first exceed supply, what rests on a certificate, and what the floors take away.
-part proofs/deliveries, proofs/floors, proofs/ruled_times, proofs/withdrawal
+part proofs/floors, proofs/ruled_times, proofs/withdrawal
 
 import json { Json }
 import ./counting { Certificate, Garments, Shipment }
@@ -134,110 +134,6 @@ pub spec fn Books.garments_supported(self, entry: Entry) -> Int {
 pub spec fn Books.understated_by(self, entry: Entry) -> Floor? {
   if entry.event.action is not :ship(_, _) { return none }
   (try @shipments.value.get(entry.event.id)).higher_floor(@floors.value)
-}
-
-// ## Deliveries of garments
-
-pub data Delivery {
-  transfer_id: Int,
-  sender_id: Int,
-  receiver_id: Int,
-  at: Moment,
-  claimed_garments: Garments,
-  supported_garments: Garments,
-  floor: Floor?,  // if it's understated
-  is_received: Bool,
-}
-
-// Whether that transfer has a standing shipment from a sewing factory to a buyer.
-spec fn Books.has_delivery(self, transfer: Int) -> Bool {
-  @shipments.value.get(transfer) is some(shipment)
-    and @floors.value.kinds.get(shipment.sender) == some(:sewing)
-    and @floors.value.kinds.get(shipment.receiver) == some(:buyer)
-}
-
-// Whether the delivery is that entry's shipment, with the garments that it adds to a balance.
-spec fn Books.is_shown_by(self, entry: Entry, delivery: Delivery) -> Bool {
-  event = entry.event
-  event.action is :ship(_, _)
-    and @shipments.value.get(event.id) is some(shipment)
-    and (delivery.transfer_id, delivery.at) == (event.id, event.at)
-    and (delivery.sender_id, delivery.receiver_id) == (shipment.sender, shipment.receiver)
-    and delivery.claimed_garments == @garments_claimed(entry)
-    and delivery.supported_garments == @garments_supported(entry)
-    and delivery.floor == @understated_by(entry)
-    and delivery.is_received == (shipment.receipt is not none)
-}
-
-// The floors know every site's kind, whether or not it has any.
-fn Books.is_delivery(self, shipment: Shipment) -> Bool {
-  kinds = @floors.value.kinds
-  kinds.get(shipment.sender) is some(:sewing) and kinds.get(shipment.receiver) is some(:buyer)
-}
-
-fn Books.delivery_in(self, entry: Entry) -> Delivery? {
-  claim (result is not none)
-    == (entry.event.action is :ship(_, _) and @has_delivery(entry.event.id))
-  claim if result is some(delivery) { @is_shown_by(entry, delivery) }
-
-  :ship(claimed_grams, _) = entry.event.action else return none
-  shipment = @shipments.value[entry.event.id]
-  if not @is_delivery(shipment) { return none }
-  Delivery {
-    transfer_id: shipment.id,
-    sender_id: shipment.sender,
-    receiver_id: shipment.receiver,
-    at: entry.event.at,
-    claimed_garments: if claimed_grams > 0 { shipment.claimed().garments } else { 0 },
-    supported_garments: shipment.supported_garments(entry.supported),
-    floor: shipment.higher_floor(@floors.value),
-    is_received: shipment.receipt is not none,
-  }
-}
-
-// Declarations and rulings are refused otherwise.
-spec fn Books.only_deliveries_have_garments(self) -> Bool {
-  every id, shipment in @shipments.value { @has_delivery(id) or shipment.claimed().garments == 0 }
-}
-
-// Whether those that the site sent have all of the garments in its own entries, as its totals do.
-spec fn Books.add_up_for(self, site: Int, deliveries: [Delivery], entries: [Entry]) -> Bool {
-  sent = deliveries.filter(each => each.sender_id == site)
-  own = entries.filter(entry => entry.event.site == site)
-  sent.sum(each => each.claimed_garments) == own.sum(entry => @garments_claimed(entry))
-    and sent.sum(each => each.supported_garments) == own.sum(entry => @garments_supported(entry))
-}
-
-pub fn Books.deliveries(self) -> List<Delivery> {
-  // Each delivery is there exactly once, and nothing else is.
-  claim result.all_distinct(each => each.transfer_id)
-  claim every transfer: Int {
-    result.any(each => each.transfer_id == transfer) == @has_delivery(transfer)
-  }
-
-  claim if @ledger() returns whole {
-    every delivery in result {
-      any entry in whole.entries { @is_shown_by(entry, delivery) }
-    }
-  }
-
-  claim if @ledger() returns whole and @only_deliveries_have_garments() {
-    every site: Int { @add_up_for(site, result, whole.entries) }
-  }
-
-  // Nobody is told to label more garments than were claimed.
-  claim every delivery in result { delivery.supported_garments <= delivery.claimed_garments }
-
-  entries = @ledger().entries
-  found = entries.filter_map(entry => @delivery_in(entry))
-  proof each_delivery_once(self, entries, found)
-  prove if @only_deliveries_have_garments() {
-    every site: Int { @add_up_for(site, found, entries) }
-  } by {
-    deliveries_add_up(self, entries, found)
-  }
-
-  found
 }
 
 // ## Where claims first exceed supply

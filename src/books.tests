@@ -3,6 +3,7 @@ import ./counting { Quantity, Receipt, Ruling, Times }
 import ./floors { Floor, Schedule, Term }
 import ./model { Amount, Decision, Loss, Minimum, Model, Move, Period, Site, Small, Supply }
 import ./reports/balances
+import ./reports/deliveries
 import ./reports/site_ledger
 import ./sites { Kind }
 
@@ -124,7 +125,7 @@ test "deliveries agree with the model" (
 ) {
   kinds = Map.of_pairs([(1, each(Kind.all)), (2, Kind.sewing), (3, Kind.buyer)])
   (books, expected) = books_and_model(supplies, moves, aims, kinds)
-  expect books.deliveries() == expected.deliveries()
+  expect deliveries.all_in(books) == expected.deliveries()
 }
 
 test "shortfalls agree with the model" (

@@ -10,10 +10,10 @@ import server/slots
 import server/verbs { Verbs }
 import ./access { Auditor, Login, Scope, Viewer }
 import ./books { Affected, ShortSite }
-import ./deliveries { Listing }
 import ./loading
 import ./paging { Window }
 import ./reports/balances { Totals }
+import ./reports/deliveries { Listing }
 import ./reports/site_ledger { Line }
 import ./sites { Site }
 
@@ -82,7 +82,9 @@ fn list_deliveries(
   in_turn(viewer.scope, () => {
     all = loading.load()
     page = request.compute(() => {
-      window.page_of(deliveries.list(all.deliveries(), viewer.scope, filter.unsupported == "true"))
+      window.page_of(
+        deliveries.list(deliveries.all_in(all), viewer.scope, filter.unsupported == "true")
+      )
     })
 
     Page { items: with_references(viewer, page.items), next: page.next }

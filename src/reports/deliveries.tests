@@ -2,7 +2,7 @@
 // before.
 import keys
 import server/scenarios { TestClient, anonymous }
-import ./scenes {
+import ../scenes {
   Goods, Party, add_party, auditor, certify, day, faulty_field, floor_for_site, on, with_server,
 }
 
