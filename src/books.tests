@@ -4,6 +4,8 @@ import ./floors { Floor, Schedule, Term }
 import ./model { Amount, Decision, Loss, Minimum, Model, Move, Period, Site, Small, Supply }
 import ./reports/balances
 import ./reports/deliveries
+import ./reports/impact
+import ./reports/shortfalls
 import ./reports/site_ledger
 import ./sites { Kind }
 
@@ -134,7 +136,7 @@ test "shortfalls agree with the model" (
   aims: List<(Aim, Loss)>,
 ) {
   (books, expected) = books_and_model(supplies, moves, aims)
-  expect books.short_sites() == expected.short_sites()
+  expect shortfalls.short_sites(books) == expected.short_sites()
 }
 
 test "a withdrawal's impact agrees with the model" (
@@ -143,7 +145,9 @@ test "a withdrawal's impact agrees with the model" (
   aims: List<(Aim, Loss)>,
 ) {
   (books, expected) = books_and_model(supplies, moves, aims)
-  for id in 0..supplies.size { expect books.resting_on(id) == expected.resting_on(id) }
+  for id in 0..supplies.size {
+    expect impact.resting_on(books, id) == expected.resting_on(id)
+  }
 }
 
 test "the floors' impact agrees with the model" (
@@ -152,5 +156,5 @@ test "the floors' impact agrees with the model" (
   aims: List<(Aim, Loss)>,
 ) {
   (books, expected) = books_and_model(supplies, moves, aims)
-  expect books.lost_to_floors() == expected.lost_to_floors()
+  expect impact.lost_to_floors(books) == expected.lost_to_floors()
 }

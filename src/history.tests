@@ -3,12 +3,12 @@
 import json
 import keys
 import server/scenarios { Reply, TestClient }
-import ./books { Affected }
 import ./fiber
 import ./model {
   Amount, Decision, Loss, Minimum, Model, Move, Period, Site, Small, Supply, Time, Trip,
 }
 import ./reports/deliveries { Delivery }
+import ./reports/impact { Affected }
 import ./scenes { Goods, Party, add_party, auditor, with_server }
 import ./sites { Kind }
 

@@ -1,11 +1,12 @@
 // A slow model of the reports, which has no events and no running balance. For each shipment it
 // adds up, from scratch, what had reached the sender and what the sender had used. It takes only
 // types from the real code, so that a slip there can't be in both.
-import ./books { Affected, ShortSite, Shortfall }
 import ./fiber
 import ./floors { Floor }
 import ./reports/balances { Totals }
 import ./reports/deliveries { Delivery }
+import ./reports/impact { Affected }
+import ./reports/shortfalls { ShortSite, Shortfall }
 import ./reports/site_ledger { CertificateLine, Line, ReceiptLine, ShipmentLine }
 import ./scenes
 import ./sites { Kind }

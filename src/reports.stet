@@ -1,4 +1,5 @@
-// Each report reads the books as they are at one moment, and replays them.
+// The reports' routes. Each waits for its turn, and loads the books as they are at one moment. A
+// file in reports/ then works out the answer.
 import error
 import format
 import json { Json }
@@ -9,11 +10,12 @@ import server/rate
 import server/slots
 import server/verbs { Verbs }
 import ./access { Auditor, Login, Scope, Viewer }
-import ./books { Affected, ShortSite }
 import ./loading
 import ./paging { Window }
 import ./reports/balances { Totals }
 import ./reports/deliveries { Listing }
+import ./reports/impact { Affected }
+import ./reports/shortfalls { ShortSite }
 import ./reports/site_ledger { Line }
 import ./sites { Site }
 
@@ -53,16 +55,16 @@ Listed<T: Json> is Json
 fn list_balances(viewer: Viewer, request: http.Request) -> Listed<Totals> {
   in_turn(viewer.scope, () => {
     site_ids = db.all<Int>("select id from {access.reported_sites(viewer)} order by id")
-    all = loading.load()
-    Listed { items: request.compute(() => balances.totals(all, site_ids)) }
+    books = loading.load()
+    Listed { items: request.compute(() => balances.totals(books, site_ids)) }
   })
 }
 
 fn show_ledger(viewer: Viewer, request: http.Request, id: Int, window: Window) -> Page<Line> {
   in_turn(viewer.scope, () => {
     _ = error.found(db.find<Site>(access.reported_sites(viewer), id))
-    all = loading.load()
-    request.compute(() => window.page_of(site_ledger.lines(all, id)))
+    books = loading.load()
+    request.compute(() => window.page_of(site_ledger.lines(books, id)))
   })
 }
 
@@ -80,10 +82,10 @@ fn list_deliveries(
   window: Window,
 ) -> Page<DeliveryRow> {
   in_turn(viewer.scope, () => {
-    all = loading.load()
+    books = loading.load()
     page = request.compute(() => {
       window.page_of(
-        deliveries.list(deliveries.all_in(all), viewer.scope, filter.unsupported == "true")
+        deliveries.list(deliveries.all_in(books), viewer.scope, filter.unsupported == "true")
       )
     })
 
@@ -109,8 +111,8 @@ fn with_references(viewer: Viewer, listings: [Listing]) -> List<DeliveryRow> {
 
 fn list_shortfalls(_: Auditor, request: http.Request) -> Listed<ShortSite> {
   in_turn(:every_site, () => {
-    all = loading.load()
-    Listed { items: request.compute(() => all.short_sites()) }
+    books = loading.load()
+    Listed { items: request.compute(() => shortfalls.short_sites(books)) }
   })
 }
 
@@ -137,16 +139,16 @@ data CertificateImpact is Json {
 // For a certificate that still stands, this is what would happen.
 fn show_impact(_: Auditor, request: http.Request, id: Int, window: Window) -> CertificateImpact {
   in_turn(:every_site, () => {
-    all = loading.load()
-    is_withdrawn = error.found(all.certificates.get(id)).is_withdrawn
-    impact = request.compute(() => Impact(all.resting_on(id), window))
-    CertificateImpact { certificate_id: id, is_withdrawn, impact: format.Flat(impact) }
+    books = loading.load()
+    is_withdrawn = error.found(books.certificates.get(id)).is_withdrawn
+    lost = request.compute(() => Impact(impact.resting_on(books, id), window))
+    CertificateImpact { certificate_id: id, is_withdrawn, impact: format.Flat(lost) }
   })
 }
 
 fn show_floors_impact(_: Auditor, request: http.Request, window: Window) -> Impact {
   in_turn(:every_site, () => {
-    all = loading.load()
-    request.compute(() => Impact(all.lost_to_floors(), window))
+    books = loading.load()
+    request.compute(() => Impact(impact.lost_to_floors(books), window))
   })
 }

@@ -22,7 +22,7 @@ pub proof fn no_loss_is_too_small(books: Books, at: Int) {
 }
 
 // Whether these are the `other` books, with no floors.
-spec fn Books.lack_floors_of(self, other: Books) -> Bool {
+pub spec fn Books.lack_floors_of(self, other: Books) -> Bool {
   @certificates == other.certificates
     and @shipments.value == other.shipments.value
     and identical(@floors.value, Floors {})
