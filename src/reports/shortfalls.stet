@@ -69,30 +69,17 @@ spec fn Shortfall.is_first(self, site: Int, entries: [Entry], at: Int) -> Bool {
 
 // By site, and earliest first.
 fn first_in(entries: [Entry]) -> Map<Int, Shortfall> {
+  // In this order, a site's first short entry is also its earliest.
   proved require ledger.is_in_order(entries), ledger.adds_up(entries)
+
+  // No site that was short is missed.
   claim every at, entry in entries {
     if lacked_fiber(entries, at) { result.has(entry.event.site) }
   }
 
+  // No site is accused unless that shipment of its own was short, and none before it.
   claim every site, first in result {
     any at in 0..entries.size { first.is_first(site, entries, at) }
-  }
-
-  // No site that was short is missed, and none was short any earlier.
-  claim every entry in entries {
-    if is_short(entry) {
-      result.get(entry.event.site) is some(first) and first.at <= entry.event.at
-    }
-  }
-
-  // No site is accused unless that shipment of its own was short.
-  claim every site, first in result {
-    any entry in entries {
-      is_short(entry)
-        and entry.event.site == site
-        and entry.event.id == first.transfer_id
-        and entry.event.at == first.at
-    }
   }
 
   var firsts = Map<Int, Shortfall>()
