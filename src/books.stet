@@ -6,17 +6,20 @@ import ./counting { Certificate, Shipment }
 import ./fiber
 import ./floors { Floor, Floors }
 import ./ledger { Entry, Event, Ledger }
+import ./sites { Kind }
 
-// Each by its id.
+// Each by its id. What's Frozen is shared with the books as they might have been.
 pub type Books {
+  pub readonly kinds: Frozen<Map<Int, Kind>>,  // of the sites
   pub readonly certificates: Map<Int, Certificate>,
-  pub readonly shipments: Frozen<Map<Int, Shipment>>,  // so that `supposing` needn't copy them
+  pub readonly shipments: Frozen<Map<Int, Shipment>>,
   pub readonly floors: Frozen<Floors>,
 }
   claim every id, certificate in @certificates { certificate.id == id }
   claim every id, shipment in @shipments.value { shipment.id == id }
 
 pub fn Books.new(
+  take kinds: Map<Int, Kind>,
   take certificates: Map<Int, Certificate>,
   take shipments: Map<Int, Shipment>,
   take floors: Floors,
@@ -24,9 +27,22 @@ pub fn Books.new(
   proved require every id, certificate in certificates { certificate.id == id }
   proved require every id, shipment in shipments { shipment.id == id }
   claim result.certificates == old certificates and result.shipments.value == old shipments
-  claim identical(result.floors.value, old floors)
+  claim result.kinds.value == old kinds and identical(result.floors.value, old floors)
 
-  Books { certificates, shipments: Frozen.of(shipments), floors: Frozen.of(floors) }
+  Books {
+    kinds: Frozen.of(kinds),
+    certificates,
+    shipments: Frozen.of(shipments),
+    floors: Frozen.of(floors),
+  }
+}
+
+pub fn Books.higher_floor_of(self, shipment: Shipment) -> Floor? {
+  shipment.higher_floor(@floors.value, @kinds.value.get(shipment.sender))
+}
+
+pub fn Books.departure_of(self, shipment: Shipment) -> Event {
+  shipment.departure(@floors.value, @kinds.value.get(shipment.sender))
 }
 
 // ## From the books to their ledger
@@ -36,7 +52,7 @@ pub spec fn Books.has(self, event: Event) -> Bool {
   match event.action {
     :certify(_) => @certificates.get(event.id) is some(certificate) and certificate.event() == event
     :ship(_, _) => @shipments.value.get(event.id) is some(shipment)
-      and shipment.departure(@floors.value) == event
+      and shipment.departure(@floors.value, @kinds.value.get(shipment.sender)) == event
     :receive(_) =>
       @shipments.value.get(event.id) is some(shipment) and shipment.arrival() == some(event)
   }
@@ -78,7 +94,7 @@ pub fn Books.events(self) -> List<Event> {
 
     invariant events.all_distinct(event => event.place())
 
-    events.push(shipment.departure(@floors.value))
+    events.push(@departure_of(shipment))
     if shipment.arrival() is some(arrival) { events.push(arrival) }
   }
 
@@ -132,14 +148,16 @@ pub spec fn Books.garments_supported(self, entry: Entry) -> Int {
 // The floor of that entry's shipment, if it's above the declared loss.
 pub spec fn Books.understated_by(self, entry: Entry) -> Floor? {
   if entry.event.action is not :ship(_, _) { return none }
-  (try @shipments.value.get(entry.event.id)).higher_floor(@floors.value)
+  shipment = try @shipments.value.get(entry.event.id)
+  shipment.higher_floor(@floors.value, @kinds.value.get(shipment.sender))
 }
 
 // ## The books as they might have been
 
 // Whether these are the `other` books, with that certificate standing or withdrawn as it says.
 pub spec fn Books.differ_only_in(self, other: Books, certificate: Int, is_withdrawn: Bool) -> Bool {
-  @shipments.value == other.shipments.value
+  @kinds.value == other.kinds.value
+    and @shipments.value == other.shipments.value
     and identical(@floors.value, other.floors.value)
     and every id: Int {
       @certificates.get(id) == other.certificates.get(id)
@@ -153,11 +171,11 @@ pub fn Books.supposing(self, certificate: Int, is_withdrawn: Bool) -> Books {
 
   var certificates = copy @certificates
   if edit certificates.get(certificate) is some(found) { found.is_withdrawn = is_withdrawn }
-  Books { certificates, shipments: @shipments, floors: @floors }
+  Books { kinds: @kinds, certificates, shipments: @shipments, floors: @floors }
 }
 
 pub fn Books.without_floors(self) -> Books {
   claim result.lack_floors_of(self)
 
-  Books { certificates: @certificates, shipments: @shipments, floors: Frozen.of(Floors {}) }
+  Books { ..self, floors: Frozen.of(Floors {}) }
 }

@@ -35,7 +35,7 @@ fn term(floor: Floor, period: Period) -> Term {
 // Gives the model the same floors, and leaves out those that the database would refuse as repeats.
 fn floors_for(aims: [(Aim, Loss)], edit expected: Model) -> Floors {
   kinds = copy expected.kinds
-  var floors = Floors { kinds }, taken = Set<Text>()
+  var floors = Floors {}, taken = Set<Text>()
   for id, (aim, loss) in aims {
     floor = Floor { id, loss: loss.percent }
     target: model.Target = match aim {
@@ -96,7 +96,7 @@ fn books_and_model(
   }
 
   floors = floors_for(aims, edit expected)
-  (Books(certificates, shipments, floors), expected)
+  (Books(kinds, certificates, shipments, floors), expected)
 }
 
 test "totals agree with the model" (
@@ -120,7 +120,7 @@ test "ledgers agree with the model" (
   }
 }
 
-test "deliveries agree with the model" (
+test "deliveries agree with the model, with floors or without" (
   supplies: List<Supply>,
   moves: List<Move>,
   aims: List<(Aim, Loss)>,
@@ -128,6 +128,8 @@ test "deliveries agree with the model" (
   kinds = Map.of_pairs([(1, each(Kind.all)), (2, Kind.sewing), (3, Kind.buyer)])
   (books, expected) = books_and_model(supplies, moves, aims, kinds)
   expect deliveries.all_in(books) == expected.deliveries()
+  expect deliveries.all_in(books.without_floors())
+    == Model { ..expected, minimums: Map() }.deliveries()
 }
 
 test "shortfalls agree with the model" (

@@ -3,6 +3,7 @@ import json { Json }
 import ./fiber { Grams, LossPercent }
 import ./floors { Floor, Floors }
 import ./ledger { Event }
+import ./sites { Kind }
 
 pub type Garments = Int where 0 <= it <= 10_000_000
 
@@ -116,29 +117,29 @@ pub fn Shipment.shipped_at(self) -> Moment {
 }
 
 // The floor that applies, if it's above the declared loss. The shipment is then understated.
-pub fn Shipment.higher_floor(self, floors: Floors) -> Floor? {
-  spec applying = floors.applying(@id, @sender, @shipped_at())
+pub fn Shipment.higher_floor(self, floors: Floors, senders_kind: Kind?) -> Floor? {
+  spec applying = floors.applying(@id, @sender, senders_kind, @shipped_at())
   claim (result is not none) == (applying is some(least) and least.loss.units > @loss.units)
   claim result is none or result == applying
 
-  floor = try floors.applying(@id, @sender, @shipped_at())
+  floor = try floors.applying(@id, @sender, senders_kind, @shipped_at())
   if floor.loss > @loss { floor } else { none }
 }
 
-pub fn Shipment.departure(self, floors: Floors) -> Event {
+pub fn Shipment.departure(self, floors: Floors, senders_kind: Kind?) -> Event {
   claim result.site == @sender and result.id == @id
   claim result.at == @shipped_at() and result.turn == departure_turn
   claim result.action is :ship(claimed, charged)
     and claimed == (@ruling?.quantity else @sent).certified_grams
     and charged.units
-      == max(@loss.units, floors.applying(@id, @sender, result.at)?.loss.units else 0)
+      == max(@loss.units, floors.applying(@id, @sender, senders_kind, result.at)?.loss.units else 0)
 
   Event {
     at: @shipped_at(),
     turn: departure_turn,
     id: @id,
     site: @sender,
-    action: :ship(@claimed().certified_grams, @higher_floor(floors)?.loss else @loss),
+    action: :ship(@claimed().certified_grams, @higher_floor(floors, senders_kind)?.loss else @loss),
   }
 }
 

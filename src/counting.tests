@@ -13,7 +13,7 @@ fn confirmed(id: Int, sender: Int, receiver: Int, left: Int, arrived: Int) -> Sh
 fn support(shipments: [Shipment]) -> List<Int> {
   certificate = Certificate { id: 1, site: 1, available_at: at(1), grams: 100, is_withdrawn: false }
   events = [certificate.event()]
-    + shipments.map(each => each.departure(Floors {}))
+    + shipments.map(each => each.departure(Floors {}, :mill))
     + shipments.filter_map(each => each.arrival())
   departures = ledger.replay(events).entries.filter(entry => entry.event.action is :ship(_, _))
   departures.sorted_by(entry => entry.event.id).map(entry => Int(entry.supported))

@@ -57,7 +57,6 @@ pub data Floors {
   of_shipment: Map<Int, Floor> = Map(),  // by its transfer's id
   of_site: Map<Int, Schedule> = Map(),
   of_kind: Map<Kind, Schedule> = Map(),
-  kinds: Map<Int, Kind> = Map(),  // by site
 }
 
 spec fn Floors.sites_terms(self, site: Int) -> [Term] {
@@ -65,25 +64,31 @@ spec fn Floors.sites_terms(self, site: Int) -> [Term] {
   schedule.terms
 }
 
-spec fn Floors.kinds_terms(self, site: Int) -> [Term] {
-  kind = @kinds.get(site) else return []
-  schedule = @of_kind.get(kind) else return []
+spec fn Floors.kinds_terms(self, kind: Kind?) -> [Term] {
+  known = kind else return []
+  schedule = @of_kind.get(known) else return []
   schedule.terms
 }
 
 // The first target that has a floor for the shipment decides, even if that floor is the lowest.
-pub fn Floors.applying(self, transfer: Int, sender: Int, shipped_at: Moment) -> Floor? {
+pub fn Floors.applying(
+  self,
+  transfer: Int,
+  sender: Int,
+  senders_kind: Kind?,
+  shipped_at: Moment,
+) -> Floor? {
   claim if @of_shipment.get(transfer) is some(own) {
     result == own
   } else if any_covers(@sites_terms(sender), shipped_at) {
     result is some(floor) and is_latest(floor, @sites_terms(sender), shipped_at)
-  } else if any_covers(@kinds_terms(sender), shipped_at) {
-    result is some(floor) and is_latest(floor, @kinds_terms(sender), shipped_at)
+  } else if any_covers(@kinds_terms(senders_kind), shipped_at) {
+    result is some(floor) and is_latest(floor, @kinds_terms(senders_kind), shipped_at)
   } else {
     result is none
   }
 
   @of_shipment.get(transfer)
     else @of_site.get(sender)?.floor_at(shipped_at)
-    else (try @of_kind.get(try @kinds.get(sender))).floor_at(shipped_at)
+    else (try @of_kind.get(try senders_kind)).floor_at(shipped_at)
 }

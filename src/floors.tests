@@ -22,10 +22,11 @@ test "a shipment's own floor comes first, then its sender's that cover it, then 
     of_shipment: Map.of_pairs([(7, Floor { id: 1, loss: 0 })]),
     of_site: Map.of_pairs([(1, schedule([(2, 1, 3)]))]),
     of_kind: Map.of_pairs([(Kind.mill, schedule([(3, 2, none)]))]),
-    kinds: Map.of_pairs([(1, Kind.mill), (2, Kind.mill), (3, Kind.gin)]),
   }
 
-  expect floors.applying(7, 1, at(2))?.id == 1 and floors.applying(8, 1, at(2))?.id == 2
-  expect floors.applying(8, 1, at(3))?.id == 3 and floors.applying(8, 2, at(2))?.id == 3
-  expect floors.applying(8, 2, at(1)) is none and floors.applying(8, 3, at(2)) is none
+  expect floors.applying(7, 1, :mill, at(2))?.id == 1
+    and floors.applying(8, 1, :mill, at(2))?.id == 2
+  expect floors.applying(8, 1, :mill, at(3))?.id == 3
+    and floors.applying(8, 2, :mill, at(2))?.id == 3
+  expect floors.applying(8, 2, :mill, at(1)) is none and floors.applying(8, 3, :gin, at(2)) is none
 }

@@ -120,6 +120,7 @@ fn all_rows() -> sql.Rows<BooksRow> {
 
 // The rows that have been read so far.
 type Gathered {
+  kinds: Map<Int, Kind> = Map(),
   certificates: Map<Int, Certificate> = Map(),
   shipments: Map<Int, Shipment> = Map(),
   floors: Floors = Floors {},
@@ -133,7 +134,7 @@ fn Gathered.add(edit self, row: BooksRow) {
   } else if row.floor_percent is some(loss) {
     add_floor(edit @floors, Floor { id: row.id, loss }, row)
   } else if row.kind is some(kind) {
-    @floors.kinds[row.id] = kind
+    @kinds[row.id] = kind
   } else {
     shipment = row.shipment() else panic("the tables give a shipment all of its figures")
     @shipments[shipment.id] = shipment
@@ -163,6 +164,6 @@ pub fn load() -> Books {
     for row in rows { gathered.add(row) }
   })
 
-  Gathered { certificates, shipments, floors } = take gathered
-  Books(certificates, shipments, floors)
+  Gathered { kinds, certificates, shipments, floors } = take gathered
+  Books(kinds, certificates, shipments, floors)
 }

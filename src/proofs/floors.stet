@@ -7,15 +7,20 @@ pub proof fn no_loss_is_too_small(books: Books, at: Int) {
   require books.ledger() returns _, 0 <= at < books.ledger().entries.size
 
   spec entry = books.ledger().entries[at]
+  spec site = entry.event.site
 
   require entry.event.action is :ship(_, _)
 
   claim books.shipments.value.get(entry.event.id) is some(shipment)
     and fiber.can_make(entry.drawn, entry.supported, shipment.loss)
-    and if books.floors.value.applying(shipment.id, entry.event.site, entry.event.at)
-        is some(floor) {
-          fiber.can_make(entry.drawn, entry.supported, floor.loss)
-        }
+    and if books.floors.value.applying(
+      shipment.id,
+      site,
+      books.kinds.value.get(site),
+      entry.event.at,
+    ) is some(floor) {
+      fiber.can_make(entry.drawn, entry.supported, floor.loss)
+    }
 
   ledger.each_is_right(books.ledger().entries, at)
   prove books.has(entry.event)
@@ -23,7 +28,8 @@ pub proof fn no_loss_is_too_small(books: Books, at: Int) {
 
 // Whether these are the `other` books, with no floors.
 pub spec fn Books.lack_floors_of(self, other: Books) -> Bool {
-  @certificates == other.certificates
+  @kinds.value == other.kinds.value
+    and @certificates == other.certificates
     and @shipments.value == other.shipments.value
     and identical(@floors.value, Floors {})
 }
@@ -47,7 +53,7 @@ pub proof fn floors_only_take_away(books: Books, bare: Books) {
 spec fn Books.as_charged(self, event: Event) -> Event {
   if event.action is not :ship(_, _) { return event }
   shipment = @shipments.value.get(event.id) else return event
-  shipment.departure(@floors.value)
+  @departure_of(shipment)
 }
 
 proof fn floors_keep_the_order(books: Books, bare: Books, was: [Entry], now: [Entry]) {

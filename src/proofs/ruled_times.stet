@@ -19,7 +19,8 @@ pub proof fn declared_times_are_ignored(
   received_at: Moment,
 ) {
   require books.shipments.value.get(transfer) is some(ruled) and ruled.ruling?.times is not none
-  require other.certificates == books.certificates,
+  require other.kinds.value == books.kinds.value,
+    other.certificates == books.certificates,
     identical(other.floors.value, books.floors.value)
   require every id: Int {
     other.shipments.value.get(id) == books.shipments.value.get(id)

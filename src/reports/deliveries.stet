@@ -23,8 +23,8 @@ pub data Delivery {
 // Whether that transfer has a standing shipment from a sewing factory to a buyer.
 spec fn has_delivery(books: Books, transfer: Int) -> Bool {
   books.shipments.value.get(transfer) is some(shipment)
-    and books.floors.value.kinds.get(shipment.sender) == some(:sewing)
-    and books.floors.value.kinds.get(shipment.receiver) == some(:buyer)
+    and books.kinds.value.get(shipment.sender) == some(:sewing)
+    and books.kinds.value.get(shipment.receiver) == some(:buyer)
 }
 
 // Whether the delivery is that entry's shipment, with the garments that it adds to a balance.
@@ -40,10 +40,9 @@ spec fn is_shown_by(books: Books, entry: Entry, delivery: Delivery) -> Bool {
     and delivery.is_received == (shipment.receipt is not none)
 }
 
-// The floors know every site's kind, whether or not it has any.
 fn is_delivery(books: Books, shipment: Shipment) -> Bool {
-  kinds = books.floors.value.kinds
-  kinds.get(shipment.sender) is some(:sewing) and kinds.get(shipment.receiver) is some(:buyer)
+  books.kinds.value.get(shipment.sender) is some(:sewing)
+    and books.kinds.value.get(shipment.receiver) is some(:buyer)
 }
 
 fn delivery_in(books: Books, entry: Entry) -> Delivery? {
@@ -61,7 +60,7 @@ fn delivery_in(books: Books, entry: Entry) -> Delivery? {
     at: entry.event.at,
     claimed_garments: if claimed_grams > 0 { shipment.claimed().garments } else { 0 },
     supported_garments: shipment.supported_garments(entry.supported),
-    floor: shipment.higher_floor(books.floors.value),
+    floor: books.higher_floor_of(shipment),
     is_received: shipment.receipt is not none,
   }
 }
@@ -265,7 +264,7 @@ proof fn each_delivery_once(books: Books, entries: [Entry], found: [Delivery]) {
   prove every id, shipment in books.shipments.value {
     any entry in entries { entry.event.action is :ship(_, _) and entry.event.id == id }
   } by {
-    prove books.has(shipment.departure(books.floors.value))
+    prove books.has(books.departure_of(shipment))
   }
 }
 

@@ -97,7 +97,7 @@ fn line_of(books: Books, entry: Entry) -> Line {
     })
     :ship(claimed_grams, loss_percent) => {
       shipment = books.shipments.value[id]
-      floor = shipment.higher_floor(books.floors.value)
+      floor = books.higher_floor_of(shipment)
       :shipment(ShipmentLine {
         transfer_id: id,
         at,
