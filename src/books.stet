@@ -8,24 +8,21 @@ import ./floors { Floor, Floors }
 import ./ledger { Entry, Event, Ledger }
 import ./sites { Kind }
 
-// Each by its id. What's Frozen is shared with the books as they might have been.
+// What's Frozen is shared with the books as they might have been. In a request, each edit of a
+// Frozen would copy all of it, so the parts are filled in before they're put together.
 pub type Books {
-  pub readonly kinds: Frozen<Map<Int, Kind>>,  // of the sites
-  pub readonly certificates: Map<Int, Certificate>,
-  pub readonly shipments: Frozen<Map<Int, Shipment>>,
+  pub readonly kinds: Frozen<Map<Int, Kind>>,  // by site
+  pub readonly certificates: Certificates,
+  pub readonly shipments: Frozen<Shipments>,
   pub readonly floors: Frozen<Floors>,
 }
-  claim every id, certificate in @certificates { certificate.id == id }
-  claim every id, shipment in @shipments.value { shipment.id == id }
 
 pub fn Books.new(
   take kinds: Map<Int, Kind>,
-  take certificates: Map<Int, Certificate>,
-  take shipments: Map<Int, Shipment>,
+  take certificates: Certificates,
+  take shipments: Shipments,
   take floors: Floors,
 ) -> Books {
-  proved require every id, certificate in certificates { certificate.id == id }
-  proved require every id, shipment in shipments { shipment.id == id }
   claim result.certificates == old certificates and result.shipments.value == old shipments
   claim result.kinds.value == old kinds and identical(result.floors.value, old floors)
 
@@ -36,6 +33,22 @@ pub fn Books.new(
     floors: Frozen.of(floors),
   }
 }
+
+pub type Certificates { pub readonly by_id: Map<Int, Certificate> = Map() }
+  claim every id, certificate in @by_id { certificate.id == id }
+
+pub fn Certificates.new() -> Certificates { Certificates {} }
+
+pub fn Certificates.add(edit self, certificate: Certificate) {
+  @by_id[certificate.id] = certificate
+}
+
+pub type Shipments { pub readonly by_id: Map<Int, Shipment> = Map() }
+  claim every id, shipment in @by_id { shipment.id == id }
+
+pub fn Shipments.new() -> Shipments { Shipments {} }
+
+pub fn Shipments.add(edit self, shipment: Shipment) { @by_id[shipment.id] = shipment }
 
 pub fn Books.higher_floor_of(self, shipment: Shipment) -> Floor? {
   shipment.higher_floor(@floors.value, @kinds.value.get(shipment.sender))
@@ -50,11 +63,12 @@ pub fn Books.departure_of(self, shipment: Shipment) -> Event {
 // Whether that's one of the books' certificates, departures or arrivals.
 pub spec fn Books.has(self, event: Event) -> Bool {
   match event.action {
-    :certify(_) => @certificates.get(event.id) is some(certificate) and certificate.event() == event
-    :ship(_, _) => @shipments.value.get(event.id) is some(shipment)
+    :certify(_) =>
+      @certificates.by_id.get(event.id) is some(certificate) and certificate.event() == event
+    :ship(_, _) => @shipments.by_id.get(event.id) is some(shipment)
       and shipment.departure(@floors.value, @kinds.value.get(shipment.sender)) == event
     :receive(_) =>
-      @shipments.value.get(event.id) is some(shipment) and shipment.arrival() == some(event)
+      @shipments.by_id.get(event.id) is some(shipment) and shipment.arrival() == some(event)
   }
 }
 
@@ -67,7 +81,7 @@ pub spec fn Books.are_kept_in(self, entries: [Entry]) -> Bool {
 }
 
 pub spec fn Books.standing_grams(self) -> Int {
-  @certificates.values().sum(each => if each.is_withdrawn { 0 } else { each.grams })
+  @certificates.by_id.values().sum(each => if each.is_withdrawn { 0 } else { each.grams })
 }
 
 pub fn Books.events(self) -> List<Event> {
@@ -76,7 +90,7 @@ pub fn Books.events(self) -> List<Event> {
   claim result.all_distinct(event => event.place())
 
   var events = List<Event>()
-  for _, certificate in @certificates {
+  for _, certificate in @certificates.by_id {
     invariant every event: Event {
       events.has(event) == (@has(event) and event.action is :certify(_) and not _rest.has(event.id))
     }
@@ -86,7 +100,7 @@ pub fn Books.events(self) -> List<Event> {
     events.push(certificate.event())
   }
 
-  for _, shipment in @shipments.value {
+  for _, shipment in @shipments.by_id {
     invariant every event: Event {
       events.has(event)
         == (@has(event) and (event.action is :certify(_) or not _rest.has(event.id)))
@@ -109,7 +123,7 @@ spec fn Books.comes_before(self, event: Event, departure: Event) -> Bool {
     :certify(_) => true
     :ship(_, _) => event.id < departure.id
     :receive(_) =>
-      @shipments.value.get(event.id) is some(goods) and goods.shipped_at() < departure.at
+      @shipments.by_id.get(event.id) is some(goods) and goods.shipped_at() < departure.at
   }
 }
 
@@ -136,19 +150,19 @@ pub fn Books.ledger(self) -> Ledger {
 // ## What an entry's shipment adds to its sender's totals
 
 pub spec fn Books.garments_claimed(self, entry: Entry) -> Int {
-  shipment = @shipments.value.get(entry.event.id) else return 0
+  shipment = @shipments.by_id.get(entry.event.id) else return 0
   if ledger.grams_claimed(entry) > 0 { shipment.claimed().garments } else { 0 }
 }
 
 pub spec fn Books.garments_supported(self, entry: Entry) -> Int {
-  shipment = @shipments.value.get(entry.event.id) else return 0
+  shipment = @shipments.by_id.get(entry.event.id) else return 0
   if entry.event.action is :ship(_, _) { shipment.supported_garments(entry.supported) } else { 0 }
 }
 
 // The floor of that entry's shipment, if it's above the declared loss.
 pub spec fn Books.understated_by(self, entry: Entry) -> Floor? {
   if entry.event.action is not :ship(_, _) { return none }
-  shipment = try @shipments.value.get(entry.event.id)
+  shipment = try @shipments.by_id.get(entry.event.id)
   shipment.higher_floor(@floors.value, @kinds.value.get(shipment.sender))
 }
 
@@ -157,11 +171,12 @@ pub spec fn Books.understated_by(self, entry: Entry) -> Floor? {
 // Whether these are the `other` books, with that certificate standing or withdrawn as it says.
 pub spec fn Books.differ_only_in(self, other: Books, certificate: Int, is_withdrawn: Bool) -> Bool {
   @kinds.value == other.kinds.value
-    and @shipments.value == other.shipments.value
+    and @shipments.by_id == other.shipments.by_id
     and identical(@floors.value, other.floors.value)
     and every id: Int {
-      @certificates.get(id) == other.certificates.get(id)
-        .map(each => if id == certificate { Certificate { ..each, is_withdrawn } } else { each })
+      @certificates.by_id.get(id)
+        == other.certificates.by_id.get(id)
+          .map(each => if id == certificate { Certificate { ..each, is_withdrawn } } else { each })
     }
 }
 
@@ -170,7 +185,7 @@ pub fn Books.supposing(self, certificate: Int, is_withdrawn: Bool) -> Books {
   claim result.differ_only_in(self, certificate, is_withdrawn)
 
   var certificates = copy @certificates
-  if edit certificates.get(certificate) is some(found) { found.is_withdrawn = is_withdrawn }
+  if edit certificates.by_id.get(certificate) is some(found) { found.is_withdrawn = is_withdrawn }
   Books { kinds: @kinds, certificates, shipments: @shipments, floors: @floors }
 }
 

@@ -1,6 +1,6 @@
 // Compares every field of every report with the slow model, on generated books.
 import ./counting { Quantity, Receipt, Ruling, Times }
-import ./floors { Floor, Schedule, Term }
+import ./floors { Floor, Term }
 import ./model { Amount, Decision, Loss, Minimum, Model, Move, Period, Site, Small, Supply }
 import ./reports/balances
 import ./reports/deliveries
@@ -41,18 +41,18 @@ fn floors_for(aims: [(Aim, Loss)], edit expected: Model) -> Floors {
     target: model.Target = match aim {
       :kind_of(site, period) => {
         if not taken.add("{kinds[site]} {period.starts}") { continue }
-        floors.of_kind.get_or_insert(kinds[site], Schedule()).add(term(floor, period))
+        floors.add(:kind(kinds[site], term(floor, period)))
         :kind(kinds[site], period)
       }
       :site(site, period) => {
         if not taken.add("{site} {period.starts}") { continue }
-        floors.of_site.get_or_insert(site, Schedule()).add(term(floor, period))
+        floors.add(:site(site, term(floor, period)))
         :site(site, period)
       }
       :shipment(which) => {
         transfer = which % 8
         if not taken.add("{transfer}") { continue }
-        floors.of_shipment[transfer] = floor
+        floors.add(:shipment(transfer, floor))
         :shipment(transfer)
       }
     }
@@ -70,17 +70,17 @@ fn books_and_model(
   aims: [(Aim, Loss)],
   kinds: Map<Int, Kind> = usual_kinds,
 ) -> (Books, Model) {
-  var certificates = Map<Int, Certificate>(), shipments = Map<Int, Shipment>()
+  var certificates = Certificates(), shipments = Shipments()
   var expected = Model { kinds }
   for id, supply in reverse supplies {
     Supply { site, time, grams, is_withdrawn } = supply
     expected.supplies[id] = supply
-    certificates[id] = Certificate { id, site, available_at: model.at(time), grams, is_withdrawn }
+    certificates.add(Certificate { id, site, available_at: model.at(time), grams, is_withdrawn })
   }
 
   for id, move in reverse moves {
     expected.moves[id] = move
-    shipments[id] = Shipment {
+    shipments.add(Shipment {
       id,
       sender: move.from,
       receiver: move.to,
@@ -92,7 +92,7 @@ fn books_and_model(
         quantity: quantity(amount),
       }),
       ruling: move.ruling().map(ruling),
-    }
+    })
   }
 
   floors = floors_for(aims, edit expected)

@@ -59,6 +59,16 @@ pub data Floors {
   of_kind: Map<Kind, Schedule> = Map(),
 }
 
+pub type TargetedFloor = kind(Kind, Term) | site(Int, Term) | shipment(transfer: Int, Floor)
+
+pub fn Floors.add(edit self, targeted: TargetedFloor) {
+  match targeted {
+    :kind(kind, term) => @of_kind.get_or_insert(kind, Schedule()).add(term)
+    :site(site, term) => @of_site.get_or_insert(site, Schedule()).add(term)
+    :shipment(transfer, floor) => @of_shipment[transfer] = floor
+  }
+}
+
 spec fn Floors.sites_terms(self, site: Int) -> [Term] {
   schedule = @of_site.get(site) else return []
   schedule.terms

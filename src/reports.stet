@@ -140,7 +140,7 @@ data CertificateImpact is Json {
 fn show_impact(_: Auditor, request: http.Request, id: Int, window: Window) -> CertificateImpact {
   in_turn(:every_site, () => {
     books = loading.load()
-    is_withdrawn = error.found(books.certificates.get(id)).is_withdrawn
+    is_withdrawn = error.found(books.certificates.by_id.get(id)).is_withdrawn
     lost = request.compute(() => Impact(impact.resting_on(books, id), window))
     CertificateImpact { certificate_id: id, is_withdrawn, impact: format.Flat(lost) }
   })

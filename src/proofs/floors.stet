@@ -11,7 +11,7 @@ pub proof fn no_loss_is_too_small(books: Books, at: Int) {
 
   require entry.event.action is :ship(_, _)
 
-  claim books.shipments.value.get(entry.event.id) is some(shipment)
+  claim books.shipments.by_id.get(entry.event.id) is some(shipment)
     and fiber.can_make(entry.drawn, entry.supported, shipment.loss)
     and if books.floors.value.applying(
       shipment.id,
@@ -30,7 +30,7 @@ pub proof fn no_loss_is_too_small(books: Books, at: Int) {
 pub spec fn Books.lack_floors_of(self, other: Books) -> Bool {
   @kinds.value == other.kinds.value
     and @certificates == other.certificates
-    and @shipments.value == other.shipments.value
+    and @shipments.by_id == other.shipments.by_id
     and identical(@floors.value, Floors {})
 }
 
@@ -52,7 +52,7 @@ pub proof fn floors_only_take_away(books: Books, bare: Books) {
 // The same event, at the loss that these books charge.
 spec fn Books.as_charged(self, event: Event) -> Event {
   if event.action is not :ship(_, _) { return event }
-  shipment = @shipments.value.get(event.id) else return event
+  shipment = @shipments.by_id.get(event.id) else return event
   @departure_of(shipment)
 }
 

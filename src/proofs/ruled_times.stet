@@ -18,12 +18,12 @@ pub proof fn declared_times_are_ignored(
   left_at: Moment,
   received_at: Moment,
 ) {
-  require books.shipments.value.get(transfer) is some(ruled) and ruled.ruling?.times is not none
+  require books.shipments.by_id.get(transfer) is some(ruled) and ruled.ruling?.times is not none
   require other.kinds.value == books.kinds.value,
     other.certificates == books.certificates,
     identical(other.floors.value, books.floors.value)
   require every id: Int {
-    other.shipments.value.get(id) == books.shipments.value.get(id)
+    other.shipments.by_id.get(id) == books.shipments.by_id.get(id)
       .map(each => if id == transfer { redated(each, left_at, received_at) } else { each })
   }
 

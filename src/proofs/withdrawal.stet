@@ -35,7 +35,7 @@ proof fn same_events_in_same_order(
   emptied = events.map(event => ledger.emptied(event, certificate))
   prove every event in emptied { after.has(event) }
   prove every event in ledger.events_in(now) { emptied.has(event) } by {
-    if event.action is :certify(_) and before.certificates.get(event.id) is some(standing) {
+    if event.action is :certify(_) and before.certificates.by_id.get(event.id) is some(standing) {
       prove events.has(standing.event())
     }
   }

@@ -63,7 +63,7 @@ pub fn totals(books: Books, sites: [Int]) -> List<Totals> {
       totals.supported_grams += entry.supported
 
       // Garments with no certified fiber in them aren't claimed as certified.
-      shipment = books.shipments.value[entry.event.id]
+      shipment = books.shipments.by_id[entry.event.id]
       if claimed > 0 { totals.claimed_garments += shipment.claimed().garments }
       totals.supported_garments += shipment.supported_garments(entry.supported)
       prove (charged > shipment.loss) == (books.understated_by(entry) is not none) by {

@@ -22,7 +22,7 @@ pub data Delivery {
 
 // Whether that transfer has a standing shipment from a sewing factory to a buyer.
 spec fn has_delivery(books: Books, transfer: Int) -> Bool {
-  books.shipments.value.get(transfer) is some(shipment)
+  books.shipments.by_id.get(transfer) is some(shipment)
     and books.kinds.value.get(shipment.sender) == some(:sewing)
     and books.kinds.value.get(shipment.receiver) == some(:buyer)
 }
@@ -31,7 +31,7 @@ spec fn has_delivery(books: Books, transfer: Int) -> Bool {
 spec fn is_shown_by(books: Books, entry: Entry, delivery: Delivery) -> Bool {
   event = entry.event
   event.action is :ship(_, _)
-    and books.shipments.value.get(event.id) is some(shipment)
+    and books.shipments.by_id.get(event.id) is some(shipment)
     and (delivery.transfer_id, delivery.at) == (event.id, event.at)
     and (delivery.sender_id, delivery.receiver_id) == (shipment.sender, shipment.receiver)
     and delivery.claimed_garments == books.garments_claimed(entry)
@@ -51,7 +51,7 @@ fn delivery_in(books: Books, entry: Entry) -> Delivery? {
   claim if result is some(delivery) { is_shown_by(books, entry, delivery) }
 
   :ship(claimed_grams, _) = entry.event.action else return none
-  shipment = books.shipments.value[entry.event.id]
+  shipment = books.shipments.by_id[entry.event.id]
   if not is_delivery(books, shipment) { return none }
   Delivery {
     transfer_id: shipment.id,
@@ -67,7 +67,7 @@ fn delivery_in(books: Books, entry: Entry) -> Delivery? {
 
 // Declarations and rulings are refused otherwise.
 spec fn only_deliveries_have_garments(books: Books) -> Bool {
-  every id, shipment in books.shipments.value {
+  every id, shipment in books.shipments.by_id {
     has_delivery(books, id) or shipment.claimed().garments == 0
   }
 }
@@ -261,7 +261,7 @@ proof fn each_delivery_once(books: Books, entries: [Entry], found: [Delivery]) {
   events = ledger.events_in(entries)
   prove every i, entry in entries { books.has(events[i]) and events[i] == entry.event }
   no_delivery_twice(books, entries, found)
-  prove every id, shipment in books.shipments.value {
+  prove every id, shipment in books.shipments.by_id {
     any entry in entries { entry.event.action is :ship(_, _) and entry.event.id == id }
   } by {
     prove books.has(books.departure_of(shipment))

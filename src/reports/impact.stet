@@ -80,7 +80,7 @@ fn losing_support(books: Books, was: [Entry], now: Support) -> List<Affected> {
     proof ledger.each_is_right(now.entries, i)
     (before, after) = (entry.supported, now.grams[i])
     if before == after { continue }
-    shipment = books.shipments.value[entry.event.id]
+    shipment = books.shipments.by_id[entry.event.id]
     affected.push(Affected {
       transfer_id: shipment.id,
       sender_id: shipment.sender,

@@ -74,7 +74,7 @@ spec fn is_explained_in(books: Books, entry: Entry, line: Line) -> Bool {
   floor = books.understated_by(entry)
   shown.floor_id == floor?.id
     and shown.declared_loss_percent
-      == if floor is none { none } else { books.shipments.value.get(entry.event.id)?.loss }
+      == if floor is none { none } else { books.shipments.by_id.get(entry.event.id)?.loss }
 }
 
 fn line_of(books: Books, entry: Entry) -> Line {
@@ -96,7 +96,7 @@ fn line_of(books: Books, entry: Entry) -> Line {
       balance_grams,
     })
     :ship(claimed_grams, loss_percent) => {
-      shipment = books.shipments.value[id]
+      shipment = books.shipments.by_id[id]
       floor = books.higher_floor_of(shipment)
       :shipment(ShipmentLine {
         transfer_id: id,
