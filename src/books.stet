@@ -90,6 +90,7 @@ pub fn Books.events(self) -> List<Event> {
   claim result.all_distinct(event => event.place())
 
   var events = List<Event>()
+  events.reserve(@certificates.by_id.size + 2 * @shipments.by_id.size)
   for _, certificate in @certificates.by_id {
     invariant every event: Event {
       events.has(event) == (@has(event) and event.action is :certify(_) and not _rest.has(event.id))

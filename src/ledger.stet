@@ -181,6 +181,7 @@ pub fn replay(events: [Event]) -> Ledger {
 
   ordered = events.sorted_by(event => event.place())
   var ledger = Ledger {}
+  ledger.entries.reserve(ordered.size)
   for done, event in ordered {
     invariant ledger.entries.size == done
     invariant every i in 0..done { ledger.entries[i].event == ordered[i] }
