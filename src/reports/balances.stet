@@ -54,6 +54,7 @@ pub fn totals(books: Books, sites: [Int]) -> List<Totals> {
     }
 
     edit totals = by_site.get(entry.event.site) else continue
+    spec before = totals
     totals.balance_grams = entry.balance
     totals.received_grams += entry.added
 
@@ -73,7 +74,10 @@ pub fn totals(books: Books, sites: [Int]) -> List<Totals> {
       if charged > shipment.loss { totals.understated_shipments += 1 }
     }
 
-    prove are_totals(books, totals, so_far) by { ledger.each_is_right(whole.entries, done) }
+    prove are_totals(books, totals, so_far) by {
+      ledger.each_is_right(whole.entries, done)
+      own_totals_grow(books, before, totals, whole.entries[..done], entry)
+    }
   }
 
   by_site.values()
@@ -82,4 +86,18 @@ pub fn totals(books: Books, sites: [Int]) -> List<Totals> {
 proof fn others_totals_stay(books: Books, totals: Totals, entries: [Entry], entry: Entry) {
   require are_totals(books, totals, entries), totals.site_id != entry.event.site
   claim are_totals(books, totals, entries + [entry])
+}
+
+proof fn own_totals_grow(books: Books, was: Totals, now: Totals, entries: [Entry], entry: Entry) {
+  require are_totals(books, was, entries), was.site_id == entry.event.site == now.site_id
+  require now.balance_grams == was.balance_grams + entry.added - entry.drawn,
+    now.received_grams == was.received_grams + entry.added,
+    now.lost_grams == was.lost_grams + entry.drawn - entry.supported,
+    now.claimed_grams == was.claimed_grams + ledger.grams_claimed(entry),
+    now.supported_grams == was.supported_grams + entry.supported,
+    now.claimed_garments == was.claimed_garments + books.garments_claimed(entry),
+    now.supported_garments == was.supported_garments + books.garments_supported(entry),
+    now.understated_shipments
+      == was.understated_shipments + if books.understated_by(entry) is none { 0 } else { 1 }
+  claim are_totals(books, now, entries + [entry])
 }
