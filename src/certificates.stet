@@ -6,12 +6,12 @@ import sql { Row }
 import unicode
 import server/db { Page, Tx }
 import server/http { Created }
-import server/row
 import server/row_ids { Id }
 import server/verbs { Verbs }
 import ./access { Auditor, Certificates, Login, Viewer }
-import ./fields { Name, Paging, Reason, SentTime, Weight }
+import ./fields { Explanation, Name, Paging, SentTime, Weight }
 import ./sites
+import ./withdrawals
 
 pub fn add_routes(edit router: http.Router<Login>) {
   router.change("POST /certificates", add_certificate)
@@ -86,23 +86,7 @@ fn list_certificates(viewer: Viewer, edit tx: Tx, paging: Paging) -> Page<Certif
   tx.page<Certificate>(access.visible_certificates(viewer), "id", paging.page())
 }
 
-data Withdrawal is Json { reason: Reason }
-
-fn withdraw_certificate(
-  auditor: Auditor,
-  edit tx: Tx,
-  id: Int,
-  withdrawal: Withdrawal,
-) -> Certificate {
+fn withdraw_certificate(auditor: Auditor, edit tx: Tx, id: Int, why: Explanation) -> Certificate {
   certificates = access.all_certificates(auditor)
-  if error.found(tx.find<Certificate>(certificates, id)).withdrawn_at is not none {
-    fail error.conflict("That certificate is already withdrawn.", code: "already_withdrawn")
-  }
-
-  row.required(tx.execute_one<Certificate>("""
-    update {certificates}
-    set withdrawn_by = {auditor.account}, withdrawn_at = now(),
-      withdrawal_reason = {withdrawal.reason}
-    where id = {id} returning *
-    """))
+  withdrawals.withdraw(auditor, edit tx, certificates, id, why.reason, "certificate")
 }

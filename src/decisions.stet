@@ -8,7 +8,7 @@ import server/verbs { Verbs }
 import ./access { Auditor, Login }
 import ./counting { Garments, Times }
 import ./fiber { Grams }
-import ./fields { Reason, SentTime }
+import ./fields { Explanation, Reason, SentTime }
 import ./transfers { Declaration, Ruling, Transfer }
 
 pub fn add_routes(edit router: http.Router<Login>) {
@@ -116,15 +116,13 @@ fn add_ruling(auditor: Auditor, edit tx: Tx, id: Int, new: NewRuling) -> Created
   Created(transfers.find(edit tx, access.as_viewer(auditor), id))
 }
 
-data Voiding is Json { reason: Reason }
-
 // The site can then declare again. A ruling on the void declaration no longer applies.
-fn void_declaration(auditor: Auditor, edit tx: Tx, id: Int, voiding: Voiding) -> Transfer {
+fn void_declaration(auditor: Auditor, edit tx: Tx, id: Int, why: Explanation) -> Transfer {
   declarations = access.all_declarations(auditor)
   transfer_id = error.found(tx.one<Int>("select transfer_id from {declarations} where id = {id}"))
   voided = tx.execute_and_count("""
     update {declarations}
-    set voided_by = {auditor.account}, voided_at = now(), void_reason = {voiding.reason}
+    set voided_by = {auditor.account}, voided_at = now(), void_reason = {why.reason}
     where id = {id} and voided_at is null
     """)
   if voided == 0 {

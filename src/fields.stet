@@ -1,6 +1,6 @@
 // Fields that several kinds of request share.
 import error
-import json
+import json { Json }
 import unicode
 import server/owned
 import ./fiber { Grams }
@@ -15,6 +15,9 @@ type Prose = Text
 
 // Postgres can't save a null character, and its refusal names no field.
 pub type Reason = Prose where not it.contains("\u{0}"), "can't have a null character"
+
+// The body of a withdrawal or a voiding.
+pub data Explanation is Json { reason: Reason }
 
 pub type Weight = Grams where it >= 1
 

@@ -4,13 +4,13 @@ import json { Json }
 import sql { Row }
 import server/db { Page, Tx }
 import server/http { Created }
-import server/row
 import server/row_ids { Id }
 import server/verbs { Verbs }
 import ./access { Auditor, Login, LossFloors, Viewer }
 import ./fiber { LossPercent }
-import ./fields { Paging, Reason, SentTime }
+import ./fields { Explanation, Paging, Reason, SentTime }
 import ./sites { Kind }
+import ./withdrawals
 
 pub fn add_routes(edit router: http.Router<Login>) {
   router.change("POST /loss-floors", add_floor)
@@ -117,18 +117,6 @@ fn list_floors(viewer: Viewer, edit tx: Tx, paging: Paging) -> Page<LossFloor> {
   tx.page<LossFloor>(access.visible_floors(viewer), "id", paging.page())
 }
 
-data Withdrawal is Json { reason: Reason }
-
-fn withdraw_floor(auditor: Auditor, edit tx: Tx, id: Int, withdrawal: Withdrawal) -> LossFloor {
-  floors = access.all_floors(auditor)
-  if error.found(tx.find<LossFloor>(floors, id)).withdrawn_at is not none {
-    fail error.conflict("That floor is already withdrawn.", code: "already_withdrawn")
-  }
-
-  row.required(tx.execute_one<LossFloor>("""
-    update {floors}
-    set withdrawn_by = {auditor.account}, withdrawn_at = now(),
-      withdrawal_reason = {withdrawal.reason}
-    where id = {id} returning *
-    """))
+fn withdraw_floor(auditor: Auditor, edit tx: Tx, id: Int, why: Explanation) -> LossFloor {
+  withdrawals.withdraw(auditor, edit tx, access.all_floors(auditor), id, why.reason, "floor")
 }
