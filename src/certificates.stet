@@ -49,9 +49,9 @@ fn letters_and_digits(number: Str) -> Text {
   kept
 }
 
-// The index knows only ASCII's letters. An early version saved numbers that have others, so what
-// the index finds is compared again.
-fn is_standing(auditor: Auditor, edit tx: Tx, number: Number) -> Bool {
+// Whether a certificate that isn't withdrawn has that number. The index that finds them knows only
+// ASCII's letters. An early version saved numbers that have others, so they're compared again.
+fn is_number_taken(auditor: Auditor, edit tx: Tx, number: Number) -> Bool {
   key = letters_and_digits(number)
   alike = tx.all<Text>("""
     select number from {access.all_certificates(auditor)}
@@ -73,7 +73,13 @@ fn add_certificate(auditor: Auditor, edit tx: Tx, new: NewCertificate) -> Create
     fail fields.invalid("site_id", "can't be a buyer")
   }
 
-  if is_standing(auditor, edit tx, new.number) { fail already_recorded() }
+  // Three things refuse a number that's taken, and each has a case that the others miss.
+  // - This look compares all of a saved number's letters and digits, even those outside ASCII.
+  // - `on conflict` answers for the older unique index on `lower(number)`, which would otherwise
+  //   reject the insert. It meets a number that's being recorded at the same time, and a saved one
+  //   that the database's locale lowers to ASCII.
+  // - The rule `certificate_number_is_new` holds writers that don't look, such as psql.
+  if is_number_taken(auditor, edit tx, new.number) { fail already_recorded() }
   added = tx.execute_one<Certificate>("""
     insert into {access.all_certificates(auditor)} (number, site_id, grams, available_at, recorded_by)
     values ({new.number}, {new.site_id}, {new.grams}, {available_at}, {auditor.account})
