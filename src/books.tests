@@ -84,11 +84,11 @@ fn books_and_model(
       id,
       sender: move.from,
       receiver: move.to,
-      left_at: model.at(move.time),
+      declared_departure: model.at(move.time),
       sent: quantity(move.sent),
       loss: move.loss.percent,
       receipt: move.received.map(((time, amount)) => Receipt {
-        at: model.at(time),
+        declared_arrival: model.at(time),
         quantity: quantity(amount),
       }),
       ruling: move.ruling().map(ruling),

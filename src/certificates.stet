@@ -68,7 +68,7 @@ fn already_recorded() -> error.Error {
 data NewCertificate is Json { number: Number, site_id: Int, grams: Weight, available_at: SentTime }
 
 fn add_certificate(auditor: Auditor, edit tx: Tx, new: NewCertificate) -> Created<Certificate> {
-  available_at = new.available_at.past("available_at")
+  available_at = new.available_at.checked_as_past("available_at")
   if sites.named_by(edit tx, "site_id", new.site_id).kind == :buyer {
     fail fields.invalid("site_id", "can't be a buyer")
   }

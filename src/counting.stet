@@ -10,7 +10,7 @@ pub type Garments = Int where 0 <= it <= 10_000_000
 pub data Quantity { certified_grams: Grams, garments: Garments }
 pub Quantity is Json
 
-pub data Receipt { at: Moment, quantity: Quantity }
+pub data Receipt { declared_arrival: Moment, quantity: Quantity }
 
 // When goods left, and when they arrived.
 pub data Times { shipped_at: Moment, received_at: Moment } where shipped_at <= received_at
@@ -22,7 +22,7 @@ pub data Shipment {
   id: Int,  // its transfer's
   sender: Int,
   receiver: Int,
-  left_at: Moment,
+  declared_departure: Moment,  // `shipped_at()` is when the goods are taken to have left.
   sent: Quantity,
   loss: LossPercent,  // as declared
   receipt: Receipt? = none,
@@ -99,8 +99,11 @@ const instant_arrival_turn: u8 = 2
 // can use fiber too soon.
 fn Shipment.times(self) -> Times? {
   if @ruling?.times is some(ruled) { return ruled }
-  received_at = (try @receipt).at
-  Times { shipped_at: min(@left_at, received_at), received_at: max(@left_at, received_at) }
+  received_at = (try @receipt).declared_arrival
+  Times {
+    shipped_at: min(@declared_departure, received_at),
+    received_at: max(@declared_departure, received_at),
+  }
 }
 
 pub fn Shipment.shipped_at(self) -> Moment {
@@ -108,12 +111,12 @@ pub fn Shipment.shipped_at(self) -> Moment {
     == if @ruling?.times is some(ruled) {
       ruled.shipped_at
     } else if @receipt is some(receipt) {
-      min(@left_at, receipt.at)
+      min(@declared_departure, receipt.declared_arrival)
     } else {
-      @left_at
+      @declared_departure
     }
 
-  @times()?.shipped_at else @left_at
+  @times()?.shipped_at else @declared_departure
 }
 
 // The floor that applies, if it's above the declared loss. The shipment is then understated.
@@ -150,7 +153,8 @@ pub fn Shipment.arrival(self) -> Event? {
     event.site == @receiver
       and event.id == @id
       and event.action == :receive(counted.certified_grams)
-      and event.at == (@ruling?.times?.received_at else max(receipt.at, @left_at))
+      and event.at
+        == (@ruling?.times?.received_at else max(receipt.declared_arrival, @declared_departure))
   }
 
   // Goods never arrive before they leave.

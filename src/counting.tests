@@ -5,8 +5,16 @@ fn quantity(certified_grams: Grams, garments: Garments = 0) -> Quantity {
 }
 
 fn confirmed(id: Int, sender: Int, receiver: Int, left: Int, arrived: Int) -> Shipment {
-  receipt = Receipt { at: at(arrived), quantity: quantity(100) }
-  Shipment { id, sender, receiver, left_at: at(left), sent: quantity(100), loss: 0, receipt }
+  receipt = Receipt { declared_arrival: at(arrived), quantity: quantity(100) }
+  Shipment {
+    id,
+    sender,
+    receiver,
+    declared_departure: at(left),
+    sent: quantity(100),
+    loss: 0,
+    receipt,
+  }
 }
 
 // What each shipment is supported for, by id, when site 1 has a certificate for 100 g on day 1.
@@ -20,7 +28,7 @@ fn support(shipments: [Shipment]) -> List<Int> {
 }
 
 test "the smaller of each figure counts, until there's a ruling" {
-  receipt = Receipt { at: at(2), quantity: quantity(800, 12) }
+  receipt = Receipt { declared_arrival: at(2), quantity: quantity(800, 12) }
   disputed = Shipment { ..confirmed(1, 1, 2, 1, 2), sent: quantity(1000, 10), receipt }
   expect disputed.counted() == quantity(800, 10) and disputed.claimed() == quantity(1000, 10)
 
@@ -77,9 +85,17 @@ test "garments are supported in whole numbers, and no more than count" {
   expect shirts.supported_garments(99) == 0
   expect Shipment { ..shirts, sent: quantity(0, 10) }.supported_garments(0) == 0
 
-  fewer = Shipment { ..shirts, receipt: Receipt { at: at(2), quantity: quantity(1000, 8) } }
+  fewer = Shipment {
+    ..shirts,
+    receipt: Receipt { declared_arrival: at(2), quantity: quantity(1000, 8) },
+  }
+
   expect fewer.supported_garments(1000) == 8 and fewer.supported_garments(500) == 5
 
-  weaker = Shipment { ..shirts, receipt: Receipt { at: at(2), quantity: quantity(600, 10) } }
+  weaker = Shipment {
+    ..shirts,
+    receipt: Receipt { declared_arrival: at(2), quantity: quantity(600, 10) },
+  }
+
   expect weaker.supported_garments(1000) == 6
 }

@@ -77,7 +77,7 @@ fn given(sent: json.RawJson?) -> json.RawJson? {
 fn needed_time(field: Str, sent: json.RawJson?, why_needed: Literal) -> Moment {
   value = given(sent) else fail fields.invalid(field, why_needed)
   time = value.decode<SentTime>() catch _ { fail fields.invalid(field, "must be an RFC 3339 time") }
-  time.past(field)
+  time.checked_as_past(field)
 }
 
 // A later ruling replaces an earlier one, which stays on record.

@@ -51,7 +51,7 @@ data NewShipment is Json {
 }
 
 fn declare_shipment(declarer: Declarer, edit tx: Tx, new: NewShipment) -> Created<Transfer> {
-  happened_at = new.shipped_at.past("shipped_at")
+  happened_at = new.shipped_at.checked_as_past("shipped_at")
   (sender, receiver) = own_and_other_site(edit tx, declarer, "receiver_id", new.receiver_id)
   if sender.kind == :buyer {
     fail error.forbidden("A buyer is the end of the chain, and can't ship.")
@@ -82,7 +82,7 @@ data NewReceipt is Json {
 }
 
 fn declare_receipt(declarer: Declarer, edit tx: Tx, new: NewReceipt) -> Created<Transfer> {
-  happened_at = new.received_at.past("received_at")
+  happened_at = new.received_at.checked_as_past("received_at")
   (receiver, sender) = own_and_other_site(edit tx, declarer, "sender_id", new.sender_id)
   if sender.kind == :buyer { fail fields.invalid("sender_id", "can't be a buyer") }
 

@@ -61,7 +61,8 @@ fn SentTime.is_finer_than_microsecond(self) -> Bool {
   digits.bytes.find_last_where(digit => digit != '0') is some(last) and last >= 6
 }
 
-pub fn SentTime.writable(self, field: Str) -> Moment {
+// Refuses a time that couldn't be saved exactly, or shown again.
+pub fn SentTime.checked(self, field: Str) -> Moment {
   if @moment < earliest_time { fail invalid(field, "can't be before the year 0") }
   if @moment >= end_of_time { fail invalid(field, "can't be after the year 9999") }
   if @is_finer_than_microsecond() { fail invalid(field, "can't be finer than a microsecond") }
@@ -69,7 +70,7 @@ pub fn SentTime.writable(self, field: Str) -> Moment {
 }
 
 // The books record what has happened, and not what's planned.
-pub fn SentTime.past(self, field: Str) -> Moment {
+pub fn SentTime.checked_as_past(self, field: Str) -> Moment {
   if @moment > Clock.now() + clock_skew { fail invalid(field, "can't be in the future") }
-  @writable(field)
+  @checked(field)
 }

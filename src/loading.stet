@@ -208,7 +208,7 @@ fn ShipmentColumns.read(self, id: Int) -> Shipment? {
     id,
     sender: try @sender_id,
     receiver: try @receiver_id,
-    left_at: try @sent_at,
+    declared_departure: try @sent_at,
     sent: Quantity {
       certified_grams: fiber.certified_grams(try @sent_grams, try @sent_percent),
       garments: try @sent_garments,
@@ -222,7 +222,7 @@ fn ShipmentColumns.read(self, id: Int) -> Shipment? {
 fn ShipmentColumns.receipt(self) -> Receipt? {
   certified_grams = fiber.certified_grams(try @received_grams, try @received_percent)
   Receipt {
-    at: try @received_at,
+    declared_arrival: try @received_at,
     quantity: Quantity { certified_grams, garments: try @received_garments },
   }
 }

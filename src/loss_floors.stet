@@ -103,9 +103,9 @@ fn NewFloor.period(self) -> (Moment?, Moment?) {
   }
 
   start = @starts_at else fail fields.invalid("starts_at", "is needed for a kind or a site")
-  starts_at = start.writable("starts_at")
+  starts_at = start.checked("starts_at")
   end = @ends_at else return (starts_at, none)
-  ends_at = end.writable("ends_at")
+  ends_at = end.checked("ends_at")
   if ends_at <= starts_at {
     fail fields.invalid("ends_at", "must be later than starts_at")
   }

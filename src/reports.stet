@@ -93,13 +93,13 @@ fn list_deliveries(
   })
 }
 
-data Reference is Row { id: Int, reference: Text }
+data ReferenceRow is Row { id: Int, reference: Text }
 
 // Large books have no room for every reference. A transfer never changes, so a page's can be read
 // after the books, and its `next` needn't cover them.
 fn with_references(viewer: Viewer, listings: [Listing]) -> List<DeliveryRow> {
   ids = listings.map(each => each.transfer_id)
-  found = db.all<Reference>(
+  found = db.all<ReferenceRow>(
     "select id, reference from {access.visible_transfers(viewer)} where id = any({ids})"
   )
   references = Map.of(found, each => (each.id, each.reference))

@@ -2,11 +2,15 @@
 part of books
 
 // The same shipment, as if its sender and its receiver had declared those times.
-spec fn redated(shipment: Shipment, left_at: Moment, received_at: Moment) -> Shipment {
+spec fn redated(
+  shipment: Shipment,
+  declared_departure: Moment,
+  declared_arrival: Moment,
+) -> Shipment {
   Shipment {
     ..shipment,
-    left_at,
-    receipt: shipment.receipt.map(receipt => counting.Receipt { ..receipt, at: received_at }),
+    declared_departure,
+    receipt: shipment.receipt.map(receipt => counting.Receipt { ..receipt, declared_arrival }),
   }
 }
 
@@ -15,16 +19,19 @@ pub proof fn declared_times_are_ignored(
   books: Books,
   other: Books,
   transfer: Int,
-  left_at: Moment,
-  received_at: Moment,
+  declared_departure: Moment,
+  declared_arrival: Moment,
 ) {
   require books.shipments.by_id.get(transfer) is some(ruled) and ruled.ruling?.times is not none
   require other.kinds.value == books.kinds.value,
     other.certificates == books.certificates,
     identical(other.floors.value, books.floors.value)
   require every id: Int {
-    other.shipments.by_id.get(id) == books.shipments.by_id.get(id)
-      .map(each => if id == transfer { redated(each, left_at, received_at) } else { each })
+    other.shipments.by_id.get(id) == books.shipments.by_id.get(id).map(each => if id == transfer {
+      redated(each, declared_departure, declared_arrival)
+    } else {
+      each
+    })
   }
 
   require books.ledger() returns _, other.ledger() returns _
