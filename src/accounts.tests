@@ -1,7 +1,7 @@
 import keys
 import tasks
 import server/scenarios { Reply, TestClient, wait }
-import ./scenes { Goods, auditor, with_server }
+import ./scenes { Goods, auditor, on, with_server }
 
 with scenarios
 with Keys, keys.KeyChecks = scenes.test_keys()
@@ -72,7 +72,7 @@ const writes: List<(Text, Text, Text)> = [
   (
     "POST",
     "/certificates",
-    `{"number":"B","site_id":1,"grams":1,"available_at":"2027-02-01T00:00:00Z"}`,
+    `{"number":"B","site_id":1,"grams":1,"available_at":"2026-02-01T00:00:00Z"}`,
   ),
   ("POST", "/certificates/1/withdrawal", `{"reason":"Forged"}`),
   ("POST", "/transfers/1/rulings", `{"certified_grams":1,"reason":"Weighed"}`),
@@ -82,12 +82,12 @@ const writes: List<(Text, Text, Text)> = [
   (
     "POST",
     "/shipments",
-    `{"receiver_id":2,"reference":"B","shipped_at":"2027-02-01T00:00:00Z","grams":1,"certified_percent":5,"loss_percent":0}`,
+    `{"receiver_id":2,"reference":"B","shipped_at":"2026-02-01T00:00:00Z","grams":1,"certified_percent":5,"loss_percent":0}`,
   ),
   (
     "POST",
     "/receipts",
-    `{"sender_id":2,"reference":"B","received_at":"2027-02-01T00:00:00Z","grams":1,"certified_percent":5}`,
+    `{"sender_id":2,"reference":"B","received_at":"2026-02-01T00:00:00Z","grams":1,"certified_percent":5}`,
   ),
 ]
 
@@ -96,9 +96,9 @@ test "no write is saved once its token has been revoked or replaced" {
   method_that_ends_it = each("DELETE", "POST")
   with_server(() => {
     (spinner, mill) = (scenes.add_party("Spinner", "spinner"), scenes.add_party("Mill", "mill"))
-    _ = scenes.certify("A", spinner.id, 1000, 1)
-    _ = spinner.ship(mill, "A", Goods { day: 2, grams: 1000 })
-    _ = mill.receive(spinner, "A", Goods { day: 3, grams: 900 })
+    _ = scenes.certify("A", spinner.id, 1000, on("02-01"))
+    _ = spinner.ship(mill, "A", Goods { at: on("02-02"), grams: 1000 })
+    _ = mill.receive(spinner, "A", Goods { at: on("02-03"), grams: 900 })
     declarer = scenes.add_account("ann", spinner.id)
     staff = auditor().post("/accounts", `{"name":"eve","role":"auditor"}`).int_at("id")
 

@@ -1,13 +1,13 @@
 import keys
 import tasks
 import server/scenarios
-import ./scenes { Goods, Party, add_party, auditor, day, faulty_field, rule, with_server }
+import ./scenes { Goods, Party, add_party, auditor, faulty_field, on, rule, with_server }
 
 with scenarios
 with Keys, keys.KeyChecks = scenes.test_keys()
 
-const sent = Goods { day: 2, grams: 1000, garments: 10 }
-const received = Goods { day: 3, grams: 800, garments: 8 }
+const sent = Goods { at: on("02-02"), grams: 1000, garments: 10 }
+const received = Goods { at: on("02-03"), grams: 800, garments: 8 }
 
 data Dispute { id: Int, sewing: Party, brand: Party }
 
@@ -52,12 +52,12 @@ fn rule_with_bad_time(id: Int, grams: Int, garments: Int) -> scenarios.Reply {
 test "a ruling is checked for a dispute, then for its grams, its garments and its times" {
   with_server(() => {
     (factory, buyer) = (add_party("Factory", "sewing"), add_party("Buyer", "buyer"))
-    shirts = Goods { day: day("01-10"), grams: 1000, garments: 100 }
+    shirts = Goods { at: on("01-10"), grams: 1000, garments: 100 }
     id = factory.ship(buyer, "A", shirts).int_at("id")
     early = rule_with_bad_time(id, 1, 1)
     expect early.status() == 409 and early.text_at("code") == "not_disputed"
 
-    _ = buyer.receive(factory, "A", Goods { day: day("01-11"), grams: 900, garments: 90 })
+    _ = buyer.receive(factory, "A", Goods { at: on("01-11"), grams: 900, garments: 90 })
     expect faulty_field(rule_with_bad_time(id, 1001, 101)) == "certified_grams"
     expect faulty_field(rule_with_bad_time(id, 1000, 101)) == "garments"
     expect faulty_field(rule_with_bad_time(id, 1000, 100)) == "shipped_at"

@@ -2,12 +2,12 @@ import keys
 import sql
 import tasks
 import server/scenarios
-import ./scenes { Goods, add_party, auditor, with_server }
+import ./scenes { Goods, add_party, auditor, on, with_server }
 
 with scenarios
 with Keys, keys.KeyChecks = scenes.test_keys()
 
-const yarn = Goods { day: 2, grams: 1000, percent: 60 }
+const yarn = Goods { at: on("02-02"), grams: 1000, percent: 60 }
 
 test "either side may declare first, and each declares once" {
   with_server(() => {
@@ -41,12 +41,12 @@ test "declarations that make no sense are refused" {
     expect sewing.receive(brand, "A", yarn).text_at("field") == "sender_id"
     expect brand.ship(sewing, "A", yarn).status() == 403
 
-    good = `{"receiver_id":2,"reference":"A","shipped_at":"2027-02-01T00:00:00Z","grams":10,`
+    good = `{"receiver_id":2,"reference":"A","shipped_at":"2026-02-01T00:00:00Z","grams":10,`
       + `"certified_percent":50,"loss_percent":5}`
     for (from, to, field) in [
       (`id":2`, `id":99`, "receiver_id"),
-      ("2027", "2028", "shipped_at"),
-      ("2027-02-01T00:00:00Z", "0000-01-01T00:00:00+00:01", "shipped_at"),
+      ("2026", "2028", "shipped_at"),
+      ("2026-02-01T00:00:00Z", "0000-01-01T00:00:00+00:01", "shipped_at"),
       (":50", ":100.01", "certified_percent"),
       (":50", ":50.001", "certified_percent"),
       (":5}", ":100}", "loss_percent"),
@@ -55,16 +55,16 @@ test "declarations that make no sense are refused" {
       expect mill.client.post("/shipments", good.replace(from, to)).text_at("field") == field
     }
 
-    uncounted = `{"sender_id":2,"reference":"A","received_at":"2027-02-01T00:00:00Z","grams":1,"certified_percent":5}`
+    uncounted = `{"sender_id":2,"reference":"A","received_at":"2026-02-01T00:00:00Z","grams":1,"certified_percent":5}`
     expect brand.client.post("/receipts", uncounted).text_at("field") == "garments"
-    expect brand.client.post("/receipts", uncounted.replace("2027", "2028")).text_at("field")
+    expect brand.client.post("/receipts", uncounted.replace("2026", "2028")).text_at("field")
       == "received_at"
 
     expect auditor().post("/shipments", good).status() == 403
     expect auditor().get("/transfers").int_at("items.size") == 0
     expect mill.client.post("/shipments", good).status() == 201
 
-    earliest = good.replace("2027-02", "0000-01").replace(`"A"`, `"B"`)
+    earliest = good.replace("2026-02", "0000-01").replace(`"A"`, `"B"`)
     expect mill.client.post("/shipments", earliest).text_at("shipment.happened_at")
       == "0000-01-01T00:00:00.000Z"
   })
@@ -154,8 +154,8 @@ fn is_listed_as_unseen(code: Int) -> Bool {
 
 test "of every character, a reference is refused for just those that can't be seen" {
   set_time_limit(5m)
-  shipment = `,"receiver_id":2,"shipped_at":"2027-02-01T00:00:00Z","loss_percent":0}`
-  receipt = `,"sender_id":1,"received_at":"2027-02-01T00:00:00Z"}`
+  shipment = `,"receiver_id":2,"shipped_at":"2026-02-01T00:00:00Z","loss_percent":0}`
+  receipt = `,"sender_id":1,"received_at":"2026-02-01T00:00:00Z"}`
   for code in 0..=0x10ffff {
     reference = json.quote("A{Char.of(u32(code)) else continue}7")
     start = `{"grams":1,"certified_percent":1,"reference":` + reference

@@ -1,7 +1,7 @@
 // Each of these fields is in several kinds of request.
 import keys
 import server/scenarios
-import ./scenes { Goods, add_party, auditor, column, day, faulty_field, with_server }
+import ./scenes { Goods, add_party, auditor, column, faulty_field, on, with_server }
 
 with scenarios
 with Keys, keys.KeyChecks = scenes.test_keys()
@@ -11,7 +11,7 @@ with Keys, keys.KeyChecks = scenes.test_keys()
 test "a certificate that's under a microsecond late can't support a shipment" {
   with_server(() => {
     (mill, sewing) = (add_party("Mill", "mill"), add_party("Sewing", "sewing"))
-    _ = mill.ship(sewing, "A", Goods { day: day("01-10"), grams: 1000 })
+    _ = mill.ship(sewing, "A", Goods { at: on("01-10"), grams: 1000 })
 
     body =
       `{"number":"TC-1","site_id":1,"grams":1000,"available_at":"2026-01-10T00:00:00.0000009Z"}`
@@ -57,8 +57,8 @@ test "each time is saved exactly as it was sent, or else refused" (
   (second, zone) = if has_offset { ("05:30:00", "+05:30") } else { ("00:00:00", "Z") }
   with_server(() => {
     (mill, sewing) = (add_party("Mill", "mill"), add_party("Sewing", "sewing"))
-    _ = mill.ship(sewing, "A", Goods { day: day("01-20"), grams: 1000 })
-    _ = sewing.receive(mill, "A", Goods { day: day("01-05"), grams: 1000 })
+    _ = mill.ship(sewing, "A", Goods { at: on("01-20"), grams: 1000 })
+    _ = sewing.receive(mill, "A", Goods { at: on("01-05"), grams: 1000 })
 
     for field in TimeField.all {
       client = if field is :shipment | :receipt { mill.client } else { auditor() }
@@ -67,7 +67,7 @@ test "each time is saved exactly as it was sent, or else refused" (
       expect faulty_field(finer) == field.name
 
       saved = client.post(field.path, body.replace("FRACTION", exact))
-      expect saved.text_at(field.saved_as) == "{scenes.on("01-10") + 1us * micros}"
+      expect saved.text_at(field.saved_as) == "{on("01-10") + 1us * micros}"
     }
   })
 }
@@ -91,9 +91,9 @@ test "a name with a null character is refused, though no field is named" {
 test "a reason with a null character is refused by name, and one with a line break is not" {
   with_server(() => {
     (mill, sewing) = (add_party("Mill", "mill"), add_party("Sewing", "sewing"))
-    _ = scenes.certify("TC-1", mill.id, 1000, 1)
-    _ = mill.ship(sewing, "A", Goods { day: 2, grams: 1000 })
-    _ = sewing.receive(mill, "A", Goods { day: 3, grams: 900 })
+    _ = scenes.certify("TC-1", mill.id, 1000, on("02-01"))
+    _ = mill.ship(sewing, "A", Goods { at: on("02-02"), grams: 1000 })
+    _ = sewing.receive(mill, "A", Goods { at: on("02-03"), grams: 900 })
 
     for (path, others, status) in [
       ("/certificates/1/withdrawal", "", 200),

@@ -9,7 +9,9 @@ import ./model {
 }
 import ./reports/deliveries { Delivery }
 import ./reports/impact { Affected }
-import ./scenes { Goods, Party, add_party, auditor, with_server }
+import ./scenes {
+  Goods, Party, add_party, auditor, certify, rule, void, with_server, withdraw, withdraw_floor,
+}
 import ./sites { Kind }
 
 with scenarios
@@ -70,8 +72,7 @@ fn Lot.garments(self, figures: Figures) -> Small {
 
 fn Lot.goods(self, figures: Figures) -> Goods {
   Goods {
-    day: 1,
-    time_of_day: model.time_of_day(figures.time),
+    at: model.at(figures.time),
     grams: figures.weight,
     percent: figures.blend.percent,
     garments: @garments(figures),
@@ -232,7 +233,7 @@ fn Told.play(edit self, action: Action) {
   match action {
     :certify(is_at_mill, time, grams) => {
       site = site_of(is_at_mill)
-      reply = scenes.certify("TC-{@supplies.size}", site, grams, 1, model.time_of_day(time))
+      reply = scenes.certify("TC-{@supplies.size}", site, grams, model.at(time))
       @supplies[reply.int_at("id")] = Supply { site, time, grams, is_withdrawn: false }
     }
     :withdraw(which) => if @supplies.keys().get(which % 8) is some(id) {

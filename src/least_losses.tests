@@ -4,7 +4,7 @@ import keys
 import server/scenarios
 import ./fiber { LossPercent }
 import ./scenes {
-  Goods, Party, add_party, auditor, certify, column, day, faulty_field, floor_for_kind,
+  Goods, Party, add_party, auditor, certify, column, faulty_field, floor_for_kind,
   floor_for_shipment, floor_for_site, listed_floors, on, rule, with_server, withdraw_floor,
 }
 
@@ -19,14 +19,14 @@ fn deliver(from: Party, to: Party, reference: Str, goods: Goods, loss: LossPerce
   expect to.receive(from, reference, next_day(goods)).text_at("status") == "confirmed"
 }
 
-fn next_day(goods: Goods) -> Goods { Goods { ..goods, day: goods.day + 1 } }
+fn next_day(goods: Goods) -> Goods { Goods { ..goods, at: goods.at + 24h } }
 
-fn tonne(date: Str) -> Goods { Goods { day: day(date), grams: 1_000_000 } }
+fn tonne(date: Str) -> Goods { Goods { at: on(date), grams: 1_000_000 } }
 
 fn lossless_chain() -> Chain {
   (spinner, mill) = (add_party("Spinner", "spinner"), add_party("Mill", "mill"))
   (sewing, buyer) = (add_party("Sewing", "sewing"), add_party("Buyer", "buyer"))
-  _ = certify("TC-1", spinner.id, 1_000_000, day("01-01"))
+  _ = certify("TC-1", spinner.id, 1_000_000, on("01-01"))
   deliver(spinner, mill, "A", tonne("01-10"))
   deliver(mill, sewing, "B", tonne("01-20"))
   deliver(sewing, buyer, "C", Goods { ..tonne("02-01"), garments: 5000 })
@@ -114,13 +114,13 @@ fn Chain.floor_for_a_shipment(self) -> Int {
 
 fn add_spinner(name: Str) -> Party {
   spinner = add_party(name, "spinner")
-  expect certify(name, spinner.id, 1000, day("01-01")).status() == 201
+  expect certify(name, spinner.id, 1000, on("01-01")).status() == 201
   spinner
 }
 
 fn Chain.losses_that_meet_the_floor(self, second: Party) {
-  deliver(second, @mill, "D", Goods { day: day("02-03"), grams: 400 }, loss: 20)
-  deliver(second, @mill, "E", Goods { day: day("02-04"), grams: 400 }, loss: 15)
+  deliver(second, @mill, "D", Goods { at: on("02-03"), grams: 400 }, loss: 20)
+  deliver(second, @mill, "E", Goods { at: on("02-04"), grams: 400 }, loss: 15)
   expect line(second, 1).ends_with(`"balance_grams":500,"loss_percent":20.00}`)
   expect line(second, 2).ends_with(`"balance_grams":29,"loss_percent":15.00}`)
   expect second.client.get("/balances").int_at("items.0.understated_shipments") == 0
@@ -128,8 +128,8 @@ fn Chain.losses_that_meet_the_floor(self, second: Party) {
 
 fn Chain.floors_follow_the_time_of_leaving(self, third: Party) {
   expect floor_for_kind("spinner", 25, on("03-05") + 1us).status() == 201
-  _ = third.ship(@mill, "F", Goods { day: day("03-06"), grams: 600 })
-  f = @mill.receive(third, "F", Goods { day: day("02-20"), grams: 600 }).int_at("id")
+  _ = third.ship(@mill, "F", Goods { at: on("03-06"), grams: 600 })
+  f = @mill.receive(third, "F", Goods { at: on("02-20"), grams: 600 }).int_at("id")
   expect line(third, 1).contains(`"balance_grams":294,"loss_percent":15.00,`)
 
   for (grams, later, expected) in [

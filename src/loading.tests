@@ -2,19 +2,17 @@
 // these scenes the two sides and the auditor all give different ones.
 import keys
 import server/scenarios
-import ./scenes {
-  Goods, Party, add_party, auditor, certify, column, day, february, on, rule, with_server,
-}
+import ./scenes { Goods, Party, add_party, auditor, certify, column, on, rule, with_server }
 
 with scenarios
 with Keys, keys.KeyChecks = scenes.test_keys()
 
-const shirts = Goods { day: 2, grams: 1000, percent: 80, garments: 100 }
+const shirts = Goods { at: on("02-02"), grams: 1000, percent: 80, garments: 100 }
 
 // A sewing factory that has plenty of fiber, and its buyer.
 fn stocked_factory() -> (Party, Party) {
   (sewing, brand) = (add_party("Sewing", "sewing"), add_party("Brand", "buyer"))
-  expect certify("TC-1", sewing.id, 10_000, 1).status() == 201
+  expect certify("TC-1", sewing.id, 10_000, on("02-01")).status() == 201
   (sewing, brand)
 }
 
@@ -88,15 +86,18 @@ test "fiber that comes a microsecond after a shipment left doesn't support it" {
   with_server(() => {
     (gin, spinner) = (add_party("Gin", "gin"), add_party("Spinner", "spinner"))
     mill = add_party("Mill", "mill")
-    noon = Goods { day: 2, time_of_day: 12h + 1us, grams: 1000 }
+    noon = Goods { at: on("02-02") + 12h + 1us, grams: 1000 }
     _ = spinner.ship(mill, "yarn", noon)
 
     // The spinner gets 1, 2 and 4 g by certificate, and 10, 20 and 40 g from the gin.
-    _ = certify("gin's", gin.id, 1000, 1)
+    _ = certify("gin's", gin.id, 1000, on("02-01"))
     for (grams, time_of_day) in [(1, 12h), (2, 12h + 1us), (4, 12h + 2us)] {
-      _ = certify("TC-{grams}", spinner.id, grams, 2, time_of_day)
-      _ = gin.ship(spinner, "{grams}", Goods { day: 1, grams: grams * 10 })
-      _ = spinner.receive(gin, "{grams}", Goods { day: 2, time_of_day, grams: grams * 10 })
+      _ = certify("TC-{grams}", spinner.id, grams, on("02-02") + time_of_day)
+      _ = gin.ship(spinner, "{grams}", Goods { at: on("02-01"), grams: grams * 10 })
+      _ = spinner.receive(gin, "{grams}", Goods {
+        at: on("02-02") + time_of_day,
+        grams: grams * 10,
+      })
     }
 
     expect column("supported_grams")[1] == 33 and column("balance_grams")[1] == 44
@@ -106,15 +107,15 @@ test "fiber that comes a microsecond after a shipment left doesn't support it" {
 test "goods whose receipt is dated first leave at that time, and arrive at the shipment's" {
   with_server(() => {
     (spinner, mill) = (add_party("Spinner", "spinner"), add_party("Mill", "mill"))
-    _ = certify("in time", spinner.id, 300, 1)
-    _ = certify("too late", spinner.id, 700, 4)
-    _ = spinner.ship(mill, "A", Goods { day: 5, grams: 1000 })
-    _ = mill.receive(spinner, "A", Goods { day: 3, grams: 1000 })
-    _ = mill.ship(spinner, "B", Goods { day: 4, grams: 100 })
+    _ = certify("in time", spinner.id, 300, on("02-01"))
+    _ = certify("too late", spinner.id, 700, on("02-04"))
+    _ = spinner.ship(mill, "A", Goods { at: on("02-05"), grams: 1000 })
+    _ = mill.receive(spinner, "A", Goods { at: on("02-03"), grams: 1000 })
+    _ = mill.ship(spinner, "B", Goods { at: on("02-04"), grams: 100 })
 
     expect column("supported_grams") == [300, 0] and column("balance_grams") == [700, 300]
-    expect auditor().get("/shortfalls").text_at("items.0.first.at") == "{february(3)}"
-    expect auditor().get("/sites/{mill.id}/ledger").text_at("items.1.at") == "{february(5)}"
+    expect auditor().get("/shortfalls").text_at("items.0.first.at") == "{on("02-03")}"
+    expect auditor().get("/sites/{mill.id}/ledger").text_at("items.1.at") == "{on("02-05")}"
   })
 }
 
@@ -125,12 +126,12 @@ test "each target's floor counts until it's withdrawn, even for what was declare
     // The receipt comes first, so that the shipment's id isn't its transfer's.
     _ = brand.receive(sewing, "A", shirts)
     shipment = sewing.ship(brand, "A", shirts, loss: 10).int_at("shipment.id")
-    _ = scenes.floor_for_kind("mill", 99, february(1))
+    _ = scenes.floor_for_kind("mill", 99, on("02-01"))
     expect column("lost_grams")[0] == 89
 
-    of_kind = scenes.floor_for_kind("sewing", 50, february(1)).int_at("id")
+    of_kind = scenes.floor_for_kind("sewing", 50, on("02-01")).int_at("id")
     expect column("lost_grams")[0] == 800
-    of_site = scenes.floor_for_site(sewing.id, 20, february(1)).int_at("id")
+    of_site = scenes.floor_for_site(sewing.id, 20, on("02-01")).int_at("id")
     expect column("lost_grams")[0] == 200
     own = scenes.floor_for_shipment(shipment, 60).int_at("id")
     expect column("lost_grams")[0] == 1200
@@ -145,8 +146,8 @@ test "each target's floor counts until it's withdrawn, even for what was declare
 test "a site, a certificate, a transfer and a floor that have the same id are kept apart" {
   with_server(() => {
     (factory, buyer) = (add_party("Factory", "sewing"), add_party("Buyer", "buyer"))
-    certificate = certify("TC-1", factory.id, 1000, day("01-01"))
-    transfer = factory.ship(buyer, "A", Goods { day: day("01-10"), grams: 1000, garments: 100 })
+    certificate = certify("TC-1", factory.id, 1000, on("01-01"))
+    transfer = factory.ship(buyer, "A", Goods { at: on("01-10"), grams: 1000, garments: 100 })
     floor = scenes.floor_for_site(factory.id, 20, on("01-01"))
     expect factory.id == 1 and [certificate, transfer, floor].all(each => each.int_at("id") == 1)
 

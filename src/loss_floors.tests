@@ -2,14 +2,14 @@ import keys
 import tasks
 import server/scenarios
 import ./scenes {
-  Goods, add_party, add_site, auditor, faulty_field, february, floor_for_kind, floor_for_shipment,
-  floor_for_site, listed_floors, with_server,
+  Goods, add_party, add_site, auditor, faulty_field, floor_for_kind, floor_for_shipment,
+  floor_for_site, listed_floors, on, with_server,
 }
 
 with scenarios
 with Keys, keys.KeyChecks = scenes.test_keys()
 
-const yarn = Goods { day: 2, grams: 1000 }
+const yarn = Goods { at: on("02-02"), grams: 1000 }
 
 test "a floor shows what was sent, and who recorded it and when" {
   with_server(() => {
@@ -34,7 +34,7 @@ test "an auditor who records and withdraws a floor changes no account" {
   with_server(() => {
     eve = scenes.sign_in("eve", scenes.add_auditor("eve"))
     accounts = copy auditor().get("/accounts").body
-    floor = `{"kind":"gin","loss_percent":5,"reason":"Survey","starts_at":"2027-01-01T00:00:00Z"}`
+    floor = `{"kind":"gin","loss_percent":5,"reason":"Survey","starts_at":"2026-01-01T00:00:00Z"}`
     expect eve.post("/loss-floors", floor).status() == 201
     expect eve.post("/loss-floors/1/withdrawal", `{"reason":"Old"}`).int_at("withdrawn_by") == 2
     expect auditor().get("/accounts").body == accounts
@@ -57,9 +57,9 @@ test "a target has one standing floor for each start, and a withdrawn one stays 
       expect floor_for(target, mill.id, shipment, 6).status() == 201
     }
 
-    expect floor_for_kind("mill", 5, february(1), ends_at: february(9)).status() == 409
-    expect floor_for_kind("mill", 5, february(1, 1us)).status() == 201
-    expect floor_for_site(mill.id, 5, february(1, 1us)).status() == 201
+    expect floor_for_kind("mill", 5, on("02-01"), ends_at: on("02-09")).status() == 409
+    expect floor_for_kind("mill", 5, on("02-01") + 1us).status() == 201
+    expect floor_for_site(mill.id, 5, on("02-01") + 1us).status() == 201
     expect scenes.withdraw_floor(99).status() == 404 and listed_floors(auditor()).size == 8
     expect faulty_field(auditor().post("/loss-floors/1/withdrawal", `{"reason":" "}`)) == "reason"
   })
@@ -68,8 +68,8 @@ test "a target has one standing floor for each start, and a withdrawn one stays 
 // A floor for each kind of target in turn.
 fn floor_for(target: Int, site: Int, shipment: Int, loss: LossPercent) -> scenarios.Reply {
   match target {
-    0 => floor_for_kind("mill", loss, february(1))
-    1 => floor_for_site(site, loss, february(1))
+    0 => floor_for_kind("mill", loss, on("02-01"))
+    1 => floor_for_site(site, loss, on("02-01"))
     else => floor_for_shipment(shipment, loss)
   }
 }
@@ -162,9 +162,9 @@ test "a site sees the floors for its kind, itself and what it shipped, and can't
     shipments = [two.ship(sewing, "B", yarn), one.ship(two, "A", yarn)].map(
       reply => reply.int_at("shipment.id")
     )
-    _ = floor_for_kind("mill", 8, february(1))
-    _ = floor_for_kind("sewing", 20, february(1))
-    _ = floor_for_site(one.id, 9, february(1))
+    _ = floor_for_kind("mill", 8, on("02-01"))
+    _ = floor_for_kind("sewing", 20, on("02-01"))
+    _ = floor_for_site(one.id, 9, on("02-01"))
     for id in shipments { _ = floor_for_shipment(id, 0) }
     _ = scenes.withdraw_floor(3)
     _ = scenes.void(shipments[0])
@@ -176,7 +176,7 @@ test "a site sees the floors for its kind, itself and what it shipped, and can't
     next = one.client.get("/loss-floors?limit=2").text_at("next")
     expect listed_floors(one.client, "?after={next}") == [5]
 
-    own = `{"site_id":1,"loss_percent":0,"reason":"Ours","starts_at":"2027-01-01T00:00:00Z"}`
+    own = `{"site_id":1,"loss_percent":0,"reason":"Ours","starts_at":"2026-01-01T00:00:00Z"}`
     expect one.client.post("/loss-floors", own).status() == 403
     expect one.client.post("/loss-floors/1/withdrawal", `{"reason":"No"}`).status() == 403
   })
@@ -184,7 +184,7 @@ test "a site sees the floors for its kind, itself and what it shipped, and can't
 
 test "the database won't change or delete a floor, or undo its withdrawal" {
   with_server(() => {
-    id = floor_for_site(add_site("Mill", "mill"), 8, february(1)).int_at("id")
+    id = floor_for_site(add_site("Mill", "mill"), 8, on("02-01")).int_at("id")
     expect not scenes.is_refused("update loss_floor set loss_percent = 8")
     expect scenes.is_refused("update loss_floor set loss_percent = 7")
     expect scenes.is_refused("update loss_floor set ends_at = now()")

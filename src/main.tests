@@ -2,12 +2,12 @@ import keys
 import server/access_test { Customer }
 import server/scenarios { becomes_true }
 import server/test_db
-import ./scenes { Goods, add_party, auditor, with_server }
+import ./scenes { Goods, add_party, auditor, on, with_server }
 
 with scenarios
 with Keys, keys.KeyChecks = scenes.test_keys()
 
-const yarn = Goods { day: 2, grams: 1000 }
+const yarn = Goods { at: on("02-02"), grams: 1000 }
 
 test "whatever fails, a shipment that was acknowledged is kept, and none counts twice" {
   set_time_limit(5m)
@@ -27,23 +27,23 @@ fn set_up_supplier(name: Str) -> Customer {
   (mill, sewing) = (add_party("{name} mill", "mill"), add_party("{name} sewing", "sewing"))
   brand = add_party("{name} brand", "buyer")
   _ = mill.ship(sewing, "{name} C", yarn)
-  backdated = sewing.receive(mill, "{name} C", Goods { ..yarn, day: 1 }).int_at("id")
-  _ = scenes.rule(backdated, 1000, shipped_at: scenes.february(2), received_at: scenes.february(3))
+  backdated = sewing.receive(mill, "{name} C", Goods { ..yarn, at: on("02-01") }).int_at("id")
+  _ = scenes.rule(backdated, 1000, shipped_at: on("02-02"), received_at: on("02-03"))
 
   shirts = Goods { ..yarn, garments: 5 }
   for reference in ["{name} A", "{name} B"] {
-    _ = scenes.certify(reference, mill.id, 1000, 1)
+    _ = scenes.certify(reference, mill.id, 1000, on("02-01"))
     _ = scenes.floor_for_shipment(mill.ship(sewing, reference, yarn).int_at("shipment.id"), 5)
     _ = sewing.receive(mill, reference, Goods { ..yarn, grams: 900 })
     _ = sewing.ship(brand, reference, shirts)
     _ = brand.receive(sewing, reference, shirts)
   }
 
-  for site in [mill.id, sewing.id] { _ = scenes.certify("{name} {site}", site, 1000, 1) }
-  _ = scenes.floor_for_site(sewing.id, 20, scenes.february(1))
+  for site in [mill.id, sewing.id] { _ = scenes.certify("{name} {site}", site, 1000, on("02-01")) }
+  _ = scenes.floor_for_site(sewing.id, 20, on("02-01"))
 
   // A kind's floor is shown to every site of that kind, so this is for one that no supplier has.
-  gins = scenes.floor_for_kind("gin", 5, scenes.february(1), scenes.february(9))
+  gins = scenes.floor_for_kind("gin", 5, on("02-01"), on("02-09"))
   _ = scenes.withdraw_floor(gins.int_at("id"))
 
   for path in ["/sites", "/transfers", "/loss-floors"] {

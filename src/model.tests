@@ -17,9 +17,7 @@ pub type Time = Int where 0 <= it <= 3
 pub type Small = Int where 0 <= it <= 40
 
 // Rounding to a day, a second or a millisecond would turn some of these into ties.
-pub fn time_of_day(time: Time) -> Duration { [9h, 15h + 1us, 15h + 2us, 23h][time] }
-
-pub fn at(time: Time) -> Moment { scenes.february(1, time_of_day(time)) }
+pub fn at(time: Time) -> Moment { scenes.on("02-01") + [9h, 15h + 1us, 15h + 2us, 23h][time] }
 
 pub table Loss | percent: fiber.LossPercent | hundredths: Int {
   zero         | 0                          | 0

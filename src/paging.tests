@@ -1,12 +1,12 @@
 // An auditor has read the first page of a report when the books change.
 import keys
 import server/scenarios { Reply, TestClient, kill, start }
-import ./scenes { Goods, Party, add_party, auditor, certify, day, faulty_field, on, with_server }
+import ./scenes { Goods, Party, add_party, auditor, certify, faulty_field, on, with_server }
 
 with scenarios
 with Keys, keys.KeyChecks = scenes.test_keys()
 
-fn shirts(date: Str) -> Goods { Goods { day: day(date), grams: 1000, garments: 10 } }
+fn shirts(date: Str) -> Goods { Goods { at: on(date), grams: 1000, garments: 10 } }
 
 // The factory has no fiber. `shipments` has the ids of its declarations of A, B, C and D.
 data Trade { factory: Party, buyer: Party, shipments: List<Int> }
@@ -62,7 +62,7 @@ test "the next page of deliveries is refused if the list no longer begins with t
       :voiding => scenes.void(shipments[0])
       :late_shipment => factory.ship(buyer, "E", shirts("01-09"))
       :early_receipt => buyer.receive(factory, "D", shirts("01-08"))
-      :certificate => certify("TC-1", factory.id, 1000, day("01-01"))
+      :certificate => certify("TC-1", factory.id, 1000, on("01-01"))
     }
 
     expect_restart(auditor().get("{path}&after={first.text_at("next")}"))
@@ -75,7 +75,7 @@ test "the next page of a ledger is refused if a line comes before those given" {
     factory = Trade().factory
     path = "/sites/{factory.id}/ledger?limit=2"
     next = auditor().get(path).text_at("next")
-    _ = certify("TC-1", factory.id, 1000, day("01-01"))
+    _ = certify("TC-1", factory.id, 1000, on("01-01"))
     expect_restart(auditor().get("{path}&after={next}"))
   })
 }
@@ -84,7 +84,7 @@ test "the next page of either impact is refused if a row that was given has gone
   report = each("/certificates/1/impact", "/loss-floors/impact")
   with_server(() => {
     Trade { factory, shipments, .. } = Trade()
-    _ = certify("TC-1", factory.id, 4000, day("01-01"))
+    _ = certify("TC-1", factory.id, 4000, on("01-01"))
     if report == "/loss-floors/impact" { _ = scenes.floor_for_site(factory.id, 90, on("01-01")) }
 
     first = auditor().get("{report}?limit=2")
@@ -101,7 +101,7 @@ test "the next page has the changes that come after the rows given, even after a
     next = auditor().get("/deliveries?limit=2").text_at("next")
     _ = scenes.void(shipments[2])
     last = factory.ship(buyer, "F", shirts("01-14")).int_at("shipment.id")
-    _ = certify("TC-1", scenes.add_site("Mill", "mill"), 1000, day("01-01"))
+    _ = certify("TC-1", scenes.add_site("Mill", "mill"), 1000, on("01-01"))
     kill()
     start([])
     for limit in [2, 5] {
@@ -118,7 +118,7 @@ test "a floor that only the auditor's rows show doesn't stop the buyer's reading
   with_server(() => {
     Trade { factory, buyer, .. } = Trade()
     for (reference, date) in dates {
-      _ = buyer.receive(factory, reference, Goods { ..shirts(date), day: day(date) + 1 })
+      _ = buyer.receive(factory, reference, Goods { ..shirts(date), at: on(date) + 24h })
     }
 
     auditors = auditor().get("/deliveries?limit=2").text_at("next")
@@ -134,9 +134,9 @@ test "a floor that only the auditor's rows show doesn't stop the buyer's reading
 test "the same rows have the same `next` in every version" {
   with_server(() => {
     (factory, buyer) = (add_party("Factory", "sewing"), add_party("Buyer", "buyer"))
-    _ = scenes.withdraw(certify("TC-1", factory.id, 1000, day("01-01")).int_at("id"))
+    _ = scenes.withdraw(certify("TC-1", factory.id, 1000, on("01-01")).int_at("id"))
     _ = factory.ship(buyer, "A", shirts("01-10"))
-    _ = certify("TC-2", factory.id, 500, day("01-01"))
+    _ = certify("TC-2", factory.id, 500, on("01-01"))
 
     path = "/sites/{factory.id}/ledger?limit=2"
     first = auditor().get(path)

@@ -1,7 +1,7 @@
 import keys
 import tasks
 import server/scenarios { kill, set_peer, start, wait }
-import ./scenes { Goods, Party, add_party, auditor, certify, column, with_server }
+import ./scenes { Goods, Party, add_party, auditor, certify, column, on, with_server }
 import ./fiber
 
 with scenarios
@@ -11,7 +11,7 @@ data Chain { spinner: Party, mill: Party, sewing: Party, brand: Party }
 
 fn deliver(from: Party, to: Party, reference: Str, goods: Goods, loss: fiber.LossPercent = 0) {
   expect from.ship(to, reference, goods, loss).status() == 201
-  expect to.receive(from, reference, Goods { ..goods, day: goods.day + 1 }).status() == 201
+  expect to.receive(from, reference, Goods { ..goods, at: goods.at + 24h }).status() == 201
 }
 
 // Two certificates, of 60 kg and 40 kg, are just enough for 324 shirts with 200 g in each.
@@ -23,17 +23,17 @@ fn honest_chain() -> Chain {
     brand: add_party("Brand", "buyer"),
   }
 
-  _ = certify("TC-1", chain.spinner.id, 60_000, 1)
-  _ = certify("TC-2", chain.spinner.id, 40_000, 2)
-  deliver(chain.spinner, chain.mill, "yarn", Goods { day: 3, grams: 90_000 }, loss: 10)
+  _ = certify("TC-1", chain.spinner.id, 60_000, on("02-01"))
+  _ = certify("TC-2", chain.spinner.id, 40_000, on("02-02"))
+  deliver(chain.spinner, chain.mill, "yarn", Goods { at: on("02-03"), grams: 90_000 }, loss: 10)
   deliver(
     chain.mill,
     chain.sewing,
     "cloth",
-    Goods { day: 5, grams: 162_000, percent: 50 },
+    Goods { at: on("02-05"), grams: 162_000, percent: 50 },
     loss: 10,
   )
-  shirts = Goods { day: 7, grams: 129_600, percent: 50, garments: 324 }
+  shirts = Goods { at: on("02-07"), grams: 129_600, percent: 50, garments: 324 }
   deliver(chain.sewing, chain.brand, "shirts", shirts, loss: 20)
   chain
 }
@@ -77,7 +77,7 @@ test "fiber flows down the chain, less each site's loss, and outlasts a restart"
 test "a late declaration of an early shipment changes all that follows" {
   with_server(() => {
     chain = honest_chain()
-    sold = chain.spinner.ship(chain.brand, "on the side", Goods { day: 2, grams: 50_000 })
+    sold = chain.spinner.ship(chain.brand, "on the side", Goods { at: on("02-02"), grams: 50_000 })
     expect column("supported_grams") == [95_000, 40_500, 32_400, 0]
     expect column("claimed_garments")[2] == 324 and column("supported_garments")[2] == 162
 
@@ -89,10 +89,10 @@ test "a late declaration of an early shipment changes all that follows" {
 test "a dispute credits the smaller quantity and holds the rest back, until it's decided" {
   with_server(() => {
     (spinner, mill) = (add_party("Spinner", "spinner"), add_party("Mill", "mill"))
-    _ = certify("TC-1", spinner.id, 1000, 1)
-    id = spinner.ship(mill, "A", Goods { day: 2, grams: 1000 }).int_at("id")
+    _ = certify("TC-1", spinner.id, 1000, on("02-01"))
+    id = spinner.ship(mill, "A", Goods { at: on("02-02"), grams: 1000 }).int_at("id")
     expect column("balance_grams") == [0, 0]
-    _ = mill.receive(spinner, "A", Goods { day: 3, grams: 800 })
+    _ = mill.receive(spinner, "A", Goods { at: on("02-03"), grams: 800 })
     expect column("balance_grams") == [0, 800]
     _ = scenes.rule(id, 900)
     expect column("balance_grams") == [100, 900]
@@ -104,9 +104,9 @@ test "a ledger has a line for each event, a page at a time" {
     chain = honest_chain()
     _ = scenes.withdraw(2)
     expect auditor().get("/sites/{chain.mill.id}/ledger").json_at("items")
-      == `[{"type":"receipt","transfer_id":1,"at":"2027-02-04T00:00:00.000Z","counted_grams":90000,`
+      == `[{"type":"receipt","transfer_id":1,"at":"2026-02-04T00:00:00.000Z","counted_grams":90000,`
         + `"added_grams":54000,"balance_grams":54000},`
-        + `{"type":"shipment","transfer_id":3,"at":"2027-02-05T00:00:00.000Z","claimed_grams":81000,`
+        + `{"type":"shipment","transfer_id":3,"at":"2026-02-05T00:00:00.000Z","claimed_grams":81000,`
         + `"supported_grams":48600,"lost_grams":5400,"balance_grams":0,"loss_percent":10.00}]`
 
     path = "/sites/{chain.spinner.id}/ledger"
@@ -148,16 +148,16 @@ test "auditors see where claims first exceed supply, and whose fault it is" {
     expect auditor().get("/shortfalls").int_at("items.size") == 0
 
     // The mill sells half of its yarn on the side, and later some that it doesn't have at all.
-    _ = mill.ship(brand, "on the side", Goods { day: 4, grams: 45_000 })
-    _ = mill.ship(brand, "more", Goods { day: 20, grams: 1 })
+    _ = mill.ship(brand, "on the side", Goods { at: on("02-04"), grams: 45_000 })
+    _ = mill.ship(brand, "more", Goods { at: on("02-20"), grams: 1 })
 
     // Fiber that comes too late doesn't help, though the mill's total then looks sufficient.
-    _ = certify("TC-3", mill.id, 500_000, 21)
+    _ = certify("TC-3", mill.id, 500_000, on("02-21"))
 
     reply = auditor().get("/shortfalls")
     expect reply.int_at("items.size") == 2
     expect reply.int_at("items.0.site_id") == mill.id
-    expect reply.text_at("items.0.first.at").starts_with("2027-02-05")
+    expect reply.text_at("items.0.first.at").starts_with("2026-02-05")
     expect reply.int_at("items.0.first.available_grams") == 45_000
     expect reply.int_at("items.0.first.claimed_grams") == 81_000
     expect reply.int_at("items.0.first.supported_grams") == 40_500
@@ -181,13 +181,13 @@ fn whole_shortfall() -> List<Int> {
 test "a gram that's lost to rounding doesn't hide a later shortfall" {
   with_server(() => {
     (spinner, mill) = (add_party("Spinner", "spinner"), add_party("Mill", "mill"))
-    _ = certify("TC-1", spinner.id, 1_000_000, scenes.day("01-01"))
-    _ = spinner.ship(mill, "A", Goods { day: scenes.day("01-10"), grams: 250_000 }, loss: 15)
-    _ = spinner.ship(mill, "B", Goods { day: scenes.day("01-11"), grams: 250_000 }, loss: 15)
-    c = spinner.ship(mill, "C", Goods { day: scenes.day("01-12"), grams: 350_000 }, loss: 15)
+    _ = certify("TC-1", spinner.id, 1_000_000, on("01-01"))
+    _ = spinner.ship(mill, "A", Goods { at: on("01-10"), grams: 250_000 }, loss: 15)
+    _ = spinner.ship(mill, "B", Goods { at: on("01-11"), grams: 250_000 }, loss: 15)
+    c = spinner.ship(mill, "C", Goods { at: on("01-12"), grams: 350_000 }, loss: 15)
     expect whole_shortfall() == [1, c.int_at("id"), c.int_at("id")]
 
-    d = spinner.ship(mill, "D", Goods { day: scenes.day("01-20"), grams: 10_000_000 }, loss: 15)
+    d = spinner.ship(mill, "D", Goods { at: on("01-20"), grams: 10_000_000 }, loss: 15)
     expect whole_shortfall() == [10_000_001, c.int_at("id"), c.int_at("id")]
 
     _ = scenes.void(c.int_at("shipment.id"))
@@ -220,7 +220,7 @@ test "auditors see how many garments rest on a certificate, before and after it'
 test "no garment loses support if other fiber had arrived in time" {
   with_server(() => {
     chain = honest_chain()
-    _ = certify("spare", chain.mill.id, 36_000, 5)
+    _ = certify("spare", chain.mill.id, 36_000, on("02-05"))
     impact = auditor().get("/certificates/2/impact")
     expect impact.int_at("garments_losing_support") == 0
     expect impact.int_at("shipments_losing_support") == 1
@@ -260,7 +260,7 @@ test "each of an auditor's reports overtakes those of the sites that are waiting
   sites_path = each("/balances", "/sites/:id/ledger", "/deliveries")
   with_server(() => {
     sites = List.filled_by(20, i => add_party("Mill {i}", "mill"))
-    _ = certify("TC-1", sites[0].id, 1000, 1)
+    _ = certify("TC-1", sites[0].id, 1000, on("02-01"))
 
     // A statement takes none of a test's time, so a slow database stands in for large books.
     set_peer("sql", :slow(1s))

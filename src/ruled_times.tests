@@ -4,16 +4,14 @@ import keys
 import sql
 import tasks
 import server/scenarios
-import ./scenes {
-  Goods, Party, add_party, auditor, column, day, faulty_field, on, rule, with_server,
-}
+import ./scenes { Goods, Party, add_party, auditor, column, faulty_field, on, rule, with_server }
 
 with scenarios
 with Keys, keys.KeyChecks = scenes.test_keys()
 
 fn deliver(from: Party, to: Party, reference: Str, shipped: Str, received: Str) -> Int {
-  _ = from.ship(to, reference, Goods { day: day(shipped), grams: 1000 })
-  to.receive(from, reference, Goods { day: day(received), grams: 1000 }).int_at("id")
+  _ = from.ship(to, reference, Goods { at: on(shipped), grams: 1000 })
+  to.receive(from, reference, Goods { at: on(received), grams: 1000 }).int_at("id")
 }
 
 // The sites, and the transfers' ids.
@@ -24,8 +22,8 @@ fn backdated_chain() -> Chain {
   spinner = add_party("Spinner", "spinner")
   (one, two) = (add_party("One", "mill"), add_party("Two", "mill"))
   sewing = add_party("Sewing", "sewing")
-  _ = scenes.certify("TC-1", spinner.id, 1000, day("01-01"))
-  _ = scenes.certify("TC-2", spinner.id, 1000, day("02-10"))
+  _ = scenes.certify("TC-1", spinner.id, 1000, on("01-01"))
+  _ = scenes.certify("TC-2", spinner.id, 1000, on("02-10"))
   a = deliver(spinner, one, "A", "01-11", "01-12")
   b = deliver(spinner, two, "B", "02-15", "01-06")
   c = deliver(two, sewing, "C", "02-17", "02-18")
@@ -120,7 +118,7 @@ test "a ruling's times are replaced, and lapse, along with it" {
     expect_times(history, "rulings.1", "02-01", "02-16")
 
     expect scenes.void(second.int_at("receipt.id")).status() == 200
-    again = two.receive(spinner, "B", Goods { day: day("01-06"), grams: 1000 })
+    again = two.receive(spinner, "B", Goods { at: on("01-06"), grams: 1000 })
     expect again.text_at("status") == "disputed" and every_report() == undecided
   })
 }
@@ -128,8 +126,8 @@ test "a ruling's times are replaced, and lapse, along with it" {
 test "a ruling on any other dispute gives both times or neither" {
   with_server(() => {
     Chain { spinner, one, .. } = backdated_chain()
-    _ = spinner.ship(one, "D", Goods { day: day("03-01"), grams: 500 })
-    d = one.receive(spinner, "D", Goods { day: day("03-02"), grams: 400 }).int_at("id")
+    _ = spinner.ship(one, "D", Goods { at: on("03-01"), grams: 500 })
+    d = one.receive(spinner, "D", Goods { at: on("03-02"), grams: 400 }).int_at("id")
     timed = rule(d, 450, shipped_at: on("03-01"), received_at: on("03-02"))
     expect_times(timed, "ruling", "03-01", "03-02")
     expect faulty_field(rule(d, 450, received_at: on("03-02"))) == "shipped_at"
@@ -143,10 +141,10 @@ test "goods that came in two parts can be ruled to have arrived with the last" {
   with_server(() => {
     (mill, factory) = (add_party("Mill", "mill"), add_party("Factory", "sewing"))
     buyer = add_party("Buyer", "buyer")
-    _ = scenes.certify("TC-1", mill.id, 1000, day("01-01"))
-    _ = mill.ship(factory, "A", Goods { day: day("01-10"), grams: 1000 })
-    id = factory.receive(mill, "A", Goods { day: day("01-11"), grams: 600 }).int_at("id")
-    _ = factory.ship(buyer, "B", Goods { day: day("01-15"), grams: 1000, garments: 10 })
+    _ = scenes.certify("TC-1", mill.id, 1000, on("01-01"))
+    _ = mill.ship(factory, "A", Goods { at: on("01-10"), grams: 1000 })
+    id = factory.receive(mill, "A", Goods { at: on("01-11"), grams: 600 }).int_at("id")
+    _ = factory.ship(buyer, "B", Goods { at: on("01-15"), grams: 1000, garments: 10 })
     expect column("supported_garments")[1] == 6
 
     expect rule(id, 1000, shipped_at: on("01-10"), received_at: on("01-20")).status() == 201
@@ -247,8 +245,8 @@ test "a ruling is saved with just the times that it may give, or else names the 
   receipt = each("01-02", "01-04", "01-05")
   with_server(() => {
     (spinner, mill) = (add_party("Spinner", "spinner"), add_party("Mill", "mill"))
-    _ = spinner.ship(mill, "A", Goods { day: day("01-04"), grams: 1000 })
-    id = mill.receive(spinner, "A", Goods { day: day(receipt), grams: 900 }).int_at("id")
+    _ = spinner.ship(mill, "A", Goods { at: on("01-04"), grams: 1000 })
+    id = mill.receive(spinner, "A", Goods { at: on(receipt), grams: 900 }).int_at("id")
 
     var saved = 0
     for shipped in Sent.all {

@@ -57,29 +57,14 @@ pub fn add_party(name: Str, kind: Str) -> Party {
   Party { id, client: sign_in(name, add_account(name, id)) }
 }
 
-// That day of February 2027, the month before the clock starts.
-pub fn february(day: Int, time_of_day: Duration = 0s) -> Moment {
-  first = time.parse("2027-02-01T00:00:00Z") else panic("that's a valid time")
-  first + 24h * (day - 1) + time_of_day
-}
-
-// Midnight on that day of 2026, as in "01-31".
+// Midnight UTC on that day of 2026, as in "01-31". That's well before the clock starts.
 pub fn on(date: Str) -> Moment {
   time.parse("2026-{date}T00:00:00Z") else panic("that's a date")
 }
 
-// The same, as the helpers below count days.
-pub fn day(date: Str) -> Int { 1 + (on(date) - february(1)).seconds() / 86_400 }
-
-pub fn certify(
-  number: Str,
-  site_id: Int,
-  grams: Int,
-  day: Int,
-  time_of_day: Duration = 0s,
-) -> Reply {
+pub fn certify(number: Str, site_id: Int, grams: Int, available_at: Moment) -> Reply {
   body = json.object().put("number", number).put("site_id", site_id).put("grams", grams)
-  auditor().post("/certificates", body.put("available_at", february(day, time_of_day)).finish())
+  auditor().post("/certificates", body.put("available_at", available_at).finish())
 }
 
 pub fn withdraw(certificate_id: Int) -> Reply {
@@ -102,15 +87,7 @@ pub fn is_refused(statement: Sql) -> Bool {
 }
 
 // What one side says about a transfer.
-pub data Goods {
-  day: Int,
-  time_of_day: Duration = 0s,
-  grams: Int,
-  percent: Percent = 100,
-  garments: Int = 0,
-}
-
-fn Goods.at(self) -> Moment { february(@day, @time_of_day) }
+pub data Goods { at: Moment, grams: Int, percent: Percent = 100, garments: Int = 0 }
 
 fn Goods.body(self, reference: Str) -> json.Writer {
   json.object()
@@ -121,12 +98,12 @@ fn Goods.body(self, reference: Str) -> json.Writer {
 }
 
 pub fn Party.ship(self, to: Party, reference: Str, goods: Goods, loss: LossPercent = 0) -> Reply {
-  body = goods.body(reference).put("receiver_id", to.id).put("shipped_at", goods.at())
+  body = goods.body(reference).put("receiver_id", to.id).put("shipped_at", goods.at)
   @client.post("/shipments", body.put("loss_percent", loss).finish())
 }
 
 pub fn Party.receive(self, from: Party, reference: Str, goods: Goods) -> Reply {
-  body = goods.body(reference).put("sender_id", from.id).put("received_at", goods.at())
+  body = goods.body(reference).put("sender_id", from.id).put("received_at", goods.at)
   @client.post("/receipts", body.finish())
 }
 

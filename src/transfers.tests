@@ -1,23 +1,23 @@
 import keys
 import server/scenarios
-import ./scenes { Goods, add_party, auditor, with_server }
+import ./scenes { Goods, add_party, auditor, on, with_server }
 
 with scenarios
 with Keys, keys.KeyChecks = scenes.test_keys()
 
-const shirts = Goods { day: 2, grams: 1000, percent: 60, garments: 10 }
+const shirts = Goods { at: on("02-02"), grams: 1000, percent: 60, garments: 10 }
 
 test "any difference is a dispute, in which the smaller quantity counts" {
   with_server(() => {
     (sewing, brand) = (add_party("Sewing", "sewing"), add_party("Brand", "buyer"))
     for (reference, received, status, grams, garments) in [
-      ("later", Goods { ..shirts, day: 9 }, "confirmed", 600, 10),
-      ("earlier", Goods { ..shirts, day: 1 }, "disputed", 600, 10),
+      ("later", Goods { ..shirts, at: on("02-09") }, "confirmed", 600, 10),
+      ("earlier", Goods { ..shirts, at: on("02-01") }, "disputed", 600, 10),
       ("lighter", Goods { ..shirts, grams: 900 }, "disputed", 540, 10),
       ("heavier", Goods { ..shirts, grams: 2000 }, "disputed", 600, 10),
       ("weaker", Goods { ..shirts, percent: 50 }, "disputed", 500, 10),
       ("fewer", Goods { ..shirts, garments: 9 }, "disputed", 600, 9),
-      ("nothing", Goods { day: 2, grams: 0 }, "disputed", 0, 0),
+      ("nothing", Goods { at: on("02-02"), grams: 0 }, "disputed", 0, 0),
     ] {
       _ = sewing.ship(brand, reference, shirts)
       reply = brand.receive(sewing, reference, received)

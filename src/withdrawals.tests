@@ -1,7 +1,7 @@
 // Certificates and floors are withdrawn in the same way.
 import keys
 import server/scenarios
-import ./scenes { auditor, day, faulty_field, on, with_server }
+import ./scenes { auditor, faulty_field, on, with_server }
 
 with scenarios
 with Keys, keys.KeyChecks = scenes.test_keys()
@@ -9,7 +9,7 @@ with Keys, keys.KeyChecks = scenes.test_keys()
 test "a withdrawal needs a reason and a row that stands, and the first reason is kept" {
   with_server(() => {
     factory = scenes.add_site("Factory", "sewing")
-    _ = scenes.certify("TC-1", factory, 1000, day("01-01"))
+    _ = scenes.certify("TC-1", factory, 1000, on("01-01"))
     _ = scenes.floor_for_site(factory, 20, on("01-01"))
 
     for (list, noun) in [("/loss-floors", "floor"), ("/certificates", "certificate")] {

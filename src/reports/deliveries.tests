@@ -3,7 +3,7 @@
 import keys
 import server/scenarios { TestClient, anonymous }
 import ../scenes {
-  Goods, Party, add_party, auditor, certify, day, faulty_field, floor_for_site, on, with_server,
+  Goods, Party, add_party, auditor, certify, faulty_field, floor_for_site, on, with_server,
 }
 
 with scenarios
@@ -25,7 +25,7 @@ data Trade { factory: Party, first: Party, second: Party, mill: Party }
 
 fn Trade.new() -> Trade {
   factory = add_party("Factory", "sewing")
-  _ = certify("TC-1", factory.id, 300_000, day("01-01"))
+  _ = certify("TC-1", factory.id, 300_000, on("01-01"))
   Trade {
     factory,
     first: add_party("First", "buyer"),
@@ -37,12 +37,12 @@ fn Trade.new() -> Trade {
 // It's received as declared, on the next day.
 fn Trade.deliver(self, to: Party, reference: Str, goods: Goods) {
   expect @factory.ship(to, reference, goods, loss: 20).status() == 201
-  expect to.receive(@factory, reference, Goods { ..goods, day: goods.day + 1 }).status() == 201
+  expect to.receive(@factory, reference, Goods { ..goods, at: goods.at + 24h }).status() == 201
 }
 
 fn Trade.two_deliveries(self) {
-  @deliver(@first, "P", Goods { day: day("01-10"), grams: 200_000, garments: 1000 })
-  @deliver(@second, "Q", Goods { day: day("01-20"), grams: 80_000, garments: 400 })
+  @deliver(@first, "P", Goods { at: on("01-10"), grams: 200_000, garments: 1000 })
+  @deliver(@second, "Q", Goods { at: on("01-20"), grams: 80_000, garments: 400 })
   expect whole_list(auditor())
     == `{"items":[{"reference":"P","transfer_id":1,"sender_id":1,"receiver_id":2,`
       + `"at":"2026-01-10T00:00:00.000Z","claimed_garments":1000,"supported_garments":1000},`
@@ -58,9 +58,9 @@ fn Trade.two_deliveries(self) {
 }
 
 fn Trade.other_transfers(self) {
-  @deliver(@first, "R", Goods { day: day("01-20"), grams: 10_000, percent: 0, garments: 50 })
-  @deliver(@mill, "offcuts", Goods { day: day("01-21"), grams: 1000, percent: 0 })
-  stray = Goods { day: day("01-22"), grams: 1000, garments: 5 }
+  @deliver(@first, "R", Goods { at: on("01-20"), grams: 10_000, percent: 0, garments: 50 })
+  @deliver(@mill, "offcuts", Goods { at: on("01-21"), grams: 1000, percent: 0 })
+  stray = Goods { at: on("01-22"), grams: 1000, garments: 5 }
   expect @second.receive(@factory, "stray", stray).status() == 201
 
   expect rows(auditor()) == ["P 1000/1000", "Q 200/400", "R 0/0"]
@@ -72,12 +72,12 @@ fn Trade.other_transfers(self) {
 }
 
 fn Trade.a_dispute(self) {
-  _ = certify("TC-2", @factory.id, 100_000, day("01-25"))
-  s = Goods { day: day("02-01"), grams: 40_000, garments: 200 }
+  _ = certify("TC-2", @factory.id, 100_000, on("01-25"))
+  s = Goods { at: on("02-01"), grams: 40_000, garments: 200 }
   id = @factory.ship(@first, "S", s, loss: 20).int_at("id")
   expect rows(auditor()).last() == "S 200/200" and rows(@factory.client) == rows(auditor())
 
-  _ = @first.receive(@factory, "S", Goods { ..s, day: day("02-02"), garments: 180 })
+  _ = @first.receive(@factory, "S", Goods { ..s, at: on("02-02"), garments: 180 })
   expect rows(@first.client) == ["P 1000/1000", "R 0/0", "S 180/200"]
   expect scenes.rule(id, 38_000, 190).status() == 201
   expect rows(@first.client).last() == "S 190/190"
@@ -139,10 +139,10 @@ test "a buyer sees only that a delivery is coming, until it has declared its own
   with_server(() => {
     trade = Trade()
     Trade { factory, first, .. } = trade
-    shirts = Goods { day: day("01-20"), grams: 400_000, garments: 1000 }
+    shirts = Goods { at: on("01-20"), grams: 400_000, garments: 1000 }
     _ = factory.ship(first, "A", shirts)
-    _ = factory.ship(first, "B", Goods { ..shirts, day: day("01-10") })
-    trade.deliver(first, "C", Goods { ..shirts, day: day("01-30") })
+    _ = factory.ship(first, "B", Goods { ..shirts, at: on("01-10") })
+    trade.deliver(first, "C", Goods { ..shirts, at: on("01-30") })
     expect rows(factory.client) == ["B 750/1000", "A 0/1000", "C 0/1000"]
 
     before = whole_list(first.client)
@@ -164,7 +164,7 @@ test "a buyer sees only that a delivery is coming, until it has declared its own
 test "a factory's other shipments can't be given garments, by either side or by a ruling" {
   with_server(() => {
     Trade { factory, mill, .. } = Trade()
-    offcuts = Goods { day: day("01-10"), grams: 1000 }
+    offcuts = Goods { at: on("01-10"), grams: 1000 }
     expect faulty_field(factory.ship(mill, "A", Goods { ..offcuts, garments: 1 })) == "garments"
     expect faulty_field(mill.receive(factory, "A", Goods { ..offcuts, garments: 1 })) == "garments"
 
