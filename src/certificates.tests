@@ -142,7 +142,7 @@ test "spellings of one number that are recorded at once count once" {
 
 test "the database won't add a second spelling of a number that stands" {
   with_server(() => {
-    expect not scenes.is_refused(saved_gin)
+    scenes.run_sql(saved_gin)
     expect scenes.is_refused(clashing)
   })
 }

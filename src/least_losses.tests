@@ -2,9 +2,8 @@
 // Each of these cases goes on from the one before.
 import keys
 import server/scenarios
-import ./fiber { LossPercent }
 import ./scenes {
-  Goods, Party, add_party, auditor, certify, column, faulty_field, floor_for_kind,
+  Goods, Party, add_party, auditor, certify, column, every_report, faulty_field, floor_for_kind,
   floor_for_shipment, floor_for_site, listed_floors, on, rule, with_server, withdraw_floor,
 }
 
@@ -13,30 +12,16 @@ with Keys, keys.KeyChecks = scenes.test_keys()
 
 data Chain { spinner: Party, mill: Party, sewing: Party, buyer: Party }
 
-// Each is received as declared, on the next day.
-fn deliver(from: Party, to: Party, reference: Str, goods: Goods, loss: LossPercent = 0) {
-  expect from.ship(to, reference, goods, loss).status() == 201
-  expect to.receive(from, reference, next_day(goods)).text_at("status") == "confirmed"
-}
-
-fn next_day(goods: Goods) -> Goods { Goods { ..goods, at: goods.at + 24h } }
-
 fn tonne(date: Str) -> Goods { Goods { at: on(date), grams: 1_000_000 } }
 
 fn lossless_chain() -> Chain {
   (spinner, mill) = (add_party("Spinner", "spinner"), add_party("Mill", "mill"))
   (sewing, buyer) = (add_party("Sewing", "sewing"), add_party("Buyer", "buyer"))
   _ = certify("TC-1", spinner.id, 1_000_000, on("01-01"))
-  deliver(spinner, mill, "A", tonne("01-10"))
-  deliver(mill, sewing, "B", tonne("01-20"))
-  deliver(sewing, buyer, "C", Goods { ..tonne("02-01"), garments: 5000 })
+  _ = spinner.deliver(mill, "A", tonne("01-10"))
+  _ = mill.deliver(sewing, "B", tonne("01-20"))
+  _ = sewing.deliver(buyer, "C", Goods { ..tonne("02-01"), garments: 5000 })
   Chain { spinner, mill, sewing, buyer }
-}
-
-fn every_report() -> List<Text> {
-  paths = ["/balances", "/shortfalls", "/certificates/1/impact", "/loss-floors/impact"]
-  paths.map(path => copy auditor().get(path).body)
-    + [1, 2, 3, 4].map(site => copy auditor().get("/sites/{site}/ledger").body)
 }
 
 fn line(site: Party, number: Int) -> Text {
@@ -119,8 +104,8 @@ fn add_spinner(name: Str) -> Party {
 }
 
 fn Chain.losses_that_meet_the_floor(self, second: Party) {
-  deliver(second, @mill, "D", Goods { at: on("02-03"), grams: 400 }, loss: 20)
-  deliver(second, @mill, "E", Goods { at: on("02-04"), grams: 400 }, loss: 15)
+  _ = second.deliver(@mill, "D", Goods { at: on("02-03"), grams: 400 }, loss: 20)
+  _ = second.deliver(@mill, "E", Goods { at: on("02-04"), grams: 400 }, loss: 15)
   expect line(second, 1).ends_with(`"balance_grams":500,"loss_percent":20.00}`)
   expect line(second, 2).ends_with(`"balance_grams":29,"loss_percent":15.00}`)
   expect second.client.get("/balances").int_at("items.0.understated_shipments") == 0

@@ -2,17 +2,11 @@ import keys
 import tasks
 import server/scenarios { kill, set_peer, start, wait }
 import ./scenes { Goods, Party, add_party, auditor, certify, column, on, with_server }
-import ./fiber
 
 with scenarios
 with Keys, keys.KeyChecks = scenes.test_keys()
 
 data Chain { spinner: Party, mill: Party, sewing: Party, brand: Party }
-
-fn deliver(from: Party, to: Party, reference: Str, goods: Goods, loss: fiber.LossPercent = 0) {
-  expect from.ship(to, reference, goods, loss).status() == 201
-  expect to.receive(from, reference, Goods { ..goods, at: goods.at + 24h }).status() == 201
-}
 
 // Two certificates, of 60 kg and 40 kg, are just enough for 324 shirts with 200 g in each.
 fn honest_chain() -> Chain {
@@ -25,16 +19,15 @@ fn honest_chain() -> Chain {
 
   _ = certify("TC-1", chain.spinner.id, 60_000, on("02-01"))
   _ = certify("TC-2", chain.spinner.id, 40_000, on("02-02"))
-  deliver(chain.spinner, chain.mill, "yarn", Goods { at: on("02-03"), grams: 90_000 }, loss: 10)
-  deliver(
-    chain.mill,
+  _ = chain.spinner.deliver(chain.mill, "yarn", Goods { at: on("02-03"), grams: 90_000 }, loss: 10)
+  _ = chain.mill.deliver(
     chain.sewing,
     "cloth",
     Goods { at: on("02-05"), grams: 162_000, percent: 50 },
     loss: 10,
   )
   shirts = Goods { at: on("02-07"), grams: 129_600, percent: 50, garments: 324 }
-  deliver(chain.sewing, chain.brand, "shirts", shirts, loss: 20)
+  _ = chain.sewing.deliver(chain.brand, "shirts", shirts, loss: 20)
   chain
 }
 

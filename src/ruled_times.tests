@@ -4,15 +4,12 @@ import keys
 import sql
 import tasks
 import server/scenarios
-import ./scenes { Goods, Party, add_party, auditor, column, faulty_field, on, rule, with_server }
+import ./scenes {
+  Goods, Party, add_party, auditor, column, every_report, faulty_field, on, rule, with_server,
+}
 
 with scenarios
 with Keys, keys.KeyChecks = scenes.test_keys()
-
-fn deliver(from: Party, to: Party, reference: Str, shipped: Str, received: Str) -> Int {
-  _ = from.ship(to, reference, Goods { at: on(shipped), grams: 1000 })
-  to.receive(from, reference, Goods { at: on(received), grams: 1000 }).int_at("id")
-}
 
 // The sites, and the transfers' ids.
 data Chain { spinner: Party, one: Party, two: Party, a: Int, b: Int, c: Int }
@@ -24,16 +21,11 @@ fn backdated_chain() -> Chain {
   sewing = add_party("Sewing", "sewing")
   _ = scenes.certify("TC-1", spinner.id, 1000, on("01-01"))
   _ = scenes.certify("TC-2", spinner.id, 1000, on("02-10"))
-  a = deliver(spinner, one, "A", "01-11", "01-12")
-  b = deliver(spinner, two, "B", "02-15", "01-06")
-  c = deliver(two, sewing, "C", "02-17", "02-18")
+  a = spinner.deliver(one, "A", Goods { at: on("01-11"), grams: 1000 })
+  _ = spinner.ship(two, "B", Goods { at: on("02-15"), grams: 1000 })
+  b = two.receive(spinner, "B", Goods { at: on("01-06"), grams: 1000 }).int_at("id")
+  c = two.deliver(sewing, "C", Goods { at: on("02-17"), grams: 1000 })
   Chain { spinner, one, two, a, b, c }
-}
-
-fn every_report() -> List<Text> {
-  paths = ["/balances", "/shortfalls", "/certificates/1/impact", "/certificates/2/impact"]
-  paths.map(path => copy auditor().get(path).body)
-    + [1, 2, 3, 4].map(site => copy auditor().get("/sites/{site}/ledger").body)
 }
 
 // The site, the transfer, the time and the grams available.
@@ -164,7 +156,7 @@ test "goods that came in two parts can be ruled to have arrived with the last" {
     expect faulty_field(rule(id, 1000, received_at: on("01-20"))) == "shipped_at"
     expect faulty_field(rule(id, 1000, shipped_at: on("01-10"))) == "received_at"
 
-    confirmed = deliver(mill, factory, "C", "01-21", "01-22")
+    confirmed = mill.deliver(factory, "C", Goods { at: on("01-21"), grams: 1000 })
     expect rule(confirmed, 1000, shipped_at: on("01-21"), received_at: on("01-23")).status() == 409
   })
 }
@@ -180,7 +172,7 @@ const old_ruling: Sql = """
 test "a saved ruling that has no times keeps its effect, until an auditor rules again" {
   with_server(() => {
     Chain { spinner, a, b, .. } = backdated_chain()
-    expect not scenes.is_refused(old_ruling)
+    scenes.run_sql(old_ruling)
     expect auditor().get("/transfers/{b}").text_at("status") == "decided"
     expect earliest_shortfall() == (spinner.id, a, "{on("01-11")}", 100)
     expect column("received_grams") == [2000, 100, 900, 900]

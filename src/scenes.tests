@@ -20,9 +20,13 @@ pub fn test_keys() -> FakeKeys {
 
 pub fn with_server(scene: fn()) { test_db.run(main.main, database.Migrations.steps, scene) }
 
-// The server starts on rows that were saved when certificates' numbers ignored only case.
+// The server starts on rows that an earlier version saved, before the migration that indexes
+// certificates' numbers by their letters and digits.
 pub fn with_saved_books(inserts: [Sql], scene: fn()) {
-  test_db.run(main.main, database.Migrations.steps[..22], inserts: inserts, scene)
+  (steps, index) = (database.Migrations.steps, "certificate_by_number")
+  first_new = steps.find_where(step => step.statement().with_placeholders().contains(index))
+    else panic("a migration creates that index")
+  test_db.run(main.main, steps[..first_new], inserts: inserts, scene)
 }
 
 pub fn with_token(name: Str, token: Str) -> TestClient {
@@ -71,18 +75,38 @@ pub fn withdraw(certificate_id: Int) -> Reply {
   auditor().post("/certificates/{certificate_id}/withdrawal", `{"reason":"Forged"}`)
 }
 
-// One column of the balances, by site.
-pub fn column(name: Str) -> List<Int> {
-  reply = auditor().get("/balances")
-  List.filled_by(reply.int_at("items.size"), i => reply.int_at("items.{i}.{name}"))
+// An integer field of each item in a list.
+fn each_int(list: Reply, field: Str) -> List<Int> {
+  List.filled_by(list.int_at("items.size"), i => list.int_at("items.{i}.{field}"))
 }
 
-// Whether the database refuses a statement that no route sends.
-pub fn is_refused(statement: Sql) -> Bool {
-  with db.Pool = db.new_pool(), db.Db = test_db.of_scene() {
-    _ = db.execute(db.unchecked(statement)) catch _ { return true }
+// One column of the balances, by site.
+pub fn column(name: Str) -> List<Int> { each_int(auditor().get("/balances"), name) }
+
+// An auditor's copy of each report that there is, to compare before and after a change.
+pub fn every_report() -> List<Text> {
+  var paths: List<Text> = ["/balances", "/deliveries", "/shortfalls", "/loss-floors/impact"]
+  for id in each_int(auditor().get("/sites"), "id") { paths.push("/sites/{id}/ledger") }
+  for id in each_int(auditor().get("/certificates"), "id") {
+    paths.push("/certificates/{id}/impact")
   }
 
+  paths.map(path => {
+    reply = auditor().get(path)
+    expect reply.status() == 200
+    copy reply.body
+  })
+}
+
+// Sends the database a statement that no route sends, and fails if that's refused.
+pub fn run_sql(statement: Sql) {
+  with db.Pool = db.new_pool(), db.Db = test_db.of_scene() {
+    _ = db.execute(db.unchecked(statement))
+  }
+}
+
+pub fn is_refused(statement: Sql) -> Bool {
+  run_sql(statement) catch _ { return true }
   false
 }
 
@@ -105,6 +129,14 @@ pub fn Party.ship(self, to: Party, reference: Str, goods: Goods, loss: LossPerce
 pub fn Party.receive(self, from: Party, reference: Str, goods: Goods) -> Reply {
   body = goods.body(reference).put("sender_id", from.id).put("received_at", goods.at)
   @client.post("/receipts", body.finish())
+}
+
+// The goods are received as they were declared, on the next day. Returns the transfer's id.
+pub fn Party.deliver(self, to: Party, reference: Str, goods: Goods, loss: LossPercent = 0) -> Int {
+  expect @ship(to, reference, goods, loss).status() == 201
+  receipt = to.receive(self, reference, Goods { ..goods, at: goods.at + 24h })
+  expect receipt.status() == 201 and receipt.text_at("status") == "confirmed"
+  receipt.int_at("id")
 }
 
 pub fn rule(
@@ -161,8 +193,7 @@ pub fn withdraw_floor(floor_id: Int) -> Reply {
 
 // The ids of the floors that the client is shown.
 pub fn listed_floors(client: TestClient, query: Str = "") -> List<Int> {
-  reply = client.get("/loss-floors{query}")
-  List.filled_by(reply.int_at("items.size"), i => reply.int_at("items.{i}.id"))
+  each_int(client.get("/loss-floors{query}"), "id")
 }
 
 // The field that a request was refused for.

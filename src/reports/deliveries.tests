@@ -34,15 +34,19 @@ fn Trade.new() -> Trade {
   }
 }
 
-// It's received as declared, on the next day.
-fn Trade.deliver(self, to: Party, reference: Str, goods: Goods) {
-  expect @factory.ship(to, reference, goods, loss: 20).status() == 201
-  expect to.receive(@factory, reference, Goods { ..goods, at: goods.at + 24h }).status() == 201
-}
-
 fn Trade.two_deliveries(self) {
-  @deliver(@first, "P", Goods { at: on("01-10"), grams: 200_000, garments: 1000 })
-  @deliver(@second, "Q", Goods { at: on("01-20"), grams: 80_000, garments: 400 })
+  _ = @factory.deliver(
+    @first,
+    "P",
+    Goods { at: on("01-10"), grams: 200_000, garments: 1000 },
+    loss: 20,
+  )
+  _ = @factory.deliver(
+    @second,
+    "Q",
+    Goods { at: on("01-20"), grams: 80_000, garments: 400 },
+    loss: 20,
+  )
   expect whole_list(auditor())
     == `{"items":[{"reference":"P","transfer_id":1,"sender_id":1,"receiver_id":2,`
       + `"at":"2026-01-10T00:00:00.000Z","claimed_garments":1000,"supported_garments":1000},`
@@ -58,8 +62,18 @@ fn Trade.two_deliveries(self) {
 }
 
 fn Trade.other_transfers(self) {
-  @deliver(@first, "R", Goods { at: on("01-20"), grams: 10_000, percent: 0, garments: 50 })
-  @deliver(@mill, "offcuts", Goods { at: on("01-21"), grams: 1000, percent: 0 })
+  _ = @factory.deliver(
+    @first,
+    "R",
+    Goods { at: on("01-20"), grams: 10_000, percent: 0, garments: 50 },
+    loss: 20,
+  )
+  _ = @factory.deliver(
+    @mill,
+    "offcuts",
+    Goods { at: on("01-21"), grams: 1000, percent: 0 },
+    loss: 20,
+  )
   stray = Goods { at: on("01-22"), grams: 1000, garments: 5 }
   expect @second.receive(@factory, "stray", stray).status() == 201
 
@@ -142,7 +156,7 @@ test "a buyer sees only that a delivery is coming, until it has declared its own
     shirts = Goods { at: on("01-20"), grams: 400_000, garments: 1000 }
     _ = factory.ship(first, "A", shirts)
     _ = factory.ship(first, "B", Goods { ..shirts, at: on("01-10") })
-    trade.deliver(first, "C", Goods { ..shirts, at: on("01-30") })
+    _ = factory.deliver(first, "C", Goods { ..shirts, at: on("01-30") }, loss: 20)
     expect rows(factory.client) == ["B 750/1000", "A 0/1000", "C 0/1000"]
 
     before = whole_list(first.client)
