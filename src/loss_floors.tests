@@ -1,9 +1,11 @@
+// Recording, listing and withdrawing floors. floors.tests has what they do to a shipment.
 import keys
 import tasks
 import server/scenarios
+import ./chains { Chain, add_kinds_floors, first_sent_by, lossless_chain }
 import ./scenes {
-  Goods, add_party, add_site, auditor, faulty_field, floor_for_kind, floor_for_shipment,
-  floor_for_site, listed_floors, on, with_server,
+  Goods, add_party, add_site, auditor, every_report, faulty_field, floor_for_kind,
+  floor_for_shipment, floor_for_site, listed_floors, on, with_server,
 }
 
 with scenarios
@@ -148,6 +150,62 @@ test "a bad floor is refused for the field at fault" {
       + `"starts_at":"0000-01-01T00:00:00Z","ends_at":"9999-12-31T23:59:59.999999Z"}`
     expect auditor().post("/loss-floors", widest).text_at("ends_at")
       == "9999-12-31T23:59:59.999999Z"
+  })
+}
+
+test "a floor or a withdrawal that's refused changes no floor and no report" {
+  with_server(() => {
+    Chain { spinner, mill, brand, .. } = lossless_chain()
+    mills = add_kinds_floors().mills
+    withdrawn = floor_for_site(spinner.id, 10, on("01-10")).int_at("id")
+    _ = scenes.withdraw_floor(withdrawn)
+    voided = spinner.ship(mill, "D", yarn).int_at("shipment.id")
+    _ = scenes.void(voided)
+    before = every_report() + [copy auditor().get("/loss-floors").body]
+
+    a = first_sent_by(spinner)
+    undated = `"reason":"Surveyed","loss_percent":5`
+    dated = undated + `,"starts_at":"2026-02-01T00:00:00Z"`
+    site = ",\"site_id\":{mill.id}"
+    expect refused_for(dated) == "kind" and refused_for(dated + `,"kind":"mill"` + site) == "kind"
+    expect faulty_field(floor_for_kind("buyer", 5, on("02-01"))) == "kind"
+    expect faulty_field(floor_for_site(brand.id, 5, on("02-01"))) == "site_id"
+    expect faulty_field(floor_for_shipment(a.int_at("receipt.id"), 5)) == "shipment_id"
+    expect faulty_field(floor_for_shipment(voided, 5)) == "shipment_id"
+    expect refused_for(dated.replace(":5,", ":100,") + `,"kind":"mill"`) == "loss_percent"
+    expect refused_for(undated + site) == "starts_at"
+    expect refused_for(dated + ",\"shipment_id\":{a.int_at("shipment.id")}") == "starts_at"
+    expect faulty_field(floor_for_kind("mill", 5, on("02-01"), on("02-01"))) == "ends_at"
+
+    expect floor_for_kind("mill", 5, on("01-01")).status() == 409
+    expect scenes.withdraw_floor(withdrawn).status() == 409
+    expect mill.client.post("/loss-floors", "\{{dated}{site}}").status() == 403
+    expect mill.client.post("/loss-floors/{mills}/withdrawal", `{"reason":"No"}`).status() == 403
+    expect every_report() + [copy auditor().get("/loss-floors").body] == before
+  })
+}
+
+test "floors are listed even if they're withdrawn, have ended or lapsed, or haven't begun" {
+  with_server(() => {
+    Chain { spinner, mill, brand, .. } = lossless_chain()
+    other_spinner = add_party("Other", "spinner")
+    kinds = add_kinds_floors()
+    withdrawn = floor_for_site(spinner.id, 10, on("01-10"), on("01-11")).int_at("id")
+    _ = scenes.withdraw_floor(withdrawn)
+    ended = floor_for_site(spinner.id, 10, on("01-01"), on("01-10")).int_at("id")
+    shipment = first_sent_by(mill).int_at("shipment.id")
+    lapsed = floor_for_shipment(shipment, 0).int_at("id")
+    _ = scenes.void(shipment)
+    later = floor_for_kind("spinner", 25, on("03-05")).int_at("id")
+    gins = `{"kind":"gin","loss_percent":5,"reason":"Planned","starts_at":"2040-01-01T00:00:00Z"}`
+    expect auditor().post("/loss-floors", gins).status() == 201
+
+    expect listed_floors(auditor()).size == 8
+    expect listed_floors(spinner.client) == [kinds.spinners, withdrawn, ended, later]
+    expect spinner.client.get("/loss-floors").body.count("withdrawn_at") == 1
+    expect listed_floors(other_spinner.client) == [kinds.spinners, later]
+    expect listed_floors(mill.client) == [kinds.mills, lapsed]
+    expect listed_floors(brand.client).is_empty()
   })
 }
 
