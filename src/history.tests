@@ -1,5 +1,6 @@
 // Plays generated histories through the real server and database. The slow model is told only what
 // was sent, so this covers all the way from a request to the JSON of each report.
+// paging.tests plays these histories too.
 import json
 import keys
 import server/scenarios { Reply, TestClient }
@@ -18,28 +19,28 @@ with scenarios
 with Keys, keys.KeyChecks = scenes.test_keys()
 
 // The transfers that there can be. Site 1 is a mill, 2 a sewing factory, and 3 a buyer.
-table Lot      | from: Site | to: Site | reference: Str {
+pub table Lot  | from: Site | to: Site | reference: Str {
   cloth        | 1          | 2        | "A"
   returned     | 2          | 1        | "A"
   shirts       | 2          | 3        | "A"
   other_shirts | 2          | 3        | "B"
 }
 
-table Blend | percent: fiber.Percent | hundredths: Int {
-  pure      | 100                    | 10_000
-  most      | 87.5                   | 8750
-  third     | 33.33                  | 3333
+pub table Blend | percent: fiber.Percent | hundredths: Int {
+  pure          | 100                    | 10_000
+  most          | 87.5                   | 8750
+  third         | 33.33                  | 3333
 }
 
-type Positive = Small where it >= 1
-type Share = Int where 0 <= it <= 4  // in thirds
+pub type Positive = Small where it >= 1
+pub type Share = Int where 0 <= it <= 4  // in thirds
 
-data Figures { time: Time, weight: Positive, blend: Blend, garments: Positive }
+pub data Figures { time: Time, weight: Positive, blend: Blend, garments: Positive }
 
 // What a floor is recorded for.
-type Aim = kind(is_mill: Bool, Period) | site(is_mill: Bool, Period) | shipment(Lot)
+pub type Aim = kind(is_mill: Bool, Period) | site(is_mill: Bool, Period) | shipment(Lot)
 
-type Action =
+pub type Action =
   | certify(is_at_mill: Bool, time: Time, grams: Positive)
   | withdraw(which: Small)
   | ship(Lot, Figures, Loss)
@@ -52,7 +53,7 @@ type Action =
   | withdraw_floor(which: Small)
 
 // It takes a dozen steps to get a ruling that has lapsed.
-type History = List<Action> where 50 <= it.size <= 75
+pub type History = List<Action> where 50 <= it.size <= 75
 
 // ## What the server was told
 
@@ -182,14 +183,14 @@ fn Recorded.is_repeated_by(self, new: Recorded) -> Bool {
   }
 }
 
-data Told {
-  parties: List<Party>,
+pub type Told {
+  pub readonly parties: List<Party>,
   supplies: Map<Int, Supply> = Map(),
   files: List<File>,
   floors: Map<Int, Recorded> = Map(),
 }
 
-fn Told.new() -> Told {
+pub fn Told.new() -> Told {
   Told {
     parties: ["mill", "sewing", "buyer"].map(kind => add_party(kind, kind)),
     files: Lot.all.map(lot => File { lot }),
@@ -229,7 +230,7 @@ fn Told.add_floor(edit self, aim: Aim, loss: Loss) {
   if not is_repeat { @floors[reply.int_at("id")] = new }
 }
 
-fn Told.play(edit self, action: Action) {
+pub fn Told.play(edit self, action: Action) {
   match action {
     :certify(is_at_mill, time, grams) => {
       site = site_of(is_at_mill)
@@ -394,69 +395,6 @@ test "the server agrees with the model, whatever is declared and decided" (histo
       told.play(action)
       expect_balances(told.model())
       if (history.size - 1 - step) % 20 == 0 { told.expect_other_reports() }
-    }
-  })
-}
-
-// ## Reading in pages
-
-// Someone who goes through a list a page at a time, and starts again at its end or when told to.
-data Reader {
-  client: TestClient,
-  path: Text,
-  within: Text = "",  // the part of the reply that has the page
-  given: List<Text> = [],
-  next: Text? = none,
-}
-
-fn Reader.rows_in(self, reply: Reply) -> List<Text> {
-  List.filled_by(reply.int_at("{@within}items.size"), i => reply.json_at("{@within}items.{i}"))
-}
-
-fn Reader.turn_page(edit self, limit: Int) {
-  whole = @rows_in(@client.get(@path))
-  after = @next.take().map(next => "&after={next}") else ""
-  page = @client.get("{@path}&limit={limit}{after}")
-  if whole.first_items(@given.size) != @given {
-    expect page.status() == 409
-    @given.clear()
-    return
-  }
-
-  expect page.status() == 200 and @rows_in(page) == whole[@given.size..].first_items(limit)
-  @given.append(@rows_in(page))
-  if page.contains(`"next"`) {
-    expect @given.size < whole.size
-    @next = page.text_at("{@within}next")
-  } else {
-    expect @given == whole
-    @given.clear()
-  }
-}
-
-test "pages make up the whole list, and get 409 just if the rows given have changed" (
-  history: History,
-) {
-  set_time_limit(5m)
-  with_server(() => {
-    var told = Told()
-    told.play(:certify(is_at_mill: false, time: 0, grams: 40))
-    [_, sewing, buyer] = copy told.parties else panic("there are three sites")
-    var readers: List<Reader> = [
-      Reader { client: auditor(), path: "/deliveries?unsupported=false" },
-      Reader { client: auditor(), path: "/deliveries?unsupported=true" },
-      Reader { client: buyer.client, path: "/deliveries?unsupported=false" },
-      Reader { client: sewing.client, path: "/sites/2/ledger?" },
-      Reader { client: auditor(), path: "/certificates/1/impact?", within: "shipments." },
-      Reader { client: auditor(), path: "/loss-floors/impact?", within: "shipments." },
-    ]
-
-    for step, action in history {
-      told.play(action)
-      if step % 4 != 3 { continue }
-      for edit reader in readers {
-        reader.turn_page(limit: if step % 3 == 0 { 2 } else { 1 })
-      }
     }
   })
 }

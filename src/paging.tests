@@ -1,6 +1,7 @@
-// An auditor has read the first page of a report when the books change.
+// A reader is between two pages of a report when the books change.
 import keys
 import server/scenarios { Reply, TestClient, kill, start }
+import ./history { History, Told }
 import ./scenes { Goods, Party, add_party, auditor, certify, faulty_field, on, with_server }
 
 with scenarios
@@ -152,6 +153,69 @@ test "an `after` that doesn't have the form of a `next` is refused" {
     digest = "ab".repeat(32)
     for after in ["zz", "", "-1", "2", "2-", "2-ab", "-{digest}", "{"9".repeat(18)}-{digest}"] {
       expect faulty_field(auditor().get("/deliveries?after={after}")) == "after"
+    }
+  })
+}
+
+// ## Reading during generated histories
+
+// Someone who goes through a list a page at a time, and starts again at its end or when told to.
+data Reader {
+  client: TestClient,
+  path: Text,
+  within: Text = "",  // the part of the reply that has the page
+  given: List<Text> = [],
+  next: Text? = none,
+}
+
+fn Reader.rows_in(self, reply: Reply) -> List<Text> {
+  List.filled_by(reply.int_at("{@within}items.size"), i => reply.json_at("{@within}items.{i}"))
+}
+
+fn Reader.turn_page(edit self, limit: Int) {
+  whole = @rows_in(@client.get(@path))
+  after = @next.take().map(next => "&after={next}") else ""
+  page = @client.get("{@path}&limit={limit}{after}")
+  if whole.first_items(@given.size) != @given {
+    expect page.status() == 409
+    @given.clear()
+    return
+  }
+
+  expect page.status() == 200 and @rows_in(page) == whole[@given.size..].first_items(limit)
+  @given.append(@rows_in(page))
+  if page.contains(`"next"`) {
+    expect @given.size < whole.size
+    @next = page.text_at("{@within}next")
+  } else {
+    expect @given == whole
+    @given.clear()
+  }
+}
+
+test "pages make up the whole list, and get 409 just if the rows given have changed" (
+  history: History,
+) {
+  set_time_limit(5m)
+  with_server(() => {
+    var told = Told()
+    told.play(:certify(is_at_mill: false, time: 0, grams: 40))
+    [_, sewing, buyer] = copy told.parties else panic("there are three sites")
+    var readers: List<Reader> = [
+      Reader { client: auditor(), path: "/deliveries?unsupported=false" },
+      Reader { client: auditor(), path: "/deliveries?unsupported=true" },
+      Reader { client: buyer.client, path: "/deliveries?unsupported=false" },
+      Reader { client: sewing.client, path: "/sites/2/ledger?" },
+      Reader { client: auditor(), path: "/certificates/1/impact?", within: "shipments." },
+      Reader { client: auditor(), path: "/loss-floors/impact?", within: "shipments." },
+    ]
+
+    for step, action in history {
+      told.play(action)
+      if step % 4 != 3 { continue }
+      for edit reader in readers {
+        reader.turn_page(limit: if step % 3 == 0 { 2 } else { 1 })
+      }
     }
   })
 }
