@@ -100,8 +100,8 @@ fn as_read(number: Str) -> Text {
   unicode.name_key(seen)
 }
 
-// Case is all that the database ignores, and in some locales only that of ASCII's letters.
-test "numbers that the database tells apart look different, whichever character they end with" {
+// Two spellings that look the same mustn't both count. ASCII's case never makes a number a new one.
+test "numbers that look the same differ only in case, whichever character they end with" {
   var accepted = Map<Text, Text>()
   for code in 0..=0xffff {
     number = "TC-1{Char.of(u32(code)) else continue}"
