@@ -1,5 +1,4 @@
-// One sewing factory delivers to two buyers. Each of the first test's cases goes on from the one
-// before.
+// One sewing factory delivers to two buyers.
 import keys
 import server/scenarios { TestClient, anonymous }
 import ../scenes {
@@ -34,107 +33,124 @@ fn Trade.new() -> Trade {
   }
 }
 
-fn Trade.two_deliveries(self) {
-  _ = @factory.deliver(
-    @first,
-    "P",
-    Goods { at: on("01-10"), grams: 200_000, garments: 1000 },
-    loss: 20,
-  )
-  _ = @factory.deliver(
-    @second,
-    "Q",
-    Goods { at: on("01-20"), grams: 80_000, garments: 400 },
-    loss: 20,
-  )
-  expect whole_list(auditor())
-    == `{"items":[{"reference":"P","transfer_id":1,"sender_id":1,"receiver_id":2,`
-      + `"at":"2026-01-10T00:00:00.000Z","claimed_garments":1000,"supported_garments":1000},`
-      + `{"reference":"Q","transfer_id":3,"sender_id":1,"receiver_id":3,`
-      + `"at":"2026-01-20T00:00:00.000Z","claimed_garments":400,"supported_garments":200}]}`
-  expect whole_list(@factory.client) == whole_list(auditor())
-  expect rows(@first.client) == ["P 1000/1000"] and rows(@second.client) == ["Q 200/400"]
-
-  expect rows(auditor(), "?unsupported=true") == ["Q 200/400"]
-  expect auditor().get("/deliveries?unsupported=true&limit=1").body == whole_list(@second.client)
-  expect rows(@first.client, "?unsupported=true").is_empty()
-  expect auditor().get("/deliveries?unsupported=false").body == whole_list(auditor())
+// P is fully supported, which leaves enough for half of Q. Returns Q's id.
+fn Trade.deliver_p_and_q(self) -> Int {
+  p = Goods { at: on("01-10"), grams: 200_000, garments: 1000 }
+  q = Goods { at: on("01-20"), grams: 80_000, garments: 400 }
+  _ = @factory.deliver(@first, "P", p, loss: 20)
+  @factory.deliver(@second, "Q", q, loss: 20)
 }
 
-fn Trade.other_transfers(self) {
-  _ = @factory.deliver(
-    @first,
-    "R",
-    Goods { at: on("01-20"), grams: 10_000, percent: 0, garments: 50 },
-    loss: 20,
-  )
-  _ = @factory.deliver(
-    @mill,
-    "offcuts",
-    Goods { at: on("01-21"), grams: 1000, percent: 0 },
-    loss: 20,
-  )
+// R has no certified fiber. The other two transfers aren't deliveries.
+fn Trade.add_r_and_others(self) {
+  uncertified = Goods { at: on("01-20"), grams: 10_000, percent: 0, garments: 50 }
+  offcuts = Goods { at: on("01-21"), grams: 1000, percent: 0 }
   stray = Goods { at: on("01-22"), grams: 1000, garments: 5 }
+  _ = @factory.deliver(@first, "R", uncertified, loss: 20)
+  _ = @factory.deliver(@mill, "offcuts", offcuts, loss: 20)
   expect @second.receive(@factory, "stray", stray).status() == 201
-
-  expect rows(auditor()) == ["P 1000/1000", "Q 200/400", "R 0/0"]
-  expect rows(auditor(), "?limit=2") == ["P 1000/1000", "Q 200/400"]
-  next = auditor().get("/deliveries?limit=2").text_at("next")
-  expect rows(auditor(), "?limit=2&after={next}") == ["R 0/0"]
-  expect rows(auditor(), "?unsupported=true") == ["Q 200/400"]
-  expect rows(@mill.client).is_empty()
 }
 
-fn Trade.a_dispute(self) {
+const s_as_sent = Goods { at: on("02-01"), grams: 40_000, garments: 200 }
+const s_as_received = Goods { ..s_as_sent, at: on("02-02"), garments: 180 }
+
+// S has a certificate of its own. Returns its id.
+fn Trade.ship_s(self) -> Int {
   _ = certify("TC-2", @factory.id, 100_000, on("01-25"))
-  s = Goods { at: on("02-01"), grams: 40_000, garments: 200 }
-  id = @factory.ship(@first, "S", s, loss: 20).int_at("id")
-  expect rows(auditor()).last() == "S 200/200" and rows(@factory.client) == rows(auditor())
-
-  _ = @first.receive(@factory, "S", Goods { ..s, at: on("02-02"), garments: 180 })
-  expect rows(@first.client) == ["P 1000/1000", "R 0/0", "S 180/200"]
-  expect scenes.rule(id, 38_000, 190).status() == 201
-  expect rows(@first.client).last() == "S 190/190"
+  @factory.ship(@first, "S", s_as_sent, loss: 20).int_at("id")
 }
 
-fn Trade.a_floor(self) {
-  (before, buyers_before) = (whole_list(auditor()), whole_list(@first.client))
-  id = floor_for_site(@factory.id, 25, on("01-01"), on("01-10") + 1us).int_at("id")
-  for client in [auditor(), @factory.client] {
-    expect rows(client)[..2] == ["P 1000/1000", "Q 133/400"]
-    reply = client.get("/deliveries")
-    expect reply.int_at("items.0.floor_id") == id
-    expect reply.json_at("items.0.floor_percent") == "25.00"
-    expect not reply.json_at("items.1").contains("floor")
-  }
-
-  // The floor is the factory's business.
-  expect whole_list(@first.client) == buyers_before
-
-  expect scenes.withdraw_floor(id).status() == 200
-  expect whole_list(auditor()) == before and whole_list(@factory.client) == before
-}
-
-fn Trade.a_withdrawal_and_a_voiding(self) {
-  expect scenes.withdraw(1).status() == 200
-  expect rows(@factory.client) == ["P 0/1000", "Q 0/400", "R 0/0", "S 190/190"]
-  balance = @factory.client.get("/balances")
-  expect balance.int_at("items.0.claimed_garments") == 1590
-  expect balance.int_at("items.0.supported_garments") == 190
-
-  expect scenes.void(auditor().get("/transfers/3").int_at("shipment.id")).status() == 200
-  expect rows(auditor()) == ["P 0/1000", "R 0/0", "S 190/190"]
-  expect rows(@second.client).is_empty()
-}
-
-test "each delivery is listed with its garments, as the books change" {
+test "each delivery is listed with its garments, for an auditor and for its two sites" {
   with_server(() => {
     trade = Trade()
-    trade.two_deliveries()
-    trade.other_transfers()
-    trade.a_dispute()
-    trade.a_floor()
-    trade.a_withdrawal_and_a_voiding()
+    Trade { factory, first, second, .. } = trade
+    _ = trade.deliver_p_and_q()
+    expect whole_list(auditor())
+      == `{"items":[{"reference":"P","transfer_id":1,"sender_id":1,"receiver_id":2,`
+        + `"at":"2026-01-10T00:00:00.000Z","claimed_garments":1000,"supported_garments":1000},`
+        + `{"reference":"Q","transfer_id":3,"sender_id":1,"receiver_id":3,`
+        + `"at":"2026-01-20T00:00:00.000Z","claimed_garments":400,"supported_garments":200}]}`
+    expect whole_list(factory.client) == whole_list(auditor())
+    expect rows(first.client) == ["P 1000/1000"] and rows(second.client) == ["Q 200/400"]
+
+    expect rows(auditor(), "?unsupported=true") == ["Q 200/400"]
+    expect auditor().get("/deliveries?unsupported=true&limit=1").body == whole_list(second.client)
+    expect rows(first.client, "?unsupported=true").is_empty()
+    expect auditor().get("/deliveries?unsupported=false").body == whole_list(auditor())
+  })
+}
+
+test "uncertified garments are listed as none, and other transfers aren't listed" {
+  with_server(() => {
+    trade = Trade()
+    _ = trade.deliver_p_and_q()
+    trade.add_r_and_others()
+    expect rows(auditor()) == ["P 1000/1000", "Q 200/400", "R 0/0"]
+    expect rows(auditor(), "?limit=2") == ["P 1000/1000", "Q 200/400"]
+    next = auditor().get("/deliveries?limit=2").text_at("next")
+    expect rows(auditor(), "?limit=2&after={next}") == ["R 0/0"]
+    expect rows(auditor(), "?unsupported=true") == ["Q 200/400"]
+    expect rows(trade.mill.client).is_empty()
+  })
+}
+
+test "a delivery goes by its sender's figures, then by the smaller, and then by a ruling's" {
+  with_server(() => {
+    trade = Trade()
+    Trade { factory, first, .. } = trade
+    _ = trade.deliver_p_and_q()
+    trade.add_r_and_others()
+    s = trade.ship_s()
+    expect rows(auditor()).last() == "S 200/200" and rows(factory.client) == rows(auditor())
+
+    _ = first.receive(factory, "S", s_as_received)
+    expect rows(first.client) == ["P 1000/1000", "R 0/0", "S 180/200"]
+    expect scenes.rule(s, 38_000, 190).status() == 201
+    expect rows(first.client).last() == "S 190/190"
+  })
+}
+
+test "a delivery's floor is shown to an auditor and its factory, but not to its buyer" {
+  with_server(() => {
+    trade = Trade()
+    Trade { factory, first, .. } = trade
+    _ = trade.deliver_p_and_q()
+    (before, buyers_before) = (whole_list(auditor()), whole_list(first.client))
+    id = floor_for_site(factory.id, 25, on("01-01"), on("01-10") + 1us).int_at("id")
+    for client in [auditor(), factory.client] {
+      expect rows(client) == ["P 1000/1000", "Q 133/400"]
+      reply = client.get("/deliveries")
+      expect reply.int_at("items.0.floor_id") == id
+      expect reply.json_at("items.0.floor_percent") == "25.00"
+      expect not reply.json_at("items.1").contains("floor")
+    }
+
+    expect whole_list(first.client) == buyers_before
+
+    expect scenes.withdraw_floor(id).status() == 200
+    expect whole_list(auditor()) == before and whole_list(factory.client) == before
+  })
+}
+
+test "a withdrawal takes deliveries' support away, and a voiding takes one off the list" {
+  with_server(() => {
+    trade = Trade()
+    Trade { factory, first, second, .. } = trade
+    q = trade.deliver_p_and_q()
+    trade.add_r_and_others()
+    s = trade.ship_s()
+    _ = first.receive(factory, "S", s_as_received)
+    _ = scenes.rule(s, 38_000, 190)
+
+    expect scenes.withdraw(1).status() == 200
+    expect rows(factory.client) == ["P 0/1000", "Q 0/400", "R 0/0", "S 190/190"]
+    balance = factory.client.get("/balances")
+    expect balance.int_at("items.0.claimed_garments") == 1590
+    expect balance.int_at("items.0.supported_garments") == 190
+
+    expect scenes.void(auditor().get("/transfers/{q}").int_at("shipment.id")).status() == 200
+    expect rows(auditor()) == ["P 0/1000", "R 0/0", "S 190/190"]
+    expect rows(second.client).is_empty()
   })
 }
 
