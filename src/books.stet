@@ -34,6 +34,16 @@ pub fn Books.new(
   }
 }
 
+pub fn Books.higher_floor_of(self, shipment: Shipment) -> Floor? {
+  shipment.higher_floor(@floors.value, @kinds.value.get(shipment.sender))
+}
+
+pub fn Books.departure_of(self, shipment: Shipment) -> Event {
+  shipment.departure(@floors.value, @kinds.value.get(shipment.sender))
+}
+
+// ## Certificates and shipments, each by its own id
+
 pub type Certificates { pub readonly by_id: Map<Int, Certificate> = Map() }
   claim every id, certificate in @by_id { certificate.id == id }
 
@@ -49,14 +59,6 @@ pub type Shipments { pub readonly by_id: Map<Int, Shipment> = Map() }
 pub fn Shipments.new() -> Shipments { Shipments {} }
 
 pub fn Shipments.add(edit self, shipment: Shipment) { @by_id[shipment.id] = shipment }
-
-pub fn Books.higher_floor_of(self, shipment: Shipment) -> Floor? {
-  shipment.higher_floor(@floors.value, @kinds.value.get(shipment.sender))
-}
-
-pub fn Books.departure_of(self, shipment: Shipment) -> Event {
-  shipment.departure(@floors.value, @kinds.value.get(shipment.sender))
-}
 
 // ## From the books to their ledger
 
@@ -116,7 +118,7 @@ pub fn Books.events(self) -> List<Event> {
   events
 }
 
-// Whether an event is in time to bear on a departure. This is NOTES.md's rule, so it doesn't look
+// Whether an event is in time to bear on a departure. This is README.md's rule, so it doesn't look
 // at the turns that the events were given.
 spec fn Books.comes_before(self, event: Event, departure: Event) -> Bool {
   if event.at != departure.at { return event.at < departure.at }
