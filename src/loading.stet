@@ -163,10 +163,12 @@ data ShipmentColumns is Row {
   sent_percent: Percent?,
   sent_garments: Garments?,
 
+  // There's a receipt just if it has this time. Each of its figures is null if it agrees with the
+  // sender's, as most do, since a null is quicker to read.
   received_at: Moment?,
-  received_grams: Grams?,
-  received_percent: Percent?,
-  received_garments: Garments?,
+  disputed_grams: Grams?,
+  disputed_percent: Percent?,
+  disputed_garments: Garments?,
 
   ruled_grams: Grams?,
   ruled_garments: Garments?,
@@ -178,8 +180,8 @@ const blank_shipment: Sql = """
   null::bigint as sender_id, null::bigint as receiver_id, null::numeric(4, 2) as loss_percent,
   null::timestamptz as sent_at, null::bigint as sent_grams,
   null::numeric(5, 2) as sent_percent, null::bigint as sent_garments,
-  null::timestamptz as received_at, null::bigint as received_grams,
-  null::numeric(5, 2) as received_percent, null::bigint as received_garments,
+  null::timestamptz as received_at, null::bigint as disputed_grams,
+  null::numeric(5, 2) as disputed_percent, null::bigint as disputed_garments,
   null::bigint as ruled_grams, null::bigint as ruled_garments,
   null::timestamptz as ruled_shipped_at, null::timestamptz as ruled_received_at
   """
@@ -192,8 +194,9 @@ fn shipment_rows() -> sql.Rows<BooksRow> {
       t.sender_id, t.receiver_id, s.loss_percent,
       s.happened_at as sent_at, s.grams as sent_grams,
       s.certified_percent as sent_percent, s.garments as sent_garments,
-      r.happened_at as received_at, r.grams as received_grams,
-      r.certified_percent as received_percent, r.garments as received_garments,
+      r.happened_at as received_at, nullif(r.grams, s.grams) as disputed_grams,
+      nullif(r.certified_percent, s.certified_percent) as disputed_percent,
+      nullif(r.garments, s.garments) as disputed_garments,
       g.certified_grams as ruled_grams, g.garments as ruled_garments,
       g.shipped_at as ruled_shipped_at, g.received_at as ruled_received_at
     from {access.every_transfer()} t
@@ -220,10 +223,13 @@ fn ShipmentColumns.read(self, id: Int) -> Shipment? {
 }
 
 fn ShipmentColumns.receipt(self) -> Receipt? {
-  certified_grams = fiber.certified_grams(try @received_grams, try @received_percent)
+  declared_arrival = try @received_at
+  grams = try (@disputed_grams else @sent_grams)
+  percent = try (@disputed_percent else @sent_percent)
+  garments = try (@disputed_garments else @sent_garments)
   Receipt {
-    declared_arrival: try @received_at,
-    quantity: Quantity { certified_grams, garments: try @received_garments },
+    declared_arrival,
+    quantity: Quantity { certified_grams: fiber.certified_grams(grams, percent), garments },
   }
 }
 
